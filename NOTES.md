@@ -1,0 +1,13 @@
+# Notes
+
+## Open questions
+- **Is a span complete if it begins before a channel's first sample?** For now it is, since that channel was declared to have no samples then. Otherwise a recording whose sound starts 10 ms late could never call its first second complete. Samples that were cut away do count as missing.
+- **May the nearest cut lie outside the recording?** For now it may not: it has to be at the start or end of what each channel holds, or between two of its samples. So a channel that starts late or lags behind limits the cuts.
+
+## Rules that must always hold
+1. Wherever I cut, every sample is in exactly one half: the first if it was taken before the cut, and otherwise the second.
+2. Rejoining the halves gives me back the original.
+3. Sample n is at exactly start + n / rate, however long the recording is and however often it has been sliced, trimmed or joined.
+4. A span is called complete only when every channel has all of its samples for it.
+5. The nearest cut is on a sample boundary in every channel, and no other such cut is nearer.
+6. A join never moves a sample in time. If a channel wouldn't line up, I'm told about every such channel, and nothing changes.
