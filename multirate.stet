@@ -5,6 +5,9 @@ pub module
 
 import ./exact
 import ./fraction
+import ./timing
 
 pub type Fraction = fraction.Fraction
+pub type Timing = timing.Timing
+pub type InvalidRate = timing.InvalidRate
 pub type Ratio = exact.Ratio  // Only claims use this.

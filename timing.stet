@@ -1,0 +1,77 @@
+// When a channel's samples are taken, and conversions between their positions and times.
+import big { Integer }
+import ./exact { Ratio }
+import ./fraction { Fraction }
+
+// Sample 0 is at `start` seconds, and `rate` samples follow in each second.
+pub type Timing { pub readonly rate: Fraction, pub readonly start: Fraction }
+  claim @rate.value().top > 0
+
+Timing is Equal
+
+pub data InvalidRate { rate: Fraction }
+
+pub InvalidRate is Shown {
+  fn text(self) -> Text { "a rate has to be above 0, and {@rate} isn't" }
+}
+
+pub fn Timing.new(take rate: Fraction, take start: Fraction) -> Timing fails InvalidRate {
+  claim fails == (old rate.value().top <= 0)
+  claim if succeeds { result.rate == old rate and result.start == old start }
+
+  if rate.numerator.sign() <= 0 { fail InvalidRate { rate } }
+  Timing { rate, start }
+}
+
+// The definition that all the claims rest on: start + position / rate.
+pub spec fn Timing.exact_time(self, position: Int) -> Ratio {
+  @start.value().plus(Ratio { top: position * @rate.value().bottom, bottom: @rate.value().top })
+}
+
+// Whether the sample at this position is taken before `time`.
+pub spec fn Timing.is_before(self, position: Int, time: Fraction) -> Bool {
+  @exact_time(position).is_below(time.value())
+}
+
+// Returns the time of the sample at a position. It's worked out from the start each time, and never
+// from the sample before.
+pub fn Timing.time_of(self, position: Int) -> Fraction {
+  claim result.value().equals(@exact_time(position))
+
+  elapsed = @rate.denominator.mul_int(position).mul(@start.denominator)
+  numerator = @start.numerator.mul(@rate.numerator).add(elapsed)
+  Fraction.reduced(numerator, @start.denominator.mul(@rate.numerator))
+}
+
+// Converts a time to a position. `:floor` gives the latest sample at or before that time, such as
+// the picture that's showing, and `:ceiling` the first at or after it. Positions before the start
+// are negative. Returns none if the position doesn't fit in an Int.
+pub fn Timing.position_at(self, time: Fraction, rounding: Round) -> Int? {
+  claim if rounding == :floor and result is some(position) {
+    not time.value().is_below(@exact_time(position))
+      and time.value().is_below(@exact_time(position + 1))
+  }
+
+  claim if rounding == :ceiling and result is some(position) {
+    @is_before(position - 1, time) and not @is_before(position, time)
+  }
+
+  @wide_position_at(time, rounding).to_int()
+}
+
+// The same as `position_at`, for a time that may be any distance away.
+internal fn Timing.wide_position_at(self, time: Fraction, rounding: Round) -> Integer {
+  spec position = @exact_position(time.value())
+
+  claim big.is_rounded_quotient(result.value(), position.top, position.bottom, rounding)
+
+  // This is (time - start) * rate. It's only divided, so there's no need to reduce it.
+  elapsed = time.numerator.mul(@start.denominator).sub(@start.numerator.mul(time.denominator))
+  denominator = time.denominator.mul(@start.denominator).mul(@rate.denominator)
+  elapsed.mul(@rate.numerator).div_rounded(denominator, rounding)
+    else panic("denominators are never 0")
+}
+
+internal spec fn Timing.exact_position(self, time: Ratio) -> Ratio {
+  time.minus(@start.value()).times(@rate.value())
+}
