@@ -3,11 +3,19 @@
 
 pub module
 
+import ./bundle
+import ./channel
 import ./exact
 import ./fraction
 import ./timing
 
-pub type Fraction = fraction.Fraction
+pub type Bundle<Sample: Owned> = bundle.Bundle<Sample>
+pub type Channel<Sample: Owned> = channel.Channel<Sample>
 pub type Timing = timing.Timing
-pub type InvalidRate = timing.InvalidRate
+pub type Fraction = fraction.Fraction
 pub type Ratio = exact.Ratio  // Only claims use this.
+
+// What calls can fail with.
+pub type DuplicateChannel = bundle.DuplicateChannel
+pub type UnknownChannel = bundle.UnknownChannel
+pub type InvalidRate = timing.InvalidRate
