@@ -11,6 +11,7 @@ Bundle is Equal
 
 pub data DuplicateChannel { name: Text }
 pub data UnknownChannel { name: Text }
+pub data CutShort { name: Text }
 
 pub DuplicateChannel is Shown {
   fn text(self) -> Text { "there's already a channel named {@name}" }
@@ -18,6 +19,12 @@ pub DuplicateChannel is Shown {
 
 pub UnknownChannel is Shown {
   fn text(self) -> Text { "there's no channel named {@name}" }
+}
+
+pub CutShort is Shown {
+  fn text(self) -> Text {
+    "the end of {@name} was cut off, so new samples would get the wrong times"
+  }
 }
 
 pub fn Bundle.new() -> Bundle<Sample> { Bundle { channels: Map() } }
@@ -37,13 +44,52 @@ pub fn Bundle.channel(self, name: Str) -> read Channel<Sample> fails UnknownChan
 }
 
 // Adds a channel's next sample.
-pub fn Bundle.push(edit self, name: Str, take sample: Sample) fails UnknownChannel {
+pub fn Bundle.push(edit self, name: Str, take sample: Sample) fails UnknownChannel | CutShort {
   edit channel = @channels.get(name) else fail UnknownChannel { name }
+  if channel.is_cut_short { fail CutShort { name } }
   channel.push(sample)
 }
 
 // Adds a channel's next samples. Channels needn't keep pace with each other.
-pub fn Bundle.append(edit self, name: Str, take samples: List<Sample>) fails UnknownChannel {
+pub fn Bundle.append(edit self, name: Str, take samples: List<Sample>)
+    fails UnknownChannel | CutShort {
   edit channel = @channels.get(name) else fail UnknownChannel { name }
+  if channel.is_cut_short { fail CutShort { name } }
   channel.append(samples)
+}
+
+// Cuts the bundle in two: the samples that were taken before `time`, and the rest. Both halves have
+// every channel.
+pub fn Bundle.split_at(take self, time: Fraction) -> (Bundle<Sample>, Bundle<Sample>) {
+  claim (old self).splits_into(result.0, result.1, time)
+
+  before = @take_before(time)
+  (before, self)
+}
+
+// Removes the first half that `split_at` would give, and returns it. Recording can go on, and if a
+// sample from before `time` arrives late, it stays here with its proper time.
+pub fn Bundle.take_before(edit self, time: Fraction) -> Bundle<Sample> {
+  claim (old self).splits_into(result, self, time)
+
+  var before = Bundle<Sample>.new()
+  for name, edit channel in @channels { before.channels[name] = channel.take_before(time) }
+  before
+}
+
+// Whether `before` and `after` have just this bundle's channels, each of them cut at `time`.
+pub spec fn Bundle.splits_into(
+  self,
+  before: Bundle<Sample>,
+  after: Bundle<Sample>,
+  time: Fraction,
+) -> Bool {
+  @has_names_of(before) and @has_names_of(after) and every name, channel in @channels {
+    channel.splits_into(before.channels[name], after.channels[name], time)
+  }
+}
+
+pub spec fn Bundle.has_names_of(self, other: Bundle<Sample>) -> Bool {
+  (every name, _ in @channels { other.channels.has(name) })
+    and every name, _ in other.channels { @channels.has(name) }
 }

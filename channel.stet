@@ -1,4 +1,5 @@
 // One sequence of evenly spaced samples. Only a Bundle can make or change one.
+import big { Integer }
 import ./fraction { Fraction }
 import ./timing { Timing }
 
@@ -8,6 +9,9 @@ pub type Channel<Sample: Owned> {
   pub readonly timing: Timing,
   pub readonly first: Int,
   pub readonly samples: List<Sample>,
+  // Whether samples were cut from the end. A new one would then be given the time of one of those,
+  // and all that followed would be early, so the channel accepts no more.
+  pub readonly is_cut_short: Bool = false,
 }
   claim @first >= 0
 
@@ -34,3 +38,55 @@ pub fn Channel.get(self, position: Int) -> read Sample? {
 internal fn Channel.push(edit self, take sample: Sample) { @samples.push(sample) }
 
 internal fn Channel.append(edit self, take samples: List<Sample>) { @samples.append(samples) }
+
+// Removes the samples that were taken before `time`, and returns them.
+internal fn Channel.take_before(edit self, time: Fraction) -> Channel<Sample> {
+  claim (old self).splits_into(result, self, time)
+
+  later = @samples.split_off(@count_before(time))
+  var samples = replace(edit @samples, later)
+  samples.shrink_to_fit()  // Otherwise each short piece would keep a whole recording's memory.
+
+  is_cut_short = @is_cut_short or not @samples.is_empty()
+  before = Channel { timing: @timing, first: @first, samples, is_cut_short }
+  @first = before.end()
+  before
+}
+
+// Returns how many of the samples that are held were taken before `time`.
+fn Channel.count_before(self, time: Fraction) -> Int {
+  claim 0 <= result <= @samples.size
+  claim every i in 0..@samples.size { (i < result) == @timing.is_before(@first + i, time) }
+
+  clamp_position(@timing.first_position_from(time), @first, @end()) - @first
+}
+
+fn clamp_position(position: Integer, low: Int, high: Int) -> Int {
+  require low <= high
+  claim result == min(max(position.value(), low), high)
+
+  match position.to_int() {
+    some(small) => small.clamp(low, high)
+    none => if position.sign() < 0 { low } else { high }
+  }
+}
+
+// Whether `before` and `after` are the halves of this channel at `time`: each sample is in just one
+// of them, on its own side of the cut, with the position and the time that it had.
+pub spec fn Channel.splits_into(
+  self,
+  before: Channel<Sample>,
+  after: Channel<Sample>,
+  time: Fraction,
+) -> Bool {
+  identical(before.samples + after.samples, @samples)
+    and before.timing == @timing
+    and after.timing == @timing
+    and before.first == @first
+    and after.first == @first + before.samples.size
+    and (every i in 0..@samples.size {
+      (i < before.samples.size) == @timing.is_before(@first + i, time)
+    })
+    and before.is_cut_short == (@is_cut_short or after.samples.size > 0)
+    and after.is_cut_short == @is_cut_short
+}

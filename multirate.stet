@@ -18,4 +18,5 @@ pub type Ratio = exact.Ratio  // Only claims use this.
 // What calls can fail with.
 pub type DuplicateChannel = bundle.DuplicateChannel
 pub type UnknownChannel = bundle.UnknownChannel
+pub type CutShort = bundle.CutShort
 pub type InvalidRate = timing.InvalidRate

@@ -59,6 +59,13 @@ pub fn Timing.position_at(self, time: Fraction, rounding: Round) -> Int? {
   @wide_position_at(time, rounding).to_int()
 }
 
+// Returns the position that divides the samples before `time` from the rest.
+internal fn Timing.first_position_from(self, time: Fraction) -> Integer {
+  claim @is_before(result.value() - 1, time) and not @is_before(result.value(), time)
+
+  @wide_position_at(time, :ceiling)
+}
+
 // The same as `position_at`, for a time that may be any distance away.
 internal fn Timing.wide_position_at(self, time: Fraction, rounding: Round) -> Integer {
   spec position = @exact_position(time.value())
@@ -74,4 +81,10 @@ internal fn Timing.wide_position_at(self, time: Fraction, rounding: Round) -> In
 
 internal spec fn Timing.exact_position(self, time: Ratio) -> Ratio {
   time.minus(@start.value()).times(@rate.value())
+}
+
+internal proof fn Timing.samples_are_in_order(self, earlier: Int, later: Int, time: Fraction) {
+  about @is_before(earlier, time), @is_before(later, time)
+
+  claim if earlier <= later and @is_before(later, time) { @is_before(earlier, time) }
 }

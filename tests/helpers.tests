@@ -13,3 +13,46 @@ pub fn recording() -> Bundle<Int> {
   bundle.append("sensor", numbers(0, 7))
   bundle
 }
+
+// Generated tests use a model that needs no fractions. Time is counted in ticks, and each sample is
+// the tick at which it was taken.
+const ticks_per_second = 60
+
+pub type Tick = Int where -60 <= it <= 200
+pub type Start = Int where -12 <= it <= 12
+pub type Period = Int where 1 <= it <= 12
+pub type Count = Int where 0 <= it <= 40
+pub data Plan { start: Start, period: Period, count: Count }
+pub type Plans = List<Plan> where it.size <= 4
+
+pub fn seconds(ticks: Int) -> Fraction { Fraction(ticks, ticks_per_second) }
+
+pub fn Plan.rate(self) -> Fraction { Fraction(ticks_per_second, @period) }
+
+pub fn Plan.samples(self) -> List<Int> { List.filled_by(@count, i => @start + i * @period) }
+
+// Each channel is named after its plan's index.
+pub fn record(plans: [Plan]) -> Bundle<Int> {
+  var bundle = Bundle<Int>.new()
+  for i, plan in plans {
+    bundle.declare("{i}", plan.rate(), seconds(plan.start))
+    bundle.append("{i}", plan.samples())
+  }
+
+  bundle
+}
+
+pub fn samples_of(bundle: Bundle<Int>) -> List<List<Int>> {
+  bundle.channels.map((_, channel) => channel.samples)
+}
+
+pub fn samples_where(plans: [Plan], keep: fn(Int) -> Bool) -> List<List<Int>> {
+  plans.map(plan => plan.samples().filter(tick => keep(tick)))
+}
+
+// Whether the bundle gives every sample the time at which it was really taken.
+pub fn is_on_time(bundle: Bundle<Int>) -> Bool {
+  bundle.channels.all((_, channel) => every i, tick in channel.samples {
+    channel.timing.time_of(channel.first + i) == seconds(tick)
+  })
+}
