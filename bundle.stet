@@ -1,5 +1,5 @@
 // The operations that act on all of a recording's channels together.
-import ./channel { Channel }
+import ./channel { Channel, Mismatch }
 import ./fraction { Fraction }
 import ./timing { InvalidRate, Timing }
 
@@ -12,6 +12,7 @@ Bundle is Equal
 pub data DuplicateChannel { name: Text }
 pub data UnknownChannel { name: Text }
 pub data CutShort { name: Text }
+pub data Misaligned { channels: Map<Text, Mismatch> }
 
 pub DuplicateChannel is Shown {
   fn text(self) -> Text { "there's already a channel named {@name}" }
@@ -24,6 +25,12 @@ pub UnknownChannel is Shown {
 pub CutShort is Shown {
   fn text(self) -> Text {
     "the end of {@name} was cut off, so new samples would get the wrong times"
+  }
+}
+
+pub Misaligned is Shown {
+  fn text(self) -> Text {
+    @channels.map((name, mismatch) => "{name} {mismatch}").join("; ")
   }
 }
 
@@ -77,6 +84,54 @@ pub fn Bundle.take_before(edit self, time: Fraction) -> Bundle<Sample> {
   before
 }
 
+// Adds the samples of a bundle that carries on where this one ends, matching channels by name. They
+// keep their times, and are numbered on from this bundle's. If any channel doesn't line up, nothing
+// changes, and the failure has what `mismatches` returns.
+pub fn Bundle.join(edit self, take later: Bundle<Sample>) fails Misaligned {
+  claim succeeds == (old self).lines_up_with(old later)
+  claim if fails { identical(self, old self) }
+  claim if fails Misaligned { channels } { identical(channels, (old self).mismatches(old later)) }
+  claim if succeeds {
+    @has_names_of(old self) and every name, channel in @channels {
+      channel.is_join_of((old self).channels[name], (old later).channels[name])
+    }
+  }
+
+  mismatches = @mismatches(later)
+  if not mismatches.is_empty() { fail Misaligned { channels: mismatches } }
+  for name, edit channel in @channels {
+    channel.join(later.channels.swap_remove(name) else panic("a missing channel is a mismatch"))
+  }
+}
+
+// Returns every channel that would stop `join`, with the reason.
+pub fn Bundle.mismatches(self, later: Bundle<Sample>) -> Map<Text, Mismatch> {
+  claim every name: Text { result.has(name) == @is_mismatched(later, name) }
+
+  var found = Map<Text, Mismatch>()
+  for name, channel in @channels {
+    invariant every key: Text {
+      found.has(key) == (@channels.has(key) and not _rest.has(key) and @is_mismatched(later, key))
+    }
+
+    if later.channels.get(name) is some(next) {
+      if channel.mismatch(next) is some(mismatch) { found[name] = mismatch }
+    } else {
+      found[name] = :only_in_earlier
+    }
+  }
+
+  for name, _ in later.channels {
+    invariant every key: Text {
+      found.has(key) == ((@channels.has(key) or not _rest.has(key)) and @is_mismatched(later, key))
+    }
+
+    if not @channels.has(name) { found[name] = :only_in_later }
+  }
+
+  found
+}
+
 // Whether `before` and `after` have just this bundle's channels, each of them cut at `time`.
 pub spec fn Bundle.splits_into(
   self,
@@ -86,6 +141,19 @@ pub spec fn Bundle.splits_into(
 ) -> Bool {
   @has_names_of(before) and @has_names_of(after) and every name, channel in @channels {
     channel.splits_into(before.channels[name], after.channels[name], time)
+  }
+}
+
+pub spec fn Bundle.lines_up_with(self, later: Bundle<Sample>) -> Bool {
+  @has_names_of(later)
+    and every name, channel in @channels { channel.lines_up_with(later.channels[name]) }
+}
+
+pub spec fn Bundle.is_mismatched(self, later: Bundle<Sample>, name: Text) -> Bool {
+  if @channels.has(name) and later.channels.has(name) {
+    not @channels[name].lines_up_with(later.channels[name])
+  } else {
+    @channels.has(name) or later.channels.has(name)
   }
 }
 

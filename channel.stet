@@ -17,6 +17,26 @@ pub type Channel<Sample: Owned> {
 
 Channel is Equal
 
+// Why one bundle's channel can't be continued by another's. Gaps and overlaps are in seconds.
+pub type Mismatch =
+  | only_in_earlier
+  | only_in_later
+  | different_rates(Fraction, Fraction)
+  | gap(Fraction)
+  | overlap(Fraction)
+
+pub Mismatch is Shown {
+  fn text(self) -> Text {
+    match self {
+      :only_in_earlier => "is only in the earlier bundle"
+      :only_in_later => "is only in the later bundle"
+      :different_rates(earlier, later) => "would change its rate from {earlier} to {later}"
+      :gap(length) => "would have a gap of {length} s"
+      :overlap(length) => "would overlap by {length} s"
+    }
+  }
+}
+
 internal fn Channel.new(take timing: Timing) -> Channel<Sample> {
   Channel { timing, first: 0, samples: [] }
 }
@@ -51,6 +71,28 @@ internal fn Channel.take_before(edit self, time: Fraction) -> Channel<Sample> {
   before = Channel { timing: @timing, first: @first, samples, is_cut_short }
   @first = before.end()
   before
+}
+
+// Returns why `later` doesn't carry on exactly where this channel ends, or none if it does.
+internal fn Channel.mismatch(self, later: Channel<Sample>) -> Mismatch? {
+  claim (result is none) == @lines_up_with(later)
+
+  if not @timing.rate.sub(later.timing.rate).numerator.is_zero() {
+    return :different_rates(@timing.rate, later.timing.rate)
+  }
+
+  end = @end_time()
+  next = later.start_time()
+  if end.is_below(next) { return :gap(next.sub(end)) }
+  if next.is_below(end) { return :overlap(end.sub(next)) }
+  none
+}
+
+internal fn Channel.join(edit self, take later: Channel<Sample>) {
+  claim @is_join_of(old self, old later)
+
+  @is_cut_short = later.is_cut_short
+  @samples.append(later.samples)
 }
 
 // Returns how many of the samples that are held were taken before `time`.
@@ -89,4 +131,17 @@ pub spec fn Channel.splits_into(
     })
     and before.is_cut_short == (@is_cut_short or after.samples.size > 0)
     and after.is_cut_short == @is_cut_short
+}
+
+// Whether `later` has the same rate, and begins just when this channel's next sample is due.
+pub spec fn Channel.lines_up_with(self, later: Channel<Sample>) -> Bool {
+  @timing.rate.value().equals(later.timing.rate.value())
+    and @timing.exact_time(@first + @samples.size).equals(later.timing.exact_time(later.first))
+}
+
+pub spec fn Channel.is_join_of(self, earlier: Channel<Sample>, later: Channel<Sample>) -> Bool {
+  identical(@samples, earlier.samples + later.samples)
+    and @timing == earlier.timing
+    and @first == earlier.first
+    and @is_cut_short == later.is_cut_short
 }

@@ -11,6 +11,7 @@ import ./timing
 
 pub type Bundle<Sample: Owned> = bundle.Bundle<Sample>
 pub type Channel<Sample: Owned> = channel.Channel<Sample>
+pub type Mismatch = channel.Mismatch
 pub type Timing = timing.Timing
 pub type Fraction = fraction.Fraction
 pub type Ratio = exact.Ratio  // Only claims use this.
@@ -19,4 +20,5 @@ pub type Ratio = exact.Ratio  // Only claims use this.
 pub type DuplicateChannel = bundle.DuplicateChannel
 pub type UnknownChannel = bundle.UnknownChannel
 pub type CutShort = bundle.CutShort
+pub type Misaligned = bundle.Misaligned
 pub type InvalidRate = timing.InvalidRate

@@ -1,0 +1,66 @@
+import multirate { Bundle, Fraction, Misaligned }
+import ./helpers { Plan, Plans, Tick, is_on_time, record, recording, samples_of, seconds }
+
+test "pieces rejoin into the original, wherever they were cut" (plans: Plans, cuts: List<Tick>) {
+  var rest = record(plans)
+  var joined = rest.take_before(seconds(0))
+  for cut in cuts { joined.join(rest.take_before(seconds(cut))) }
+  joined.join(rest)
+  expect joined == record(plans)
+}
+
+test "a bundle that was declared separately joins if it starts on time" (plans: Plans) {
+  sequels = plans.map(plan => Plan { ..plan, count: 3 })
+  var later = Bundle<Int>.new()
+  for i, plan in reverse plans {
+    length = plan.count * plan.period
+    later.declare("{i}", plan.rate(), seconds(plan.start + length))
+    later.append("{i}", sequels[i].samples().map(tick => tick + length))
+  }
+
+  var joined = record(plans)
+  joined.join(later)
+  expect samples_of(joined).map(samples => samples.size) == plans.map(plan => plan.count + 3)
+  expect is_on_time(joined)
+}
+
+test "every channel that wouldn't line up is reported, and nothing changes" {
+  var earlier = recording()
+  earlier.declare("gps", Fraction(1), Fraction(2))
+  earlier.declare("light", Fraction(1), Fraction(2))
+  original = earlier
+
+  var later = Bundle<Int>.new()
+  later.declare("depth", Fraction(1), Fraction(2))
+  later.declare("video", Fraction(30), Fraction(2))
+  later.declare("audio", Fraction(100), Fraction(2))
+  later.declare("sensor", Fraction(10, 3), Fraction(2_000_000_000_001, 1_000_000_000_000))
+  later.declare("light", Fraction(1), Fraction(2))
+  later.push("light", 0)
+
+  report = earlier.mismatches(later)
+  expect earlier.join(later) fails Misaligned { channels } and channels == report
+  expect earlier == original
+  expect report.get("audio") == :overlap(Fraction(1, 100))
+  expect "{Misaligned { channels: report }}"
+    == [
+      "video would change its rate from 25 to 30",
+      "audio would overlap by 1/100 s",
+      "sensor would have a gap of 1/1000000000000 s",
+      "gps is only in the earlier bundle",
+      "depth is only in the later bundle",
+    ].join("; ")
+}
+
+test "halves don't join in the wrong order" {
+  (before, after) = recording().split_at(Fraction(1))
+  expect after.mismatches(before).keys() == ["video", "audio", "sensor"]
+}
+
+test "recording can go on after the halves are rejoined" {
+  var after = record([Plan { start: 0, period: 5, count: 3 }])
+  var joined = after.take_before(seconds(7))
+  joined.join(after)
+  joined.push("0", 15)
+  expect samples_of(joined) == [[0, 5, 10, 15]] and is_on_time(joined)
+}
