@@ -1,6 +1,7 @@
 // The operations that act on all of a recording's channels together.
 import ./channel { Channel, Mismatch }
 import ./fraction { Fraction }
+import ./span { BackwardSpan, Span }
 import ./timing { InvalidRate, Timing }
 
 // Named channels on one clock, in the order that they were declared. To mix pictures, sound and
@@ -84,6 +85,38 @@ pub fn Bundle.take_before(edit self, time: Fraction) -> Bundle<Sample> {
   before
 }
 
+// Returns a copy of the samples that were taken during a span. If some of those aren't here, it has
+// the ones that are.
+pub fn Bundle.slice<Sample: Owned + Copy>(self, span: Span) -> Bundle<Sample> {
+  claim result.is_slice_of(self, span)
+
+  var part = Bundle<Sample>.new()
+  for name, channel in @channels { part.channels[name] = channel.slice(span) }
+  part
+}
+
+// Slices every channel by one channel's positions `from..to`, as in "all that goes with these
+// frames".
+pub fn Bundle.slice_by<Sample: Owned + Copy>(self, name: Str, from: Int, to: Int) -> Bundle<Sample>
+    fails UnknownChannel | BackwardSpan {
+  @slice(@span_of(name, from, to))
+}
+
+// Returns the span from a channel's position `from` up to its position `to`. Those samples needn't
+// be here.
+pub fn Bundle.span_of(self, name: Str, from: Int, to: Int) -> Span
+    fails UnknownChannel | BackwardSpan {
+  timing = @channel(name).timing
+  Span(timing.time_of(from), timing.time_of(to))
+}
+
+// Keeps only what `slice` would return, without copying it.
+pub fn Bundle.trim(edit self, span: Span) {
+  claim @is_slice_of(old self, span)
+
+  for _, edit channel in @channels { channel.trim(span) }
+}
+
 // Adds the samples of a bundle that carries on where this one ends, matching channels by name. They
 // keep their times, and are numbered on from this bundle's. If any channel doesn't line up, nothing
 // changes, and the failure has what `mismatches` returns.
@@ -142,6 +175,11 @@ pub spec fn Bundle.splits_into(
   @has_names_of(before) and @has_names_of(after) and every name, channel in @channels {
     channel.splits_into(before.channels[name], after.channels[name], time)
   }
+}
+
+pub spec fn Bundle.is_slice_of(self, whole: Bundle<Sample>, span: Span) -> Bool {
+  @has_names_of(whole)
+    and every name, channel in @channels { channel.is_slice_of(whole.channels[name], span) }
 }
 
 pub spec fn Bundle.lines_up_with(self, later: Bundle<Sample>) -> Bool {

@@ -1,6 +1,7 @@
 // One sequence of evenly spaced samples. Only a Bundle can make or change one.
 import big { Integer }
 import ./fraction { Fraction }
+import ./span { Span }
 import ./timing { Timing }
 
 // Holds the samples at positions `first..end()`. Cutting a channel leaves its timing alone and only
@@ -73,6 +74,29 @@ internal fn Channel.take_before(edit self, time: Fraction) -> Channel<Sample> {
   before
 }
 
+internal fn Channel.slice<Sample: Owned + Copy>(self, span: Span) -> Channel<Sample> {
+  claim result.is_slice_of(self, span)
+
+  (from, to) = @indexes_during(span)
+  Channel {
+    timing: @timing,
+    first: @first + from,
+    samples: copy @samples[from..to],
+    is_cut_short: @is_cut_short or to < @samples.size,
+  }
+}
+
+internal fn Channel.trim(edit self, span: Span) {
+  claim @is_slice_of(old self, span)
+
+  (from, to) = @indexes_during(span)
+  if to < @samples.size { @is_cut_short = true }
+  @samples.truncate(to)
+  @samples.remove_range(0, from)
+  @samples.shrink_to_fit()
+  @first += from
+}
+
 // Returns why `later` doesn't carry on exactly where this channel ends, or none if it does.
 internal fn Channel.mismatch(self, later: Channel<Sample>) -> Mismatch? {
   claim (result is none) == @lines_up_with(later)
@@ -93,6 +117,18 @@ internal fn Channel.join(edit self, take later: Channel<Sample>) {
 
   @is_cut_short = later.is_cut_short
   @samples.append(later.samples)
+}
+
+// Returns the range of `samples` that was taken during a span.
+fn Channel.indexes_during(self, span: Span) -> (Int, Int) {
+  claim 0 <= result.0 <= result.1 <= @samples.size
+  claim every i in 0..@samples.size {
+    (result.0 <= i < result.1) == @timing.is_during(@first + i, span)
+  }
+
+  to = @count_before(span.end)
+  proof @timing.before_start_is_before_end(@first + to, span)
+  (@count_before(span.start), to)
 }
 
 // Returns how many of the samples that are held were taken before `time`.
@@ -131,6 +167,19 @@ pub spec fn Channel.splits_into(
     })
     and before.is_cut_short == (@is_cut_short or after.samples.size > 0)
     and after.is_cut_short == @is_cut_short
+}
+
+// Whether this channel has just those of `whole`'s samples that were taken during the span, with
+// the positions and the times that they had.
+pub spec fn Channel.is_slice_of(self, whole: Channel<Sample>, span: Span) -> Bool {
+  from = @first - whole.first
+  to = from + @samples.size
+  @timing == whole.timing
+    and 0 <= from <= to <= whole.samples.size
+    and identical(@samples, whole.samples[from..to])
+    and every i in 0..whole.samples.size {
+      (from <= i < to) == whole.timing.is_during(whole.first + i, span)
+    }
 }
 
 // Whether `later` has the same rate, and begins just when this channel's next sample is due.

@@ -18,3 +18,8 @@ pub spec fn Ratio.times(self, other: Ratio) -> Ratio {
 pub spec fn Ratio.equals(self, other: Ratio) -> Bool { @top * other.bottom == other.top * @bottom }
 
 pub spec fn Ratio.is_below(self, other: Ratio) -> Bool { @top * other.bottom < other.top * @bottom }
+
+internal proof fn Ratio.order_is_transitive(self, middle: Ratio, last: Ratio) {
+  claim if @is_below(middle) and not last.is_below(middle) { @is_below(last) }
+  claim if not middle.is_below(self) and middle.is_below(last) { @is_below(last) }
+}

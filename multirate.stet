@@ -7,12 +7,14 @@ import ./bundle
 import ./channel
 import ./exact
 import ./fraction
+import ./span
 import ./timing
 
 pub type Bundle<Sample: Owned> = bundle.Bundle<Sample>
 pub type Channel<Sample: Owned> = channel.Channel<Sample>
 pub type Mismatch = channel.Mismatch
 pub type Timing = timing.Timing
+pub type Span = span.Span
 pub type Fraction = fraction.Fraction
 pub type Ratio = exact.Ratio  // Only claims use this.
 
@@ -22,3 +24,4 @@ pub type UnknownChannel = bundle.UnknownChannel
 pub type CutShort = bundle.CutShort
 pub type Misaligned = bundle.Misaligned
 pub type InvalidRate = timing.InvalidRate
+pub type BackwardSpan = span.BackwardSpan

@@ -2,6 +2,7 @@
 import big { Integer }
 import ./exact { Ratio }
 import ./fraction { Fraction }
+import ./span { Span }
 
 // Sample 0 is at `start` seconds, and `rate` samples follow in each second.
 pub type Timing { pub readonly rate: Fraction, pub readonly start: Fraction }
@@ -31,6 +32,10 @@ pub spec fn Timing.exact_time(self, position: Int) -> Ratio {
 // Whether the sample at this position is taken before `time`.
 pub spec fn Timing.is_before(self, position: Int, time: Fraction) -> Bool {
   @exact_time(position).is_below(time.value())
+}
+
+pub spec fn Timing.is_during(self, position: Int, span: Span) -> Bool {
+  not @is_before(position, span.start) and @is_before(position, span.end)
 }
 
 // Returns the time of the sample at a position. It's worked out from the start each time, and never
@@ -87,4 +92,10 @@ internal proof fn Timing.samples_are_in_order(self, earlier: Int, later: Int, ti
   about @is_before(earlier, time), @is_before(later, time)
 
   claim if earlier <= later and @is_before(later, time) { @is_before(earlier, time) }
+}
+
+internal proof fn Timing.before_start_is_before_end(self, position: Int, span: Span) {
+  claim if @is_before(position, span.start) { @is_before(position, span.end) }
+
+  @exact_time(position).order_is_transitive(span.start.value(), span.end.value())
 }

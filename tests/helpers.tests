@@ -1,4 +1,4 @@
-import multirate { Bundle, Fraction }
+import multirate { Bundle, Fraction, Span }
 
 pub fn numbers(from: Int, to: Int) -> List<Int> { List.filled_by(to - from, i => from + i) }
 
@@ -56,3 +56,5 @@ pub fn is_on_time(bundle: Bundle<Int>) -> Bool {
     channel.timing.time_of(channel.first + i) == seconds(tick)
   })
 }
+
+pub fn span_between(a: Int, b: Int) -> Span { Span(seconds(min(a, b)), seconds(max(a, b))) }
