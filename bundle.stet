@@ -66,6 +66,14 @@ pub fn Bundle.append(edit self, name: Str, take samples: List<Sample>)
   channel.append(samples)
 }
 
+// Whether every channel has all of its samples for a span. To find those that don't, ask each
+// channel's own `is_complete`.
+pub fn Bundle.is_complete(self, span: Span) -> Bool {
+  claim result == every _, channel in @channels { channel.holds_all_of(span) }
+
+  @channels.all((_, channel) => channel.is_complete(span))
+}
+
 // Cuts the bundle in two: the samples that were taken before `time`, and the rest. Both halves have
 // every channel.
 pub fn Bundle.split_at(take self, time: Fraction) -> (Bundle<Sample>, Bundle<Sample>) {
@@ -86,7 +94,7 @@ pub fn Bundle.take_before(edit self, time: Fraction) -> Bundle<Sample> {
 }
 
 // Returns a copy of the samples that were taken during a span. If some of those aren't here, it has
-// the ones that are.
+// the ones that are, so ask `is_complete` if that matters.
 pub fn Bundle.slice<Sample: Owned + Copy>(self, span: Span) -> Bundle<Sample> {
   claim result.is_slice_of(self, span)
 

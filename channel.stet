@@ -56,6 +56,25 @@ pub fn Channel.get(self, position: Int) -> read Sample? {
   if position < @first { none } else { @samples.get(position - @first) }
 }
 
+// Whether every sample that's due during the span is here. None is due before the declared start,
+// but one that was cut away is missing, just like one that hasn't arrived.
+pub fn Channel.is_complete(self, span: Span) -> Bool {
+  claim result == @holds_all_of(span)
+
+  var from = @timing.first_position_from(span.start)
+  if from.sign() < 0 { from = Integer.from_int(0) }
+  to = @timing.first_position_from(span.end)
+  if to.compare(from) <= 0 { return true }
+
+  // If any sample is missing, then the first or the last one is.
+  prove if @holds_all_of(span) {
+    not @is_missing(Position { number: from.value() }, span)
+      and not @is_missing(Position { number: to.value() - 1 }, span)
+  }
+
+  from.compare(Integer.from_int(@first)) >= 0 and to.compare(Integer.from_int(@end())) <= 0
+}
+
 internal fn Channel.push(edit self, take sample: Sample) { @samples.push(sample) }
 
 internal fn Channel.append(edit self, take samples: List<Sample>) { @samples.append(samples) }
@@ -147,6 +166,19 @@ fn clamp_position(position: Integer, low: Int, high: Int) -> Int {
     some(small) => small.clamp(low, high)
     none => if position.sign() < 0 { low } else { high }
   }
+}
+
+// A position of any size, since `every position: Int` would stop at 64 bits.
+spec data Position { number: Int }
+
+pub spec fn Channel.holds_all_of(self, span: Span) -> Bool {
+  every position: Position { not @is_missing(position, span) }
+}
+
+spec fn Channel.is_missing(self, position: Position, span: Span) -> Bool {
+  position.number >= 0
+    and @timing.is_during(position.number, span)
+    and not (@first <= position.number < @first + @samples.size)
 }
 
 // Whether `before` and `after` are the halves of this channel at `time`: each sample is in just one
