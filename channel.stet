@@ -1,5 +1,6 @@
 // One sequence of evenly spaced samples. Only a Bundle can make or change one.
 import big { Integer }
+import ./exact { Whole }
 import ./fraction { Fraction }
 import ./span { Span }
 import ./timing { Timing }
@@ -68,8 +69,8 @@ pub fn Channel.is_complete(self, span: Span) -> Bool {
 
   // If any sample is missing, then the first or the last one is.
   prove if @holds_all_of(span) {
-    not @is_missing(Position { number: from.value() }, span)
-      and not @is_missing(Position { number: to.value() - 1 }, span)
+    not @is_missing(Whole { number: from.value() }, span)
+      and not @is_missing(Whole { number: to.value() - 1 }, span)
   }
 
   from.compare(Integer.from_int(@first)) >= 0 and to.compare(Integer.from_int(@end())) <= 0
@@ -168,14 +169,11 @@ fn clamp_position(position: Integer, low: Int, high: Int) -> Int {
   }
 }
 
-// A position of any size, since `every position: Int` would stop at 64 bits.
-spec data Position { number: Int }
-
 pub spec fn Channel.holds_all_of(self, span: Span) -> Bool {
-  every position: Position { not @is_missing(position, span) }
+  every position: Whole { not @is_missing(position, span) }
 }
 
-spec fn Channel.is_missing(self, position: Position, span: Span) -> Bool {
+spec fn Channel.is_missing(self, position: Whole, span: Span) -> Bool {
   position.number >= 0
     and @timing.is_during(position.number, span)
     and not (@first <= position.number < @first + @samples.size)

@@ -1,5 +1,8 @@
-// The fractions that claims are written in. They're never reduced or compiled, and share nothing
-// with the code that they describe.
+// The numbers that claims are written in. They're never reduced or compiled, and share nothing with
+// the code that they describe.
+
+// An integer of any size, since `every n: Int` would stop at 64 bits.
+internal spec data Whole { number: Int }
 
 pub spec data Ratio { top: Int, bottom: Int } where bottom > 0
 
