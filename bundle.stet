@@ -1,5 +1,7 @@
 // The operations that act on all of a recording's channels together.
 import ./channel { Channel, Mismatch }
+import ./cuts { Cuts }
+import ./exact { Ratio }
 import ./fraction { Fraction }
 import ./span { BackwardSpan, Span }
 import ./timing { InvalidRate, Timing }
@@ -72,6 +74,30 @@ pub fn Bundle.is_complete(self, span: Span) -> Bool {
   claim result == every _, channel in @channels { channel.holds_all_of(span) }
 
   @channels.all((_, channel) => channel.is_complete(span))
+}
+
+// Returns the time nearest to `target` that's on a sample boundary in every channel, or the earlier
+// of two that are equally near. A boundary is the start or the end of a sample that's held. Returns
+// none if the channels share no boundary.
+pub fn Bundle.nearest_cut(self, target: Fraction) -> Fraction? {
+  claim if result is some(cut) { @has_boundary_at(cut.value()) }
+  claim every time: Ratio {
+    if @has_boundary_at(time) {
+      result is some(cut) and not time.is_nearer(cut.value(), target.value())
+    }
+  }
+
+  if @channels.is_empty() { return target }
+  var cuts = Cuts.of(@channels.value_at(0))
+  for index in 1..@channels.size {
+    invariant every time: Ratio {
+      cuts.has(time) == every done in 0..index { @channels.value_at(done).has_boundary_at(time) }
+    }
+
+    cuts.narrow(@channels.value_at(index))
+  }
+
+  cuts.nearest(target)
 }
 
 // Cuts the bundle in two: the samples that were taken before `time`, and the rest. Both halves have
@@ -171,6 +197,10 @@ pub fn Bundle.mismatches(self, later: Bundle<Sample>) -> Map<Text, Mismatch> {
   }
 
   found
+}
+
+pub spec fn Bundle.has_boundary_at(self, time: Ratio) -> Bool {
+  every _, channel in @channels { channel.has_boundary_at(time) }
 }
 
 // Whether `before` and `after` have just this bundle's channels, each of them cut at `time`.

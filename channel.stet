@@ -1,6 +1,6 @@
 // One sequence of evenly spaced samples. Only a Bundle can make or change one.
 import big { Integer }
-import ./exact { Whole }
+import ./exact { Ratio, Whole }
 import ./fraction { Fraction }
 import ./span { Span }
 import ./timing { Timing }
@@ -177,6 +177,14 @@ spec fn Channel.is_missing(self, position: Whole, span: Span) -> Bool {
   position.number >= 0
     and @timing.is_during(position.number, span)
     and not (@first <= position.number < @first + @samples.size)
+}
+
+// Whether one of the samples that are held, or else the next one, is at exactly this time.
+pub spec fn Channel.has_boundary_at(self, time: Ratio) -> Bool {
+  any position: Whole {
+    @first <= position.number <= @first + @samples.size
+      and @timing.exact_time(position.number).equals(time)
+  }
 }
 
 // Whether `before` and `after` are the halves of this channel at `time`: each sample is in just one

@@ -22,7 +22,34 @@ pub spec fn Ratio.equals(self, other: Ratio) -> Bool { @top * other.bottom == ot
 
 pub spec fn Ratio.is_below(self, other: Ratio) -> Bool { @top * other.bottom < other.top * @bottom }
 
+pub spec fn Ratio.distance_to(self, other: Ratio) -> Ratio {
+  if @is_below(other) { other.minus(self) } else { @minus(other) }
+}
+
+// Whether this is nearer than `other` to the target, or is as near and lower.
+pub spec fn Ratio.is_nearer(self, other: Ratio, target: Ratio) -> Bool {
+  @distance_to(target).is_below(other.distance_to(target))
+    or (@distance_to(target).equals(other.distance_to(target)) and @is_below(other))
+}
+
 internal proof fn Ratio.order_is_transitive(self, middle: Ratio, last: Ratio) {
   claim if @is_below(middle) and not last.is_below(middle) { @is_below(last) }
   claim if not middle.is_below(self) and middle.is_below(last) { @is_below(last) }
+}
+
+internal proof fn Ratio.equals_compare_alike(self, same: Ratio, other: Ratio) {
+  require @equals(same)
+  claim @equals(other) == same.equals(other)
+  claim @is_below(other) == same.is_below(other)
+  claim other.is_below(self) == other.is_below(same)
+}
+
+internal proof fn Ratio.equals_are_equally_near(self, same: Ratio, other: Ratio, target: Ratio) {
+  require @equals(same)
+  claim @is_nearer(other, target) == same.is_nearer(other, target)
+  claim other.is_nearer(self, target) == other.is_nearer(same, target)
+
+  @equals_compare_alike(same, other)
+  @equals_compare_alike(same, target)
+  @distance_to(target).equals_compare_alike(same.distance_to(target), other.distance_to(target))
 }

@@ -72,16 +72,23 @@ internal fn Timing.first_position_from(self, time: Fraction) -> Integer {
 }
 
 // The same as `position_at`, for a time that may be any distance away.
-internal fn Timing.wide_position_at(self, time: Fraction, rounding: Round) -> Integer {
+fn Timing.wide_position_at(self, time: Fraction, rounding: Round) -> Integer {
   spec position = @exact_position(time.value())
 
   claim big.is_rounded_quotient(result.value(), position.top, position.bottom, rounding)
 
-  // This is (time - start) * rate. It's only divided, so there's no need to reduce it.
+  (top, bottom) = @unrounded_position(time)
+  top.div_rounded(bottom, rounding) else panic("denominators are never 0")
+}
+
+// Returns (time - start) * rate as a numerator and a denominator, which callers don't need reduced.
+internal fn Timing.unrounded_position(self, time: Fraction) -> (Integer, Integer) {
+  spec position = @exact_position(time.value())
+
+  claim result.0.value() == position.top and result.1.value() == position.bottom
+
   elapsed = time.numerator.mul(@start.denominator).sub(@start.numerator.mul(time.denominator))
-  denominator = time.denominator.mul(@start.denominator).mul(@rate.denominator)
-  elapsed.mul(@rate.numerator).div_rounded(denominator, rounding)
-    else panic("denominators are never 0")
+  (elapsed.mul(@rate.numerator), time.denominator.mul(@start.denominator).mul(@rate.denominator))
 }
 
 internal spec fn Timing.exact_position(self, time: Ratio) -> Ratio {
