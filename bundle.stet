@@ -151,6 +151,15 @@ pub fn Bundle.trim(edit self, span: Span) {
   for _, edit channel in @channels { channel.trim(span) }
 }
 
+// Makes every sample `delay` seconds later, or earlier if that's negative. Positions don't change.
+// Use it to bring a clip up to the end of another before joining them.
+pub fn Bundle.shift(edit self, delay: Fraction) {
+  claim @has_names_of(old self)
+    and every name, channel in @channels { channel.is_shift_of((old self).channels[name], delay) }
+
+  for _, edit channel in @channels { channel.shift(delay) }
+}
+
 // Adds the samples of a bundle that carries on where this one ends, matching channels by name. They
 // keep their times, and are numbered on from this bundle's. If any channel doesn't line up, nothing
 // changes, and the failure has what `mismatches` returns.

@@ -117,6 +117,12 @@ internal fn Channel.trim(edit self, span: Span) {
   @first += from
 }
 
+internal fn Channel.shift(edit self, delay: Fraction) {
+  claim @is_shift_of(old self, delay)
+
+  @timing.shift(delay)
+}
+
 // Returns why `later` doesn't carry on exactly where this channel ends, or none if it does.
 internal fn Channel.mismatch(self, later: Channel<Sample>) -> Mismatch? {
   claim (result is none) == @lines_up_with(later)
@@ -218,6 +224,11 @@ pub spec fn Channel.is_slice_of(self, whole: Channel<Sample>, span: Span) -> Boo
     and every i in 0..whole.samples.size {
       (from <= i < to) == whole.timing.is_during(whole.first + i, span)
     }
+}
+
+pub spec fn Channel.is_shift_of(self, original: Channel<Sample>, delay: Fraction) -> Bool {
+  @timing.is_shift_of(original.timing, delay)
+    and identical(self, Channel { ..original, timing: @timing })
 }
 
 // Whether `later` has the same rate, and begins just when this channel's next sample is due.

@@ -64,6 +64,19 @@ pub fn Timing.position_at(self, time: Fraction, rounding: Round) -> Int? {
   @wide_position_at(time, rounding).to_int()
 }
 
+internal fn Timing.shift(edit self, delay: Fraction) {
+  claim @is_shift_of(old self, delay)
+
+  @start = @start.add(delay)
+}
+
+// Whether every sample is exactly `delay` later than in the original.
+pub spec fn Timing.is_shift_of(self, original: Timing, delay: Fraction) -> Bool {
+  every position: Int {
+    @exact_time(position).equals(original.exact_time(position).plus(delay.value()))
+  }
+}
+
 // Returns the position that divides the samples before `time` from the rest.
 internal fn Timing.first_position_from(self, time: Fraction) -> Integer {
   claim @is_before(result.value() - 1, time) and not @is_before(result.value(), time)

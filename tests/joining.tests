@@ -1,5 +1,5 @@
 import multirate { Bundle, Fraction, Misaligned }
-import ./helpers { Plan, Plans, Tick, is_on_time, record, recording, samples_of, seconds }
+import ./helpers { Plan, Plans, Tick, is_on_time, numbers, record, recording, samples_of, seconds }
 
 test "pieces rejoin into the original, wherever they were cut" (plans: Plans, cuts: List<Tick>) {
   var rest = record(plans)
@@ -63,4 +63,35 @@ test "recording can go on after the halves are rejoined" {
   joined.join(after)
   joined.push("0", 15)
   expect samples_of(joined) == [[0, 5, 10, 15]] and is_on_time(joined)
+}
+
+fn without(from: Fraction, to: Fraction) -> Bundle<Int> {
+  var rest = recording()
+  var edited = rest.take_before(from)
+  _ = rest.take_before(to)
+  rest.shift(from.sub(to))
+  edited.join(rest)
+  edited
+}
+
+test "the part between two shared cuts can be taken out" {
+  edited = without(Fraction(4, 5), Fraction(7, 5))
+  expect samples_of(edited)
+    == [numbers(0, 20) + numbers(35, 50), numbers(0, 79) + numbers(139, 200), [0, 1, 2, 5, 6]]
+}
+
+test "taking out whole frames isn't enough if a slower channel would slip" {
+  expect without(Fraction(4, 5), Fraction(6, 5)) fails Misaligned {
+    channels: Map.of_pairs([("sensor", :gap(Fraction(1, 5)))]),
+  }
+}
+
+test "a shift moves every sample by the same time" (plans: Plans, cut: Tick, delay: Tick) {
+  var bundle = record(plans).split_at(seconds(cut)).1
+  bundle.shift(seconds(delay))
+  for _, channel in bundle.channels {
+    for i, tick in channel.samples {
+      expect channel.timing.time_of(channel.first + i) == seconds(tick + delay)
+    }
+  }
 }
