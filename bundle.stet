@@ -44,6 +44,15 @@ pub fn Bundle.declare(edit self, name: Str, take rate: Fraction, take start: Fra
     fails DuplicateChannel | InvalidRate {
   claim fails == ((old @channels).has(name) or old rate.value().top <= 0)
   claim if fails { identical(self, old self) }
+  claim @differs_only_in(name, old self)
+  claim if succeeds {
+    @channels.get(name) is some(added)
+      and added.timing.rate == old rate
+      and added.timing.start == old start
+      and added.first == 0
+      and added.samples.is_empty()
+      and not added.is_cut_short
+  }
 
   if @channels.has(name) { fail DuplicateChannel { name } }
   @channels[name] = Channel.new(Timing(rate, start))
@@ -55,6 +64,9 @@ pub fn Bundle.channel(self, name: Str) -> read Channel<Sample> fails UnknownChan
 
 // Adds a channel's next sample.
 pub fn Bundle.push(edit self, name: Str, take sample: Sample) fails UnknownChannel | CutShort {
+  claim succeeds == (old self).accepts_samples(name)
+  claim if succeeds { @extends(old self, name, [old sample]) } else { identical(self, old self) }
+
   edit channel = @channels.get(name) else fail UnknownChannel { name }
   if channel.is_cut_short { fail CutShort { name } }
   channel.push(sample)
@@ -63,6 +75,9 @@ pub fn Bundle.push(edit self, name: Str, take sample: Sample) fails UnknownChann
 // Adds a channel's next samples. Channels needn't keep pace with each other.
 pub fn Bundle.append(edit self, name: Str, take samples: List<Sample>)
     fails UnknownChannel | CutShort {
+  claim succeeds == (old self).accepts_samples(name)
+  claim if succeeds { @extends(old self, name, old samples) } else { identical(self, old self) }
+
   edit channel = @channels.get(name) else fail UnknownChannel { name }
   if channel.is_cut_short { fail CutShort { name } }
   channel.append(samples)
@@ -133,6 +148,9 @@ pub fn Bundle.slice<Sample: Owned + Copy>(self, span: Span) -> Bundle<Sample> {
 // frames".
 pub fn Bundle.slice_by<Sample: Owned + Copy>(self, name: Str, from: Int, to: Int) -> Bundle<Sample>
     fails UnknownChannel | BackwardSpan {
+  claim succeeds == (@channels.has(name) and from <= to)
+  claim if succeeds { result.is_slice_of(self, @span_of(name, from, to)) }
+
   @slice(@span_of(name, from, to))
 }
 
@@ -140,8 +158,22 @@ pub fn Bundle.slice_by<Sample: Owned + Copy>(self, name: Str, from: Int, to: Int
 // be here.
 pub fn Bundle.span_of(self, name: Str, from: Int, to: Int) -> Span
     fails UnknownChannel | BackwardSpan {
+  claim succeeds == (@channels.has(name) and from <= to)
+  claim if succeeds {
+    result.start.value().equals(@channels[name].timing.exact_time(from))
+      and result.end.value().equals(@channels[name].timing.exact_time(to))
+  }
+
   timing = @channel(name).timing
-  Span(timing.time_of(from), timing.time_of(to))
+  start = timing.time_of(from)
+  end = timing.time_of(to)
+  proof {
+    start.value().equals_compare_alike(timing.exact_time(from), end.value())
+    end.value().equals_compare_alike(timing.exact_time(to), timing.exact_time(from))
+    prove timing.exact_time(to).is_below(timing.exact_time(from)) == (to < from)
+  }
+
+  Span(start, end)
 }
 
 // Keeps only what `slice` would return, without copying it.
@@ -206,6 +238,27 @@ pub fn Bundle.mismatches(self, later: Bundle<Sample>) -> Map<Text, Mismatch> {
   }
 
   found
+}
+
+pub spec fn Bundle.accepts_samples(self, name: Str) -> Bool {
+  @channels.get(name) is some(channel) and not channel.is_cut_short
+}
+
+// Whether this is the original with more samples at the end of one channel.
+pub spec fn Bundle.extends(self, original: Bundle<Sample>, name: Str, more: [Sample]) -> Bool {
+  @differs_only_in(name, original)
+    and @channels.get(name) is some(channel)
+    and original.channels.get(name) is some(before)
+    and identical(channel.samples, before.samples + more)
+    and channel.timing == before.timing
+    and channel.first == before.first
+    and channel.is_cut_short == before.is_cut_short
+}
+
+pub spec fn Bundle.differs_only_in(self, name: Str, other: Bundle<Sample>) -> Bool {
+  every key: Text {
+    key == name or identical(@channels.get(key), other.channels.get(key))
+  }
 }
 
 pub spec fn Bundle.has_boundary_at(self, time: Ratio) -> Bool {

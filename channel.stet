@@ -54,6 +54,9 @@ pub fn Channel.end_time(self) -> Fraction { @timing.time_of(@end()) }
 
 // Returns the sample at a position, or none if it hasn't arrived or was cut away.
 pub fn Channel.get(self, position: Int) -> read Sample? {
+  claim (result is not none) == (@first <= position < @first + @samples.size)
+  claim if result is some(sample) { identical(sample, @samples[position - @first]) }
+
   if position < @first { none } else { @samples.get(position - @first) }
 }
 
