@@ -126,6 +126,8 @@ pub fn Bundle.split_at(take self, time: Fraction) -> (Bundle<Sample>, Bundle<Sam
 
 // Removes the first half that `split_at` would give, and returns it. Recording can go on, and if a
 // sample from before `time` arrives late, it stays here with its proper time.
+//
+// This moves the samples that remain, so use `slice` to divide a long recording into many pieces.
 pub fn Bundle.take_before(edit self, time: Fraction) -> Bundle<Sample> {
   claim (old self).splits_into(result, self, time)
 
@@ -176,7 +178,8 @@ pub fn Bundle.span_of(self, name: Str, from: Int, to: Int) -> Span
   Span(start, end)
 }
 
-// Keeps only what `slice` would return, without copying it.
+// Keeps only what `slice` would return, without copying it. A channel that loses its latest samples
+// accepts no more, so use `take_before` to drop just the old part of a live recording.
 pub fn Bundle.trim(edit self, span: Span) {
   claim @is_slice_of(old self, span)
 
