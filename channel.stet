@@ -155,9 +155,7 @@ fn Channel.indexes_during(self, span: Span) -> (Int, Int) {
     (result.0 <= i < result.1) == @timing.is_during(@first + i, span)
   }
 
-  to = @count_before(span.end)
-  proof @timing.before_start_is_before_end(@first + to, span)
-  (@count_before(span.start), to)
+  (@count_before(span.start), @count_before(span.end))
 }
 
 // Returns how many of the samples that are held were taken before `time`.

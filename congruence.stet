@@ -83,12 +83,6 @@ fn extended_gcd(a: Integer, modulus: Integer) -> (Integer, Integer) {
     spec to_modulus = (to_modulus.0 * quotient.value() + to_modulus.1, to_modulus.0)
   }
 
-  proof {
-    divides_its_multiples(gcd.value(), to_a.0)
-    divides_its_multiples(gcd.value(), to_modulus.0)
-    divides_its_multiples(modulus.value(), wraps.0)
-  }
-
   (gcd, factor)
 }
 
@@ -101,20 +95,9 @@ internal fn divide(dividend: Integer, divisor: Integer) -> big.Division {
   dividend.div_rem_floor(divisor) else panic("the divisor is positive")
 }
 
-internal proof fn divides_its_multiples(divisor: Int, factor: Int) {
-  require divisor > 0
-  claim divides(divisor, factor * divisor) and factor * divisor / divisor == factor
-}
-
 proof fn common_divisor_divides_base(base: Int, step: Int, modulus: Int, common: Int, n: Int) {
   require divides(common, step), divides(common, modulus)
   claim if divides(modulus, base + n * step) { divides(common, base) }
-
-  if divides(modulus, base + n * step) {
-    factor = (base + n * step) / modulus * (modulus / common) - n * (step / common)
-    prove base == factor * common
-    divides_its_multiples(common, factor)
-  }
 }
 
 // Here `base` and `stride` are the congruence's base and modulus, divided by `gcd`.
@@ -131,19 +114,9 @@ proof fn solutions_are_a_residue(
 
   unit = step / gcd
   wraps = (inverse * step - gcd) / (stride * gcd)
-  prove step == unit * gcd
   prove inverse * unit - 1 == wraps * stride
   if divides(stride * gcd, base * gcd + n * step) {
     quotient = (base * gcd + n * step) / (stride * gcd)
     prove base + n * unit == quotient * stride
-    prove n + base * inverse == (inverse * quotient - n * wraps) * stride
-    divides_its_multiples(stride, inverse * quotient - n * wraps)
-  }
-
-  if divides(stride, n + base * inverse) {
-    quotient = (n + base * inverse) / stride
-    prove base + n * unit == (quotient * unit - base * wraps) * stride
-    prove base * gcd + n * step == (quotient * unit - base * wraps) * (stride * gcd)
-    divides_its_multiples(stride * gcd, quotient * unit - base * wraps)
   }
 }

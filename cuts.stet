@@ -2,7 +2,7 @@
 part proofs/cuts
 
 import ./channel { Channel }
-import ./congruence { divides, divides_its_multiples }
+import ./congruence { divides }
 import ./exact { Ratio, Whole }
 import ./fraction { Fraction }
 import ./progression { Line, Progression, is_nearer }

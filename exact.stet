@@ -32,11 +32,6 @@ pub spec fn Ratio.is_nearer(self, other: Ratio, target: Ratio) -> Bool {
     or (@distance_to(target).equals(other.distance_to(target)) and @is_below(other))
 }
 
-internal proof fn Ratio.order_is_transitive(self, middle: Ratio, last: Ratio) {
-  claim if @is_below(middle) and not last.is_below(middle) { @is_below(last) }
-  claim if not middle.is_below(self) and middle.is_below(last) { @is_below(last) }
-}
-
 internal proof fn Ratio.equals_compare_alike(self, same: Ratio, other: Ratio) {
   require @equals(same)
   claim @equals(other) == same.equals(other)
@@ -49,7 +44,5 @@ internal proof fn Ratio.equals_are_equally_near(self, same: Ratio, other: Ratio,
   claim @is_nearer(other, target) == same.is_nearer(other, target)
   claim other.is_nearer(self, target) == other.is_nearer(same, target)
 
-  @equals_compare_alike(same, other)
-  @equals_compare_alike(same, target)
   @distance_to(target).equals_compare_alike(same.distance_to(target), other.distance_to(target))
 }

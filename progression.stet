@@ -1,7 +1,7 @@
 // Evenly spaced integers, which can be filtered and searched without visiting them. The search for
 // a cut starts with all of one channel's positions, and keeps those that suit each other channel.
 import big { Integer }
-import ./congruence { Residue, divide, divides, divides_its_multiples, solve }
+import ./congruence { Residue, divide, divides, solve }
 import ./exact { Whole }
 
 // The function from n to (base + n * step) / divisor.
@@ -43,10 +43,6 @@ internal fn Progression.keep_between(edit self, line: Line, low: Int, high: Int)
   most = divide(line.divisor.mul_int(high).sub(line.base), line.step).quotient
   prove every n: Whole {
     (least.value() <= n.number) == (low * divisor <= line.top(n.number))
-  }
-
-  prove every n: Whole {
-    (n.number <= most.value()) == (line.top(n.number) <= high * divisor)
   }
 
   if least.compare(@low) > 0 { @low = least }
@@ -157,7 +153,6 @@ fn Progression.last_up_to(self, limit: Integer) -> Integer? {
 
   end = if limit.compare(@high) < 0 { limit } else { @high }
   division = divide(end.sub(@residue.offset), @residue.stride)
-  proof divides_its_multiples(@residue.stride.value(), division.quotient.value())
   last = end.sub(division.remainder)
   if last.compare(@low) >= 0 { last } else { none }
 }
@@ -172,7 +167,6 @@ fn Progression.first_from(self, limit: Integer) -> Integer? {
 
   start = if limit.compare(@low) > 0 { limit } else { @low }
   division = divide(@residue.offset.sub(start), @residue.stride)
-  proof divides_its_multiples(@residue.stride.value(), -division.quotient.value())
   first = start.add(division.remainder)
   if first.compare(@high) <= 0 { first } else { none }
 }
@@ -181,17 +175,4 @@ proof fn product_divides(n: Int, stride: Int, index: Int, period: Int) {
   require stride > 0, period > 0
   claim divides(period * stride, n - index * stride)
     == (divides(stride, n) and divides(period, n / stride - index))
-
-  if divides(period * stride, n - index * stride) {
-    quotient = (n - index * stride) / (period * stride)
-    prove n == (quotient * period + index) * stride
-    divides_its_multiples(stride, quotient * period + index)
-    divides_its_multiples(period, quotient)
-  }
-
-  if divides(stride, n) and divides(period, n / stride - index) {
-    quotient = (n / stride - index) / period
-    prove n - index * stride == quotient * (period * stride)
-    divides_its_multiples(period * stride, quotient)
-  }
 }

@@ -113,9 +113,3 @@ internal proof fn Timing.samples_are_in_order(self, earlier: Int, later: Int, ti
 
   claim if earlier <= later and @is_before(later, time) { @is_before(earlier, time) }
 }
-
-internal proof fn Timing.before_start_is_before_end(self, position: Int, span: Span) {
-  claim if @is_before(position, span.start) { @is_before(position, span.end) }
-
-  @exact_time(position).order_is_transitive(span.start.value(), span.end.value())
-}

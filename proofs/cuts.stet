@@ -10,13 +10,7 @@ proof fn boundaries_are_whole_positions<Sample: Owned>(channel: Channel<Sample>,
       and position.top <= (channel.first + channel.samples.size) * position.bottom)
 
   prove every n: Whole {
-    channel.timing.exact_time(n.number).equals(time) == (position.top == n.number * position.bottom)
-  }
-
-  prove every n: Whole {
     if position.top == n.number * position.bottom { divides(position.bottom, position.top) }
-  } by {
-    divides_its_multiples(position.bottom, n.number)
   }
 
   whole = Whole { number: position.top / position.bottom }
@@ -31,13 +25,6 @@ proof fn equal_times_share_boundaries<Sample: Owned>(channel: Channel<Sample>) {
       if time.equals(same) {
         channel.has_boundary_at(time) == channel.has_boundary_at(same)
       }
-    }
-  } by {
-    prove every n: Whole {
-      time.equals(channel.timing.exact_time(n.number))
-        == same.equals(channel.timing.exact_time(n.number))
-    } by {
-      time.equals_compare_alike(same, channel.timing.exact_time(n.number))
     }
   }
 }
