@@ -215,13 +215,15 @@ pub spec fn Channel.splits_into(
 }
 
 // Whether this channel has just those of `whole`'s samples that were taken during the span, with
-// the positions and the times that they had.
+// the positions and the times that they had, and is cut short if this cut or an earlier one took
+// its end.
 pub spec fn Channel.is_slice_of(self, whole: Channel<Sample>, span: Span) -> Bool {
   from = @first - whole.first
   to = from + @samples.size
   @timing == whole.timing
     and 0 <= from <= to <= whole.samples.size
     and identical(@samples, whole.samples[from..to])
+    and @is_cut_short == (whole.is_cut_short or to < whole.samples.size)
     and every i in 0..whole.samples.size {
       (from <= i < to) == whole.timing.is_during(whole.first + i, span)
     }

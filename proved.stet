@@ -2,6 +2,7 @@
 import ./bundle { Bundle }
 import ./channel { Channel }
 import ./fraction { Fraction }
+import ./span { Span }
 
 pub fn split_and_rejoin(original: Bundle<Int>, time: Fraction) -> Bundle<Int> {
   claim succeeds and result == original
@@ -27,3 +28,37 @@ pub proof fn joining_moves_no_sample(
   claim joined.timing.exact_time(joined.first + index)
     .equals(later.timing.exact_time(later.first + i))
 }
+
+pub type Cut = first_half(Fraction) | second_half(Fraction) | slice(Span) | trim(Span)
+
+// However a recording has been cut, a new sample never gets the time of one that was cut away. It's
+// accepted only if the uncut recording would have accepted it, at that same position and time.
+pub fn cut_and_push(original: Bundle<Int>, cuts: [Cut], name: Str, sample: Int) -> Bundle<Int> {
+  claim if succeeds {
+    original.accepts_samples(name)
+      and result.channels[name].timing == original.channels[name].timing
+      and result.channels[name].samples.last() == sample
+      and end_of(result.channels[name]) == end_of(original.channels[name]) + 1
+  }
+
+  var piece = copy original
+  for cut in cuts {
+    invariant if piece.accepts_samples(name) {
+      original.accepts_samples(name)
+        and piece.channels[name].timing == original.channels[name].timing
+        and end_of(piece.channels[name]) == end_of(original.channels[name])
+    }
+
+    match cut {
+      :first_half(time) => piece = piece.split_at(time).0
+      :second_half(time) => piece = piece.split_at(time).1
+      :slice(span) => piece = piece.slice(span)
+      :trim(span) => piece.trim(span)
+    }
+  }
+
+  piece.push(name, sample)
+  piece
+}
+
+spec fn end_of(channel: Channel<Int>) -> Int { channel.first + channel.samples.size }

@@ -55,3 +55,18 @@ test "a trim only stops the channels that it took the end from" {
   expect bundle.channel("video").get(50) == 50
   expect bundle.push("audio", 200) fails CutShort { name: "audio" }
 }
+
+test "a channel that has lost its end stays closed through a later cut that takes nothing" {
+  var half = recording().split_at(Fraction(1)).0
+  everything = Span(Fraction(0), Fraction(2))
+  match each("trim", "slice", "first half", "second half") {
+    "trim" => half.trim(everything)
+    "slice" => half = half.slice(everything)
+    "first half" => half = half.split_at(everything.end).0
+    else => half = half.split_at(everything.start).1
+  }
+
+  expect half.push("video", 50) fails CutShort { name: "video" }
+  expect half.append("video", [50]) fails CutShort { name: "video" }
+  expect half.channel("video").samples == numbers(0, 25)
+}
