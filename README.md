@@ -65,7 +65,7 @@ Slicing takes time in proportion to the slice, and `trim` and `take_before` in p
 
 - Declaring adds an empty channel with the timing that you gave. Appending adds your samples to the end of that channel alone. A refused call of either changes nothing.
 - A cut at any time puts every sample in exactly one half, on its own side of the cut, with the position and time that it had. Joining the halves is never refused, and restores the original.
-- A slice or a trim has just the held samples of its span, with the positions and times that they had.
+- A slice or a trim has just the held samples of its span, with the positions and times that they had. Slices of neighboring spans always join, even empty ones, and give the slice of both spans.
 - A split, slice or trim leaves a channel cut short exactly when it took the channel's last sample, or the channel was cut short already. So after any series of them, a new sample is either refused or gets the time that it would have had in the uncut recording.
 - `time_of(n)` is exactly `start + n / rate`, and a shift moves every sample by exactly its delay.
 - A span is called complete exactly when every channel holds every sample that's due in it.
@@ -74,4 +74,4 @@ Slicing takes time in proportion to the slice, and `trim` and `take_before` in p
 
 The proofs are checked for bundles of Int, and cover calls that return. They don't rule out a panic. Reducing a fraction relies on a library's gcd, and is checked on every call to leave no remainder. `Fraction(n, 0)` panics, so use `Fraction.of` or `Fraction.parse` for numbers from outside.
 
-These are only tested: the reason and size that are reported for a mismatch; that neighboring slices join; that fractions are in lowest terms, which their `==` relies on; their division, negation, parsing and printing; and when `position_at` returns none, or rounds other than by `:floor` or `:ceiling`. The tests also compare bundles with a model that counts whole ticks, and stream an hour of video and sound through 3,600 cuts.
+These are only tested: the reason and size that are reported for a mismatch; that fractions are in lowest terms, which their `==` relies on; their division, negation, parsing and printing; and when `position_at` returns none, or rounds other than by `:floor` or `:ceiling`. The tests also compare bundles with a model that counts whole ticks, and stream an hour of video and sound through 3,600 cuts.

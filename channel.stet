@@ -152,7 +152,8 @@ internal fn Channel.join(edit self, take later: Channel<Sample>) {
 fn Channel.indexes_during(self, span: Span) -> (Int, Int) {
   claim 0 <= result.0 <= result.1 <= @samples.size
   claim every i in 0..@samples.size {
-    (result.0 <= i < result.1) == @timing.is_during(@first + i, span)
+    (i < result.0) == @timing.is_before(@first + i, span.start)
+      and (i < result.1) == @timing.is_before(@first + i, span.end)
   }
 
   (@count_before(span.start), @count_before(span.end))
@@ -216,7 +217,7 @@ pub spec fn Channel.splits_into(
 
 // Whether this channel has just those of `whole`'s samples that were taken during the span, with
 // the positions and the times that they had, and is cut short if this cut or an earlier one took
-// its end.
+// its end. Even an empty slice has its place, between the samples before the span and those after.
 pub spec fn Channel.is_slice_of(self, whole: Channel<Sample>, span: Span) -> Bool {
   from = @first - whole.first
   to = from + @samples.size
@@ -226,6 +227,8 @@ pub spec fn Channel.is_slice_of(self, whole: Channel<Sample>, span: Span) -> Boo
     and @is_cut_short == (whole.is_cut_short or to < whole.samples.size)
     and every i in 0..whole.samples.size {
       (from <= i < to) == whole.timing.is_during(whole.first + i, span)
+        and (i < from) == whole.timing.is_before(whole.first + i, span.start)
+        and (i < to) == whole.timing.is_before(whole.first + i, span.end)
     }
 }
 

@@ -13,6 +13,16 @@ pub fn split_and_rejoin(original: Bundle<Int>, time: Fraction) -> Bundle<Int> {
   joined
 }
 
+// Slices of neighboring spans always join, and give the slice of both spans together.
+pub fn slice_and_rejoin(whole: Bundle<Int>, left: Span, right: Span, both: Span) -> Bundle<Int> {
+  require both.start == left.start, left.end == right.start, right.end == both.end
+  claim succeeds and result.is_slice_of(whole, both)
+
+  var joined = whole.slice(left)
+  joined.join(whole.slice(right))
+  joined
+}
+
 pub proof fn joining_moves_no_sample(
   earlier: Channel<Int>,
   later: Channel<Int>,
