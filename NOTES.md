@@ -10,12 +10,13 @@
 3. Sample n is at exactly start + n / rate, however long the recording is and however often it has been sliced, trimmed or joined.
 4. A span is called complete only when every channel has all of its samples for it.
 5. The nearest cut is on a sample boundary in every channel, and no other such cut is nearer.
-6. A join never moves a sample in time. If a channel wouldn't line up, I'm told about every such channel, and nothing changes.
+6. A join never moves a sample in time. If a channel wouldn't line up, I'm told about every such channel, with the true reason and its exact size, and nothing changes.
 7. A channel whose end was cut off refuses new samples, however often it's cut again, until a join continues it.
 
 ## Other rules
 - A channel name is declared once, a rate is above 0, and a span doesn't run backward. Anything else is refused. Times may be negative.
 - Slices and halves keep every channel, even one that's left empty. An empty channel still has to line up in a join, by the time of its next sample.
+- A channel has one reason in a report. If its rates differ, any gap or overlap isn't reported.
 - A sample that arrives after `take_before` has passed its time stays in the remaining bundle, with its proper time.
 - A join numbers the later bundle's samples on from the earlier one's, and keeps the earlier one's order of channels.
 - In a bundle with no channels, every span is complete and every time is a cut.

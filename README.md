@@ -71,7 +71,8 @@ Slicing takes time in proportion to the slice, and `trim` and `take_before` in p
 - A span is called complete exactly when every channel holds every sample that's due in it.
 - The nearest cut is on a boundary in every channel, and no such cut is nearer. One is found whenever one exists.
 - A join succeeds exactly when every channel lines up, and then moves no sample in time. Otherwise it changes nothing, and names just the channels that don't.
+- Each reported reason is true, with the two rates or the exact size of the gap or overlap. Shifting the later bundle by that size lines the channel up.
 
 The proofs are checked for bundles of Int, and cover calls that return. They don't rule out a panic. Reducing a fraction relies on a library's gcd, and is checked on every call to leave no remainder. `Fraction(n, 0)` panics, so use `Fraction.of` or `Fraction.parse` for numbers from outside.
 
-These are only tested: the reason and size that are reported for a mismatch; that fractions are in lowest terms, which their `==` relies on; their division, negation, parsing and printing; and when `position_at` returns none, or rounds other than by `:floor` or `:ceiling`. The tests also compare bundles with a model that counts whole ticks, and stream an hour of video and sound through 3,600 cuts.
+These are only tested: that fractions are in lowest terms, which their `==` relies on; their division, negation, parsing and printing; and when `position_at` returns none, or rounds other than by `:floor` or `:ceiling`. The tests also compare bundles with a model that counts whole ticks, and stream an hour of video and sound through 3,600 cuts.

@@ -218,12 +218,15 @@ pub fn Bundle.join(edit self, take later: Bundle<Sample>) fails Misaligned {
 // Returns every channel that would stop `join`, with the reason.
 pub fn Bundle.mismatches(self, later: Bundle<Sample>) -> Map<Text, Mismatch> {
   claim every name: Text { result.has(name) == @is_mismatched(later, name) }
+  claim every name, reason in result { @differs_by(later, name, reason) }
 
   var found = Map<Text, Mismatch>()
   for name, channel in @channels {
     invariant every key: Text {
       found.has(key) == (@channels.has(key) and not _rest.has(key) and @is_mismatched(later, key))
     }
+
+    invariant every key, reason in found { @differs_by(later, key, reason) }
 
     if later.channels.get(name) is some(next) {
       if channel.mismatch(next) is some(mismatch) { found[name] = mismatch }
@@ -236,6 +239,8 @@ pub fn Bundle.mismatches(self, later: Bundle<Sample>) -> Map<Text, Mismatch> {
     invariant every key: Text {
       found.has(key) == ((@channels.has(key) or not _rest.has(key)) and @is_mismatched(later, key))
     }
+
+    invariant every key, reason in found { @differs_by(later, key, reason) }
 
     if not @channels.has(name) { found[name] = :only_in_later }
   }
@@ -295,6 +300,16 @@ pub spec fn Bundle.is_mismatched(self, later: Bundle<Sample>, name: Text) -> Boo
     not @channels[name].lines_up_with(later.channels[name])
   } else {
     @channels.has(name) or later.channels.has(name)
+  }
+}
+
+// Whether this is the true reason that the named channel doesn't line up.
+pub spec fn Bundle.differs_by(self, later: Bundle<Sample>, name: Text, reason: Mismatch) -> Bool {
+  match (@channels.get(name), later.channels.get(name)) {
+    (some(channel), some(next)) => channel.differs_by(next, reason)
+    (some(_), none) => reason is :only_in_earlier
+    (none, some(_)) => reason is :only_in_later
+    (none, none) => false
   }
 }
 

@@ -129,6 +129,7 @@ internal fn Channel.shift(edit self, delay: Fraction) {
 // Returns why `later` doesn't carry on exactly where this channel ends, or none if it does.
 internal fn Channel.mismatch(self, later: Channel<Sample>) -> Mismatch? {
   claim (result is none) == @lines_up_with(later)
+  claim if result is some(reason) { @differs_by(later, reason) }
 
   if not @timing.rate.sub(later.timing.rate).numerator.is_zero() {
     return :different_rates(@timing.rate, later.timing.rate)
@@ -136,6 +137,13 @@ internal fn Channel.mismatch(self, later: Channel<Sample>) -> Mismatch? {
 
   end = @end_time()
   next = later.start_time()
+  spec exact_end = @timing.exact_time(@first + @samples.size)
+  spec exact_next = later.timing.exact_time(later.first)
+  proof {
+    end.value().equals_differ_alike(exact_end, next.value(), exact_next)
+    next.value().equals_differ_alike(exact_next, end.value(), exact_end)
+  }
+
   if end.is_below(next) { return :gap(next.sub(end)) }
   if next.is_below(end) { return :overlap(end.sub(next)) }
   none
@@ -241,6 +249,23 @@ pub spec fn Channel.is_shift_of(self, original: Channel<Sample>, delay: Fraction
 pub spec fn Channel.lines_up_with(self, later: Channel<Sample>) -> Bool {
   @timing.rate.value().equals(later.timing.rate.value())
     and @timing.exact_time(@first + @samples.size).equals(later.timing.exact_time(later.first))
+}
+
+// Whether this is the true reason that `later` doesn't line up, with its exact size. A difference
+// in rates comes first, since no shift would mend that.
+pub spec fn Channel.differs_by(self, later: Channel<Sample>, reason: Mismatch) -> Bool {
+  has_same_rate = @timing.rate.value().equals(later.timing.rate.value())
+  end = @timing.exact_time(@first + @samples.size)
+  next = later.timing.exact_time(later.first)
+  match reason {
+    :only_in_earlier | :only_in_later => false
+    :different_rates(from, to) =>
+      not has_same_rate and from == @timing.rate and to == later.timing.rate
+    :gap(length) =>
+      has_same_rate and length.value().top > 0 and length.value().equals(next.minus(end))
+    :overlap(length) =>
+      has_same_rate and length.value().top > 0 and length.value().equals(end.minus(next))
+  }
 }
 
 pub spec fn Channel.is_join_of(self, earlier: Channel<Sample>, later: Channel<Sample>) -> Bool {

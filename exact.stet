@@ -46,3 +46,20 @@ internal proof fn Ratio.equals_are_equally_near(self, same: Ratio, other: Ratio,
 
   @distance_to(target).equals_compare_alike(same.distance_to(target), other.distance_to(target))
 }
+
+// Two times compare and subtract alike, however each of them is written.
+internal proof fn Ratio.equals_differ_alike(self, same: Ratio, other: Ratio, same_other: Ratio) {
+  require @equals(same), other.equals(same_other)
+  claim @equals(other) == same.equals(same_other)
+  claim @is_below(other) == same.is_below(same_other)
+  claim every length: Ratio {
+    if length.equals(@minus(other)) {
+      length.equals(same.minus(same_other)) and (length.top > 0) == other.is_below(self)
+    }
+  } by {
+    @minus(other).equals_compare_alike(same.minus(same_other), length)
+  }
+
+  @equals_compare_alike(same, other)
+  other.equals_compare_alike(same_other, same)
+}

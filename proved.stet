@@ -39,6 +39,48 @@ pub proof fn joining_moves_no_sample(
     .equals(later.timing.exact_time(later.first + i))
 }
 
+// A user can repair a recording by the report. If a channel has the same rate in both bundles, then
+// one shift by its reported gap or overlap lines it up.
+pub fn shift_as_reported(earlier: Bundle<Int>, later: Bundle<Int>, name: Text) -> Bundle<Int> {
+  require earlier.channels.has(name), later.channels.has(name)
+  require earlier.channels[name].timing.rate == later.channels[name].timing.rate
+  claim not earlier.is_mismatched(result, name)
+
+  delay = match earlier.mismatches(later).get(name) {
+    some(:gap(length)) => length.neg()
+    some(:overlap(length)) => length
+    else => return later
+  }
+
+  var repaired = copy later
+  repaired.shift(delay)
+  proof shifting_closes_the_distance(
+    earlier.channels[name],
+    later.channels[name],
+    repaired.channels[name],
+    delay,
+  )
+  repaired
+}
+
+proof fn shifting_closes_the_distance(
+  earlier: Channel<Int>,
+  later: Channel<Int>,
+  moved: Channel<Int>,
+  delay: Fraction,
+) {
+  spec end = earlier.timing.exact_time(end_of(earlier))
+  spec next = later.timing.exact_time(later.first)
+
+  require moved.is_shift_of(later, delay), delay.value().equals(end.minus(next))
+
+  claim end.equals(moved.timing.exact_time(moved.first))
+
+  prove moved.timing.exact_time(moved.first).equals(next.plus(delay.value()))
+  prove end.equals(next.plus(delay.value()))
+  end.equals_compare_alike(next.plus(delay.value()), moved.timing.exact_time(moved.first))
+}
+
 pub type Cut = first_half(Fraction) | second_half(Fraction) | slice(Span) | trim(Span)
 
 // However a recording has been cut, a new sample never gets the time of one that was cut away. It's
