@@ -12,6 +12,7 @@
 5. The nearest cut is on a sample boundary in every channel, and no other such cut is nearer.
 6. A join never moves a sample in time. If a channel wouldn't line up, I'm told about every such channel, with the true reason and its exact size, and nothing changes.
 7. A channel whose end was cut off refuses new samples, however often it's cut again, until a join continues it.
+8. A short piece of a long recording holds only its own samples' memory, however it was cut.
 
 ## Other rules
 - A channel name is declared once, a rate is above 0, and a span doesn't run backward. Anything else is refused. Times may be negative.

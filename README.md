@@ -75,4 +75,4 @@ Slicing takes time in proportion to the slice, and `trim` and `take_before` in p
 
 The proofs are checked for bundles of Int, and cover calls that return. They don't rule out a panic. Reducing a fraction relies on a library's gcd, and is checked on every call to leave no remainder. `Fraction(n, 0)` panics, so use `Fraction.of` or `Fraction.parse` for numbers from outside.
 
-These are only tested: that fractions are in lowest terms, which their `==` relies on; their division, negation, parsing and printing; and when `position_at` returns none, or rounds other than by `:floor` or `:ceiling`. The tests also compare bundles with a model that counts whole ticks, and stream an hour of video and sound through 3,600 cuts.
+These are only tested: that fractions are in lowest terms, which their `==` relies on; their division, negation, parsing and printing; and when `position_at` returns none, or rounds other than by `:floor` or `:ceiling`. The tests also compare bundles with a model that counts whole ticks, and stream an hour of video and sound through 3,600 cuts. A script measures that a short piece doesn't keep a long recording's memory.

@@ -1,0 +1,65 @@
+// Checks that a short piece of a long recording holds only its own samples' memory, however it was
+// cut. A list's spare room doesn't show in its value, so no claim or ordinary test can see this.
+import multirate { Bundle, Fraction, Span }
+import runtime
+import tasks
+
+const rate = 48_000
+const seconds = 700  // At a byte a sample, this is 34 MB.
+const piece_count = 12
+
+type Way = take_before | first_half | second_half | slice | trim
+
+fn long_recording() -> Bundle<u8> {
+  var recording = Bundle<u8>.new()
+  recording.declare("audio", Fraction(rate), Fraction(0))
+  recording.append("audio", List.filled(rate * seconds, u8(1)))
+  recording
+}
+
+fn one_second_of(take recording: Bundle<u8>, way: Way) -> Bundle<u8> {
+  middle = Span(Fraction(10), Fraction(11))
+  match way {
+    :take_before => recording.take_before(Fraction(1))
+    :first_half => recording.split_at(Fraction(1)).0
+    :second_half => recording.split_at(Fraction(seconds - 1)).1
+    :slice => recording.slice(middle)
+    :trim => {
+      recording.trim(middle)
+      recording
+    }
+  }
+}
+
+fn bytes_in_use() -> Int {
+  _ = tasks.sleep(50ms)  // The runtime's figure can be 10 ms old.
+  runtime.read(:memory) else panic("a native program knows its memory")
+}
+
+fn sample_count(bundles: [Bundle<u8>]) -> Int {
+  bundles.sum(bundle => bundle.channels["audio"].samples.size)
+}
+
+// Without this, a figure that never moved would pass.
+fn check_the_measure() {
+  before = bytes_in_use()
+  recordings = List.filled_by(3, _ => long_recording())
+  held = bytes_in_use() - before
+  if held < sample_count(recordings) / 2 { panic("three recordings took only {held} bytes") }
+}
+
+fn main() {
+  check_the_measure()
+  for way in Way.all {
+    before = bytes_in_use()
+    pieces = List.filled_by(piece_count, _ => one_second_of(long_recording(), way))
+    held = bytes_in_use() - before
+
+    // The pieces need 0.6 MB together, and would hold 400 MB if each kept its recording's memory.
+    if held > 8_000_000 {
+      panic("{piece_count} one-second pieces by {way} hold {held} bytes")
+    }
+
+    if sample_count(pieces) != piece_count * rate { panic("{way} gave the wrong pieces") }
+  }
+}
