@@ -1,0 +1,213 @@
+// Takes generated steps in both a real bundle and the model, and compares them after each one.
+import multirate { BackwardSpan, Bundle, CutShort, DuplicateChannel, Span, UnknownChannel }
+import ./helpers { numbers }
+import ./model { Model, Rate, Ticks, Track, in_seconds, second }
+
+// With only a few names, steps often use the same one.
+type Name = a | b | c
+type Packets = Int where 0 <= it <= 10
+type Offset = Int where -2 <= it <= 12
+type Nudge = exact | tick_early | tick_late | halfway
+
+// The last two are more than 2^64 seconds from 0.
+table Era    | time: Ticks {
+  zero       | 0
+  today      | 1_799_389_773_000_000_001 * 441_000
+  far_future | 36_893_488_147_419_103_232 * second + 1
+  far_past   | -36_893_488_147_419_103_232 * second - 1
+}
+
+// A time is given by one channel's packets, so that it often falls on a sample or just beside one.
+data Near { name: Name, packets: Offset, nudge: Nudge }
+
+type Step =
+  | declare(Name, Rate, Near)
+  | push(Name)
+  | append(Name, Packets)
+  | split_at(Near)
+  | take_before(Near)
+  | take_before_era(Era)
+  | slice(Near, Near)
+  | slice_by(Name, Offset, Offset)
+  | trim(Near, Near)
+  | shift(Rate, Offset, Nudge)
+  | shift_by_era(Era)
+  | swap
+
+type Steps = List<Step> where it.size <= 30
+
+data Setup { rate: Rate, lateness: Offset, packets: Packets }
+
+fn length_of(rate: Rate, packets: Int, nudge: Nudge) -> Ticks {
+  rate.period() * packets * rate.packet + match nudge {
+    :exact => 0
+    :tick_early => -1
+    :tick_late => 1
+    :halfway => rate.period() / 2
+  }
+}
+
+fn span_of(from: Ticks, to: Ticks) -> Span { Span(in_seconds(from), in_seconds(to)) }
+
+// A real bundle, and the model of what it should be.
+data Twin { real: Bundle<Int> = Bundle.new(), model: Model = Model {} }
+
+fn Twin.check(self) {
+  expect @real.channels.keys() == @model.tracks.keys()
+  for name, track in @model.tracks {
+    channel = @real.channel(name)
+    expect channel.samples == track.held.map(sample => sample.value)
+    expect channel.timing.rate == track.rate.fraction()
+    expect channel.timing.start == in_seconds(track.declared_start)
+    expect channel.start_time() == in_seconds(track.start_time())
+    expect channel.end_time() == in_seconds(track.next_time)
+    expect channel.is_cut_short == track.has_lost_its_end
+
+    if track.held.get(track.held.size / 2) is some(middle) {
+      position = channel.timing.position_at(in_seconds(middle.time), :floor)
+      expect position is some(found) and channel.get(found) == middle.value
+    }
+  }
+}
+
+fn Twin.time_of(self, near: Near) -> Ticks {
+  track = @model.tracks.get(near.name.name) else return 0
+  track.start_time() + length_of(track.rate, near.packets, near.nudge)
+}
+
+fn Twin.times_of(self, one: Near, other: Near) -> (Ticks, Ticks) {
+  (min(@time_of(one), @time_of(other)), max(@time_of(one), @time_of(other)))
+}
+
+fn Twin.declare(edit self, name: Str, rate: Rate, start: Ticks) {
+  if @model.tracks.has(name) {
+    expect @real.declare(name, rate.fraction(), in_seconds(start)) fails DuplicateChannel { name }
+    return
+  }
+
+  @real.declare(name, rate.fraction(), in_seconds(start))
+  @model.tracks[name] = Track { rate, declared_start: start, next_time: start }
+}
+
+// Makes a call that adds these values to a channel, and expects the model's refusal if it has one.
+fn Twin.add(
+  edit self,
+  name: Str,
+  values: [Int],
+  call: fn(edit Bundle<Int>) fails UnknownChannel | CutShort,
+) {
+  edit track = @model.tracks.get(name) else {
+    expect call(edit @real) fails UnknownChannel { .. }
+    return
+  }
+
+  if track.has_lost_its_end {
+    expect call(edit @real) fails CutShort { .. }
+    return
+  }
+
+  call(edit @real)
+  for value in values { track.add(value) }
+}
+
+fn Twin.take_before(edit self, time: Ticks) -> Twin {
+  before = Twin { real: @real.take_before(in_seconds(time)), model: @model.before(time) }
+  @model = @model.from(time)
+  before
+}
+
+fn Twin.shift(edit self, delay: Ticks) {
+  @real.shift(in_seconds(delay))
+  @model.shift(delay)
+}
+
+// Steps act on `current`, and leave a piece that they cut from it in `spare`. Samples are numbered
+// as they're made, so no two are alike.
+data Run { current: Twin = Twin {}, spare: Twin = Twin {}, sample_count: Int = 0 }
+
+fn Run.new(era: Era, setups: [Setup]) -> Run {
+  var run = Run {}
+  for i, setup in setups {
+    name = Name.all[i].name
+    run.current.declare(name, setup.rate, era.time + length_of(setup.rate, setup.lateness, :exact))
+    run.append(name, setup.packets)
+  }
+
+  run
+}
+
+fn Run.new_samples(edit self, count: Int) -> List<Int> {
+  @sample_count += count
+  numbers(@sample_count - count, @sample_count)
+}
+
+fn Run.append(edit self, name: Str, packets: Int) {
+  values = @new_samples(packets * (@current.model.tracks.get(name)?.rate.packet else 1))
+  @current.add(name, values, (edit real) => real.append(name, values))
+}
+
+fn Run.slice_by(edit self, name: Str, from: Int, to: Int) {
+  track = @current.model.tracks.get(name) else {
+    expect @current.real.slice_by(name, from, to) fails UnknownChannel { .. }
+    return
+  }
+
+  if to < from {
+    expect @current.real.slice_by(name, from, to) fails BackwardSpan { .. }
+    return
+  }
+
+  start = track.declared_start + length_of(track.rate, from, :exact)
+  end = track.declared_start + length_of(track.rate, to, :exact)
+  @spare = Twin {
+    real: @current.real.slice_by(name, from * track.rate.packet, to * track.rate.packet),
+    model: @current.model.between(start, end),
+  }
+}
+
+fn Run.take_step(edit self, step: Step) {
+  match step {
+    :declare(name, rate, start) => @current.declare(name.name, rate, @current.time_of(start))
+    :push(name) => {
+      values = @new_samples(1)
+      @current.add(name.name, values, (edit real) => real.push(name.name, values[0]))
+    }
+    :append(name, packets) => @append(name.name, packets)
+    :split_at(near) => {
+      time = @current.time_of(near)
+      (before, after) = @current.real.split_at(in_seconds(time))
+      @spare = Twin { real: after, model: @current.model.from(time) }
+      @current = Twin { real: before, model: @current.model.before(time) }
+    }
+    :take_before(near) => @spare = @current.take_before(@current.time_of(near))
+    :take_before_era(era) => @spare = @current.take_before(era.time)
+    :slice(one, other) => {
+      (from, to) = @current.times_of(one, other)
+      @spare = Twin {
+        real: @current.real.slice(span_of(from, to)),
+        model: @current.model.between(from, to),
+      }
+    }
+    :slice_by(name, from, to) => @slice_by(name.name, from, to)
+    :trim(one, other) => {
+      (from, to) = @current.times_of(one, other)
+      @current.real.trim(span_of(from, to))
+      @current.model = @current.model.between(from, to)
+    }
+    :shift(rate, packets, nudge) => @current.shift(length_of(rate, packets, nudge))
+    :shift_by_era(era) => @current.shift(era.time)
+    :swap => swap(edit @current, edit @spare)
+  }
+}
+
+type Setups = List<Setup> where 1 <= it.size <= 3
+
+test "any run of calls agrees with the model" (era: Era, setups: Setups, steps: Steps) {
+  var run = Run(era, setups)
+  run.current.check()
+  for step in steps {
+    run.take_step(step)
+    run.current.check()
+    run.spare.check()
+  }
+}

@@ -1,0 +1,76 @@
+// A slow, plain model of a bundle, written from SPEC.md and NOTES.md. It has no fractions and no
+// positions: it stamps each sample with its time as it arrives, and cuts by looking at every stamp.
+import multirate { Fraction }
+
+// A tick is short enough that nanoseconds and all of the periods below are whole numbers of them.
+pub type Ticks = i128
+pub const second: Ticks = 441_000_000_000_000
+
+pub fn in_seconds(ticks: Ticks) -> Fraction {
+  Fraction.parse("{ticks}/{second}") else panic("that's a fraction")
+}
+
+// `packet` is how many samples arrive together. Eight packets of 48 kHz last five NTSC frames.
+pub table Rate | samples: Int  | seconds: Int | packet: Int {
+  ntsc         | 30_000        | 1001         | 1
+  film         | 24_000        | 1001         | 1
+  fields       | 60_000        | 1001         | 2
+  pal          | 25            | 1            | 1
+  studio_sound | 48_000        | 1            | 1001
+  cd_sound     | 44_100        | 1            | 147
+  sensor       | 10            | 3            | 1
+  hourly       | 1             | 3600         | 1
+  gigahertz    | 1_000_000_000 | 1            | 3
+}
+
+pub fn Rate.fraction(self) -> Fraction { Fraction(@samples, @seconds) }
+
+pub fn Rate.period(self) -> Ticks { second * @seconds / @samples }
+
+expect Rate.all.all(rate => rate.period() * rate.samples == second * rate.seconds)
+
+pub data Stamped { time: Ticks, value: Int }
+
+pub data Track {
+  rate: Rate,
+  declared_start: Ticks,
+  held: List<Stamped> = [],
+  next_time: Ticks,
+  has_lost_its_end: Bool = false,
+}
+
+pub fn Track.start_time(self) -> Ticks { @held.first()?.time else @next_time }
+
+pub fn Track.add(edit self, value: Int) {
+  @held.push(Stamped { time: @next_time, value })
+  @next_time += @rate.period()
+}
+
+fn Track.keep(edit self, from: Ticks, to: Ticks) {
+  if @held.first_where(sample => sample.time >= to) is some(lost) {
+    @next_time = lost.time
+    @has_lost_its_end = true
+  }
+
+  @held.retain(sample => from <= sample.time < to)
+}
+
+pub data Model { tracks: Map<Text, Track> = Map() }
+
+pub fn Model.between(self, from: Ticks, to: Ticks) -> Model {
+  var part = copy self
+  for _, edit track in part.tracks { track.keep(from, to) }
+  part
+}
+
+pub fn Model.before(self, time: Ticks) -> Model { @between(i128.min_value(), time) }
+
+pub fn Model.from(self, time: Ticks) -> Model { @between(time, i128.max_value()) }
+
+pub fn Model.shift(edit self, delay: Ticks) {
+  for _, edit track in @tracks {
+    track.declared_start += delay
+    track.next_time += delay
+    for edit sample in track.held { sample.time += delay }
+  }
+}
