@@ -1,5 +1,7 @@
 // Takes generated steps in both a real bundle and the model, and compares them after each one.
-import multirate { BackwardSpan, Bundle, CutShort, DuplicateChannel, Span, UnknownChannel }
+import multirate {
+  BackwardSpan, Bundle, CutShort, DuplicateChannel, Misaligned, Span, UnknownChannel,
+}
 import ./helpers { numbers }
 import ./model { Model, Rate, Ticks, Track, in_seconds, second }
 
@@ -20,6 +22,9 @@ table Era    | time: Ticks {
 // A time is given by one channel's packets, so that it often falls on a sample or just beside one.
 data Near { name: Name, packets: Offset, nudge: Nudge }
 
+// What can be wrong with a channel of a bundle that's declared to carry on from another.
+type Flaw = missing | renamed | rate(Rate) | start(Offset, Nudge) | start_era(Era)
+
 type Step =
   | declare(Name, Rate, Near)
   | push(Name)
@@ -33,6 +38,10 @@ type Step =
   | shift(Rate, Offset, Nudge)
   | shift_by_era(Era)
   | swap
+  | join
+  | join_to_spare
+  | splice(Name)
+  | join_sequel([Flaw?; 3], Packets)
 
 type Steps = List<Step> where it.size <= 30
 
@@ -121,6 +130,17 @@ fn Twin.shift(edit self, delay: Ticks) {
   @model.shift(delay)
 }
 
+fn Twin.join(edit self, later: Twin) {
+  report = @model.mismatches(later.model)
+  expect @real.mismatches(later.real) == report
+  if report.is_empty() {
+    @real.join(later.real)
+    @model.join(later.model)
+  } else {
+    expect @real.join(later.real) fails Misaligned { channels } and channels == report
+  }
+}
+
 // Steps act on `current`, and leave a piece that they cut from it in `spare`. Samples are numbered
 // as they're made, so no two are alike.
 data Run { current: Twin = Twin {}, spare: Twin = Twin {}, sample_count: Int = 0 }
@@ -165,6 +185,40 @@ fn Run.slice_by(edit self, name: Str, from: Int, to: Int) {
   }
 }
 
+// Shifts the spare bundle so that one channel starts just where it ends in the current one, which
+// may or may not suit the others, and tries to join it.
+fn Run.splice(edit self, name: Str) {
+  earlier = @current.model.tracks.get(name) else return
+  later = @spare.model.tracks.get(name) else return
+  @spare.shift(earlier.next_time - later.start_time())
+  @current.join(@spare)
+}
+
+// Records a new bundle that carries on from the current one, apart from its flaws, and tries to
+// join it. Its channels are in the opposite order.
+fn Run.join_sequel(edit self, flaws: [Flaw?], packets: Int) {
+  swap(edit @current, edit @spare)
+  @current = Twin {}
+  for i, name in reverse Name.all {
+    track = @spare.model.tracks.get(name.name) else continue
+    var new_name: Text = name.name, rate = track.rate, start = track.next_time
+    match flaws[i] {
+      none => {}
+      some(:missing) => continue
+      some(:renamed) => new_name += "2"
+      some(:rate(other)) => rate = other
+      some(:start(offset, nudge)) => start += length_of(rate, offset, nudge)
+      some(:start_era(era)) => start += era.time
+    }
+
+    @current.declare(new_name, rate, start)
+    @append(new_name, packets)
+  }
+
+  swap(edit @current, edit @spare)
+  @current.join(@spare)
+}
+
 fn Run.take_step(edit self, step: Step) {
   match step {
     :declare(name, rate, start) => @current.declare(name.name, rate, @current.time_of(start))
@@ -197,6 +251,10 @@ fn Run.take_step(edit self, step: Step) {
     :shift(rate, packets, nudge) => @current.shift(length_of(rate, packets, nudge))
     :shift_by_era(era) => @current.shift(era.time)
     :swap => swap(edit @current, edit @spare)
+    :join => @current.join(@spare)
+    :join_to_spare => @spare.join(@current)
+    :splice(name) => @splice(name.name)
+    :join_sequel(flaws, packets) => @join_sequel(flaws, packets)
   }
 }
 
@@ -210,4 +268,14 @@ test "any run of calls agrees with the model" (era: Era, setups: Setups, steps: 
     run.current.check()
     run.spare.check()
   }
+}
+
+test "a join reports the reason and size of each flaw" (
+  era: Era,
+  setups: [Setup; 3],
+  flaws: [Flaw?; 3],
+) {
+  var run = Run(era, setups)
+  run.join_sequel(flaws, 1)
+  run.current.check()
 }

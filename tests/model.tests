@@ -1,6 +1,6 @@
 // A slow, plain model of a bundle, written from SPEC.md and NOTES.md. It has no fractions and no
 // positions: it stamps each sample with its time as it arrives, and cuts by looking at every stamp.
-import multirate { Fraction }
+import multirate { Fraction, Mismatch }
 
 // A tick is short enough that nanoseconds and all of the periods below are whole numbers of them.
 pub type Ticks = i128
@@ -72,5 +72,39 @@ pub fn Model.shift(edit self, delay: Ticks) {
     track.declared_start += delay
     track.next_time += delay
     for edit sample in track.held { sample.time += delay }
+  }
+}
+
+fn Track.mismatch(self, later: Track) -> Mismatch? {
+  if @rate != later.rate {
+    return :different_rates(@rate.fraction(), later.rate.fraction())
+  }
+
+  gap = later.start_time() - @next_time
+  if gap > 0 { return :gap(in_seconds(gap)) }
+  if gap < 0 { return :overlap(in_seconds(-gap)) }
+  none
+}
+
+pub fn Model.mismatches(self, later: Model) -> Map<Text, Mismatch> {
+  var found = Map<Text, Mismatch>()
+  for name in @tracks.keys() + later.tracks.keys() {
+    match (@tracks.get(name), later.tracks.get(name)) {
+      (some(track), some(next)) => if track.mismatch(next) is some(reason) { found[name] = reason }
+      (some(_), none) => found[name] = :only_in_earlier
+      (none, _) => found[name] = :only_in_later
+    }
+  }
+
+  found
+}
+
+// The later samples keep their stamps, so a join that moved one would show.
+pub fn Model.join(edit self, later: Model) {
+  for name, edit track in @tracks {
+    next = later.tracks[name]
+    track.held.extend(next.held)
+    track.next_time = next.next_time
+    track.has_lost_its_end = next.has_lost_its_end
   }
 }
