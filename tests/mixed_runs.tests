@@ -38,6 +38,8 @@ type Step =
   | shift(Rate, Offset, Nudge)
   | shift_by_era(Era)
   | swap
+  | ask(Near, Near)
+  | split_at_nearest_cut(Near)
   | join
   | join_to_spare
   | splice(Name)
@@ -86,6 +88,14 @@ fn Twin.time_of(self, near: Near) -> Ticks {
 
 fn Twin.times_of(self, one: Near, other: Near) -> (Ticks, Ticks) {
   (min(@time_of(one), @time_of(other)), max(@time_of(one), @time_of(other)))
+}
+
+fn Twin.check_answers(self, from: Ticks, to: Ticks) {
+  expect @real.is_complete(span_of(from, to)) == @model.is_complete(from, to)
+  for target in [from, to] {
+    expect @real.nearest_cut(in_seconds(target))
+      == @model.nearest_cut(target).map(cut => in_seconds(cut))
+  }
 }
 
 fn Twin.declare(edit self, name: Str, rate: Rate, start: Ticks) {
@@ -166,6 +176,12 @@ fn Run.append(edit self, name: Str, packets: Int) {
   @current.add(name, values, (edit real) => real.append(name, values))
 }
 
+fn Run.split_at(edit self, time: Ticks) {
+  (before, after) = @current.real.split_at(in_seconds(time))
+  @spare = Twin { real: after, model: @current.model.from(time) }
+  @current = Twin { real: before, model: @current.model.before(time) }
+}
+
 fn Run.slice_by(edit self, name: Str, from: Int, to: Int) {
   track = @current.model.tracks.get(name) else {
     expect @current.real.slice_by(name, from, to) fails UnknownChannel { .. }
@@ -227,12 +243,7 @@ fn Run.take_step(edit self, step: Step) {
       @current.add(name.name, values, (edit real) => real.push(name.name, values[0]))
     }
     :append(name, packets) => @append(name.name, packets)
-    :split_at(near) => {
-      time = @current.time_of(near)
-      (before, after) = @current.real.split_at(in_seconds(time))
-      @spare = Twin { real: after, model: @current.model.from(time) }
-      @current = Twin { real: before, model: @current.model.before(time) }
-    }
+    :split_at(near) => @split_at(@current.time_of(near))
     :take_before(near) => @spare = @current.take_before(@current.time_of(near))
     :take_before_era(era) => @spare = @current.take_before(era.time)
     :slice(one, other) => {
@@ -251,6 +262,15 @@ fn Run.take_step(edit self, step: Step) {
     :shift(rate, packets, nudge) => @current.shift(length_of(rate, packets, nudge))
     :shift_by_era(era) => @current.shift(era.time)
     :swap => swap(edit @current, edit @spare)
+    :ask(one, other) => {
+      (from, to) = @current.times_of(one, other)
+      @current.check_answers(from, to)
+      @spare.check_answers(from, to)
+    }
+    :split_at_nearest_cut(near) => if @current.model.nearest_cut(@current.time_of(near))
+        is some(cut) {
+      @split_at(cut)
+    }
     :join => @current.join(@spare)
     :join_to_spare => @spare.join(@current)
     :splice(name) => @splice(name.name)
@@ -278,4 +298,18 @@ test "a join reports the reason and size of each flaw" (
   var run = Run(era, setups)
   run.join_sequel(flaws, 1)
   run.current.check()
+}
+
+// Two rates that a run draws seldom share more than one cut, so these start together and last.
+test "pictures and sound that start together are cut where the model says" (
+  era: Era,
+  one: Near,
+  other: Near,
+) {
+  for (pictures, sound) in [(Rate.ntsc, Rate.studio_sound), (:film, :fields), (:pal, :cd_sound)] {
+    var run = Run(era, [pictures, sound].map(rate => Setup { rate, lateness: 0, packets: 10 }))
+    run.append("b", 10)
+    (from, to) = run.current.times_of(one, other)
+    run.current.check_answers(from, to)
+  }
 }

@@ -108,3 +108,28 @@ pub fn Model.join(edit self, later: Model) {
     track.has_lost_its_end = next.has_lost_its_end
   }
 }
+
+// Returns how many samples are due before a time, whether or not they're held.
+fn Track.count_due_before(self, time: Ticks) -> i128 {
+  if time <= @declared_start { 0 } else { (time - 1 - @declared_start) / @rate.period() + 1 }
+}
+
+pub fn Model.is_complete(self, from: Ticks, to: Ticks) -> Bool {
+  @tracks.all((_, track) => {
+    due = track.count_due_before(to) - track.count_due_before(from)
+    track.held.count(sample => from <= sample.time < to) == due
+  })
+}
+
+fn Track.boundaries(self) -> List<Ticks> { @held.map(sample => sample.time) + [@next_time] }
+
+pub fn Model.nearest_cut(self, target: Ticks) -> Ticks? {
+  if @tracks.is_empty() { return target }
+  var cuts = @tracks.value_at(0).boundaries()
+  for _, track in @tracks {
+    boundaries = Set.of(track.boundaries())
+    cuts.retain(time => boundaries.has(time))
+  }
+
+  cuts.min_by(time => ((time - target).abs(), time))
+}
