@@ -47,10 +47,18 @@ internal fn Channel.new(take timing: Timing) -> Channel<Sample> {
 pub fn Channel.end(self) -> Int { @first + @samples.size }
 
 // Returns the time of the first sample that's held, or of the next one if there are none.
-pub fn Channel.start_time(self) -> Fraction { @timing.time_of(@first) }
+pub fn Channel.start_time(self) -> Fraction {
+  claim result.value().equals(@timing.exact_time(@first))
+
+  @timing.time_of(@first)
+}
 
 // Returns the time that the next sample will have.
-pub fn Channel.end_time(self) -> Fraction { @timing.time_of(@end()) }
+pub fn Channel.end_time(self) -> Fraction {
+  claim result.value().equals(@timing.exact_time(@first + @samples.size))
+
+  @timing.time_of(@end())
+}
 
 // Returns the sample at a position, or none if it hasn't arrived or was cut away.
 pub fn Channel.get(self, position: Int) -> read Sample? {

@@ -33,6 +33,11 @@ pub fn Fraction.new(numerator: Int, denominator: Int = 1) -> Fraction {
 
 // Makes a fraction, or returns none if the denominator is 0.
 pub fn Fraction.of(numerator: Int, denominator: Int) -> Fraction? {
+  claim (result is none) == (denominator == 0)
+  claim if result is some(made) {
+    made.value().top * denominator == numerator * made.value().bottom
+  }
+
   if denominator == 0 { none } else { Fraction(numerator, denominator) }
 }
 
@@ -97,13 +102,24 @@ pub fn Fraction.mul(self, other: Fraction) -> Fraction {
 
 // Returns none if the divisor is 0.
 pub fn Fraction.div(self, divisor: Fraction) -> Fraction? {
+  claim (result is none) == (divisor.value().top == 0)
+  claim if result is some(quotient) { quotient.value().times(divisor.value()).equals(@value()) }
+
   if divisor.numerator.is_zero() { return none }
   Fraction.reduced(@numerator.mul(divisor.denominator), @denominator.mul(divisor.numerator))
 }
 
-pub fn Fraction.neg(self) -> Fraction { Fraction { ..self, numerator: @numerator.neg() } }
+pub fn Fraction.neg(self) -> Fraction {
+  claim result.value() == Ratio { ..@value(), top: -@value().top }
 
-pub fn Fraction.abs(self) -> Fraction { Fraction { ..self, numerator: @numerator.abs() } }
+  Fraction { ..self, numerator: @numerator.neg() }
+}
+
+pub fn Fraction.abs(self) -> Fraction {
+  claim result.value() == Ratio { ..@value(), top: max(@value().top, -@value().top) }
+
+  Fraction { ..self, numerator: @numerator.abs() }
+}
 
 // This stands in for `<`, which on a record would compare the numerators first.
 pub fn Fraction.is_below(self, other: Fraction) -> Bool {

@@ -50,3 +50,25 @@ test "what's printed reads back" (numerator: Int, denominator: Int) {
   fraction = Fraction.of(numerator, denominator) else return
   expect Fraction.parse("{fraction}") == fraction
 }
+
+// Beyond 64 bits the gcd takes other paths, and one that stopped early would break `==`.
+test "large fractions are in lowest terms" (top: Int, bottom: Int, factors: [Int; 4]) {
+  plain = Fraction.of(top, bottom) else return
+  var numerator = Integer.from_int(top), denominator = Integer.from_int(bottom)
+  for factor in factors {
+    if factor == 0 { continue }
+    numerator = numerator.mul_int(factor)
+    denominator = denominator.mul_int(factor)
+    expect Fraction.reduced(numerator, denominator) == plain
+  }
+}
+
+test "large results are equal, however they were reached" (parts: [(Int, Int); 4]) {
+  var fractions = List<Fraction>()
+  for (top, bottom) in parts { fractions.push(Fraction.of(top, bottom) else return) }
+  x = fractions[0].mul(fractions[1])
+  y = fractions[2].add(fractions[3])
+  expect x.add(y).sub(y) == x
+  expect x.mul(y).div(y) == if y == Fraction(0) { none } else { some(x) }
+  expect Fraction.parse("{x.add(y)}") == y.add(x)
+}

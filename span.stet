@@ -27,4 +27,8 @@ pub fn Span.new(take start: Fraction, take end: Fraction) -> Span fails Backward
   Span { start, end }
 }
 
-pub fn Span.duration(self) -> Fraction { @end.sub(@start) }
+pub fn Span.duration(self) -> Fraction {
+  claim result.value().equals(@end.value().minus(@start.value()))
+
+  @end.sub(@start)
+}

@@ -61,6 +61,17 @@ pub fn Timing.position_at(self, time: Fraction, rounding: Round) -> Int? {
     @is_before(position - 1, time) and not @is_before(position, time)
   }
 
+  // Any rounding is of the exact position, and there's always an answer if an Int can hold it.
+  spec exact = @exact_position(time.value())
+
+  claim if result is some(position) {
+    big.is_rounded_quotient(position, exact.top, exact.bottom, rounding)
+  }
+
+  claim if Int.min_value() * exact.bottom <= exact.top <= Int.max_value() * exact.bottom {
+    result is not none
+  }
+
   @wide_position_at(time, rounding).to_int()
 }
 
