@@ -43,6 +43,7 @@ pub fn Bundle.new() -> Bundle<Sample> { Bundle { channels: Map() } }
 pub fn Bundle.declare(edit self, name: Str, take rate: Fraction, take start: Fraction)
     fails DuplicateChannel | InvalidRate {
   claim fails == ((old @channels).has(name) or old rate.value().top <= 0)
+  claim (fails DuplicateChannel) == (old @channels).has(name)
   claim if fails { identical(self, old self) }
   claim @differs_only_in(name, old self)
   claim if succeeds {
@@ -59,12 +60,16 @@ pub fn Bundle.declare(edit self, name: Str, take rate: Fraction, take start: Fra
 }
 
 pub fn Bundle.channel(self, name: Str) -> read Channel<Sample> fails UnknownChannel {
+  claim succeeds == @channels.has(name)
+  claim if succeeds { identical(result, @channels[name]) }
+
   @channels.get(name) else fail UnknownChannel { name }
 }
 
 // Adds a channel's next sample.
 pub fn Bundle.push(edit self, name: Str, take sample: Sample) fails UnknownChannel | CutShort {
   claim succeeds == (old self).accepts_samples(name)
+  claim (fails UnknownChannel) == not (old @channels).has(name)
   claim if succeeds { @extends(old self, name, [old sample]) } else { identical(self, old self) }
 
   edit channel = @channels.get(name) else fail UnknownChannel { name }
@@ -76,6 +81,7 @@ pub fn Bundle.push(edit self, name: Str, take sample: Sample) fails UnknownChann
 pub fn Bundle.append(edit self, name: Str, take samples: List<Sample>)
     fails UnknownChannel | CutShort {
   claim succeeds == (old self).accepts_samples(name)
+  claim (fails UnknownChannel) == not (old @channels).has(name)
   claim if succeeds { @extends(old self, name, old samples) } else { identical(self, old self) }
 
   edit channel = @channels.get(name) else fail UnknownChannel { name }
@@ -151,6 +157,7 @@ pub fn Bundle.slice<Sample: Owned + Copy>(self, span: Span) -> Bundle<Sample> {
 pub fn Bundle.slice_by<Sample: Owned + Copy>(self, name: Str, from: Int, to: Int) -> Bundle<Sample>
     fails UnknownChannel | BackwardSpan {
   claim succeeds == (@channels.has(name) and from <= to)
+  claim (fails UnknownChannel) == not @channels.has(name)
   claim if succeeds { result.is_slice_of(self, @span_of(name, from, to)) }
 
   @slice(@span_of(name, from, to))
@@ -161,6 +168,7 @@ pub fn Bundle.slice_by<Sample: Owned + Copy>(self, name: Str, from: Int, to: Int
 pub fn Bundle.span_of(self, name: Str, from: Int, to: Int) -> Span
     fails UnknownChannel | BackwardSpan {
   claim succeeds == (@channels.has(name) and from <= to)
+  claim (fails UnknownChannel) == not @channels.has(name)
   claim if succeeds {
     result.start.value().equals(@channels[name].timing.exact_time(from))
       and result.end.value().equals(@channels[name].timing.exact_time(to))

@@ -23,3 +23,21 @@ test "a refused call changes nothing" {
   expect bundle.channel("gps") fails UnknownChannel { name: "gps" }
   expect bundle == recording()
 }
+
+fn message_of<E: Shown>(call: fn() fails E) -> Text {
+  call() catch e { return "{e}" }
+  "accepted"
+}
+
+test "a refusal says what was wrong" {
+  var bundle = recording().split_at(Fraction(1)).0
+  expect message_of(() => bundle.push("video", 50))
+    == "the end of video was cut off, so new samples would get the wrong times"
+  expect message_of(() => bundle.append("gps", [1])) == "there's no channel named gps"
+  expect message_of(() => bundle.declare("video", Fraction(30), Fraction(0)))
+    == "there's already a channel named video"
+  expect message_of(() => bundle.declare("gps", Fraction(-1, 2), Fraction(0)))
+    == "a rate has to be above 0, and -1/2 isn't"
+  expect message_of(() => { _ = bundle.span_of("video", 20, 10) })
+    == "a span that starts at 4/5 s can't end at 2/5 s"
+}
