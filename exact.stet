@@ -56,10 +56,5 @@ internal proof fn Ratio.equals_differ_alike(self, same: Ratio, other: Ratio, sam
     if length.equals(@minus(other)) {
       length.equals(same.minus(same_other)) and (length.top > 0) == other.is_below(self)
     }
-  } by {
-    @minus(other).equals_compare_alike(same.minus(same_other), length)
   }
-
-  @equals_compare_alike(same, other)
-  other.equals_compare_alike(same_other, same)
 }

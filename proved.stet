@@ -76,8 +76,6 @@ proof fn shifting_closes_the_distance(
 
   claim end.equals(moved.timing.exact_time(moved.first))
 
-  prove moved.timing.exact_time(moved.first).equals(next.plus(delay.value()))
-  prove end.equals(next.plus(delay.value()))
   end.equals_compare_alike(next.plus(delay.value()), moved.timing.exact_time(moved.first))
 }
 
