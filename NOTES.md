@@ -20,4 +20,5 @@
 - A channel has one reason in a report. If its rates differ, any gap or overlap isn't reported.
 - A sample that arrives after `take_before` has passed its time stays in the remaining bundle, with its proper time.
 - A join numbers the later bundle's samples on from the earlier one's, and keeps the earlier one's order of channels.
+- After a join, a channel accepts new samples just when the later bundle's did, even if that one was empty.
 - In a bundle with no channels, every span is complete and every time is a cut.

@@ -63,16 +63,26 @@ Slicing takes time in proportion to the slice, and `trim` and `take_before` in p
 
 ## What's proved
 
-- Declaring adds an empty channel with the timing that you gave. Appending adds your samples to the end of that channel alone. A refused call of either changes nothing.
+- Declaring adds an empty channel with the timing that you gave. Appending adds your samples to the end of that channel alone. Each is refused just when it should be, with the right kind of failure, and then changes nothing.
 - A cut at any time puts every sample in exactly one half, on its own side of the cut, with the position and time that it had. Joining the halves is never refused, and restores the original.
 - A slice or a trim has just the held samples of its span, with the positions and times that they had. Slices of neighboring spans always join, even empty ones, and give the slice of both spans.
-- A split, slice or trim leaves a channel cut short exactly when it took the channel's last sample, or the channel was cut short already. So after any series of them, a new sample is either refused or gets the time that it would have had in the uncut recording.
-- `time_of(n)` is exactly `start + n / rate`, and a shift moves every sample by exactly its delay.
+- After a split, a slice or a trim, a channel is cut short exactly when samples that came after it were cut away, or it was cut short already. So after any series of those, a new sample is either refused or gets the time that it would have had in the uncut recording.
+- `time_of(n)` is exactly `start + n / rate`, and a shift moves every sample by exactly its delay. `position_at` rounds the exact position as you ask, and answers whenever that's within an Int's range.
 - A span is called complete exactly when every channel holds every sample that's due in it.
 - The nearest cut is on a boundary in every channel, and no such cut is nearer. One is found whenever one exists.
 - A join succeeds exactly when every channel lines up, and then moves no sample in time. Otherwise it changes nothing, and names just the channels that don't.
-- Each reported reason is true, with the two rates or the exact size of the gap or overlap. Shifting the later bundle by that size lines the channel up.
+- Each reported reason is true, with the two rates or the exact size of the gap or overlap. Shifting the later bundle by that size lines that channel up, though it moves the others too.
+- Adding, subtracting, multiplying, dividing and negating fractions is exact, and so is `is_below`.
 
-The proofs are checked for bundles of Int, and cover calls that return. They don't rule out a panic. Reducing a fraction relies on a library's gcd, and is checked on every call to leave no remainder. `Fraction(n, 0)` panics, so use `Fraction.of` or `Fraction.parse` for numbers from outside.
+### Where the proofs stop
 
-These are only tested: that fractions are in lowest terms, which their `==` relies on; their division, negation, parsing and printing; and when `position_at` returns none, or rounds other than by `:floor` or `:ceiling`. The tests also compare bundles with a model that counts whole ticks, and stream an hour of video and sound through 3,600 cuts. A script measures that a short piece doesn't keep a long recording's memory.
+They're checked for bundles of Int, and cover calls that return. They don't rule out a panic, and say nothing of time or memory. They rely on the claims of Stet's big integers. Reducing a fraction uses that library's gcd, which isn't proved, so it's checked on every call to leave no remainder. `Fraction(n, 0)` panics, so use `Fraction.of` or `Fraction.parse` for numbers from outside.
+
+### What's only tested
+
+- That fractions are in lowest terms, which their `==` relies on. Their parsing, printing and `to_float`.
+- That channels keep their order.
+- The messages of failures, and the names and numbers in all but `Misaligned`.
+- That a short piece doesn't keep a long recording's memory (test/memory.stet).
+
+The tests also take generated runs of appends, cuts, trims, shifts and joins in both a bundle and a plain model, at rates such as 30000/1001 and at times beyond 64 bits (tests/mixed_runs.tests). A script streams an hour of video and sound through 3,600 cuts. No test checks the speeds that are given above.
