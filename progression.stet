@@ -14,6 +14,14 @@ internal spec fn Line.top(self, n: Int) -> Int { @base.value() + n * @step.value
 // The members of a residue from `low` to `high` inclusive. There may be none.
 internal type Progression { residue: Residue, low: Integer, high: Integer }
   claim @residue.stride.value() > 0
+  // This is all that a search carries from one channel to the next, so if it stays small, a channel
+  // costs the same however many came before it.
+  claim fits_an_int(@residue.offset) and fits_an_int(@low) and fits_an_int(@high)
+  claim @residue.stride.value() <= Int.max_value() - Int.min_value()
+
+spec fn fits_an_int(number: Integer) -> Bool {
+  Int.min_value() <= number.value() <= Int.max_value()
+}
 
 internal spec fn Progression.has(self, n: Int) -> Bool {
   @low.value() <= n <= @high.value() and @residue.has(n)
