@@ -37,6 +37,32 @@ internal fn Progression.all_between(low: Int, high: Int) -> Progression {
   }
 }
 
+fn Progression.empty() -> Progression { Progression.all_between(1, 0) }
+
+// Returns the residue's members from `low` to `high` inclusive, written with small numbers however
+// large the residue's are.
+fn Progression.of(residue: Residue, low: Integer, take high: Integer) -> Progression {
+  proved require residue.stride.value() > 0
+  proved require Int.min_value() <= low.value(), high.value() <= Int.max_value()
+  claim every n: Whole {
+    result.has(n.number) == (low.value() <= n.number <= old high.value() and residue.has(n.number))
+  }
+
+  first = low.add(divide(residue.offset.sub(low), residue.stride).remainder)
+  if first.compare(high) > 0 { return Progression.empty() }
+
+  // A lone member needs no stride, and unrelated rates would make it grow without end.
+  if first.add(residue.stride).compare(high) > 0 {
+    return Progression {
+      residue: Residue { offset: first, stride: Integer.from_int(1) },
+      low: first,
+      high: first,
+    }
+  }
+
+  Progression { residue: Residue { ..residue, offset: first }, low: first, high }
+}
+
 // Keeps the members at which the line is from `low` to `high` inclusive.
 internal fn Progression.keep_between(edit self, line: Line, low: Int, high: Int) {
   proved require line.is_rising()
@@ -53,8 +79,11 @@ internal fn Progression.keep_between(edit self, line: Line, low: Int, high: Int)
     (least.value() <= n.number) == (low * divisor <= line.top(n.number))
   }
 
-  if least.compare(@low) > 0 { @low = least }
-  if most.compare(@high) < 0 { @high = most }
+  self = Progression.of(
+    @residue,
+    if least.compare(@low) > 0 { least } else { @low },
+    if most.compare(@high) < 0 { most } else { @high },
+  )
 }
 
 // Keeps the members at which the line is a whole number.
@@ -65,10 +94,9 @@ internal fn Progression.keep_whole(edit self, line: Line) {
       == ((old self).has(n.number) and divides(line.divisor.value(), line.top(n.number)))
   }
 
-  if narrowed(@residue, line) is some(residue) {
-    @residue = residue
-  } else {
-    @high = @low.sub_int(1)
+  self = match narrowed(@residue, line) {
+    some(residue) => Progression.of(residue, @low, @high)
+    none => Progression.empty()
   }
 }
 
