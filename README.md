@@ -58,19 +58,21 @@ demo/main.stet goes further, and edits the middle out of a recording.
 - A span includes its start and not its end, and a sample belongs to the span in which it was taken.
 - Samples keep their positions when they're cut out, so frame 100 is still frame 100 in a slice.
 - A channel whose latest samples were cut off refuses new ones with `CutShort`, since they'd get the times of the lost ones. To continue it, join a bundle to it.
+- Give late samples to the bundle that's still recording, and not to a piece that was taken from it. The piece may accept them, but the bundle wouldn't count them, and its later samples would be early.
+- `join` uses up `later` even when it's refused. If you can't keep a copy, ask `mismatches` first.
 
-Slicing takes time in proportion to the slice, and `trim` and `take_before` in proportion to the whole bundle, so use `slice` to divide a long recording into many pieces. `nearest_cut` and `is_complete` take about a microsecond per channel, however long the recording is.
+Slicing takes time in proportion to the slice, and `trim` and `take_before` in proportion to the whole bundle, so use `slice` to divide a long recording into many pieces. `nearest_cut` and `is_complete` take a few microseconds per channel at most, however long the recording is and however many channels it has.
 
 ## What's proved
 
 - Declaring adds an empty channel with the timing that you gave. Appending adds your samples to the end of that channel alone. Each is refused just when it should be, with the right kind of failure, and then changes nothing.
 - A cut at any time puts every sample in exactly one half, on its own side of the cut, with the position and time that it had. Joining the halves is never refused, and restores the original.
-- A slice or a trim has just the held samples of its span, with the positions and times that they had. Slices of neighboring spans always join, even empty ones, and give the slice of both spans.
+- A slice or a trim has just the held samples of its span, with the positions and times that they had. One bundle's slices of neighboring spans always join, even empty ones, and give the slice of both spans.
 - After a split, a slice or a trim, a channel is cut short exactly when samples that came after it were cut away, or it was cut short already. So after any series of those, a new sample is either refused or gets the time that it would have had in the uncut recording.
 - `time_of(n)` is exactly `start + n / rate`, and a shift moves every sample by exactly its delay. `position_at` rounds the exact position as you ask, and answers whenever that's within an Int's range.
-- A span is called complete exactly when every channel holds every sample that's due in it.
-- The nearest cut is on a boundary in every channel, and no such cut is nearer. One is found whenever one exists.
-- A join succeeds exactly when every channel lines up, and then moves no sample in time. Otherwise it changes nothing, and names just the channels that don't.
+- A span is called complete exactly when every channel holds every sample that's due in it. None is due before a channel's declared start, so a span from before the recording began is complete.
+- The nearest cut is on a boundary in every channel, and no such cut is nearer. One is found whenever one exists. A boundary is the time of a sample that a channel holds, or of its next one, so a channel that's late or empty limits the cuts.
+- A join succeeds exactly when every channel lines up, and then moves no sample in time. Otherwise it leaves the earlier bundle as it was, and names just the channels that don't.
 - Each reported reason is true, with the two rates or the exact size of the gap or overlap. Shifting the later bundle by that size lines that channel up, though it moves the others too.
 - Adding, subtracting, multiplying, dividing and negating fractions is exact, and so is `is_below`.
 
@@ -84,5 +86,6 @@ They're checked for bundles of Int, and cover calls that return. They don't rule
 - That channels keep their order.
 - The messages of failures, and the names and numbers in all but `Misaligned`.
 - That a short piece doesn't keep a long recording's memory (test/memory.stet).
+- That `nearest_cut` takes under a second on 2,000 channels of unrelated rates (test/many_channels.stet).
 
-The tests also take generated runs of appends, cuts, trims, shifts and joins in both a bundle and a plain model, at rates such as 30000/1001 and at times beyond 64 bits (tests/mixed_runs.tests). A script streams an hour of video and sound through 3,600 cuts. No test checks the speeds that are given above.
+The tests also take generated runs of appends, cuts, trims, shifts and joins in both a bundle and a plain model, at rates such as 30000/1001 and at times beyond 64 bits (tests/mixed_runs.tests). A script streams an hour of video and sound through 3,600 cuts. No test checks the other speeds that are given above.

@@ -98,8 +98,8 @@ pub fn Bundle.is_complete(self, span: Span) -> Bool {
 }
 
 // Returns the time nearest to `target` that's on a sample boundary in every channel, or the earlier
-// of two that are equally near. A boundary is the start or the end of a sample that's held. Returns
-// none if the channels share no boundary.
+// of two that are equally near. A boundary is the time of a sample that's held, or of the next one.
+// Returns none if the channels share no boundary.
 pub fn Bundle.nearest_cut(self, target: Fraction) -> Fraction? {
   claim if result is some(cut) { @has_boundary_at(cut.value()) }
   claim every time: Ratio {
@@ -204,8 +204,9 @@ pub fn Bundle.shift(edit self, delay: Fraction) {
 }
 
 // Adds the samples of a bundle that carries on where this one ends, matching channels by name. They
-// keep their times, and are numbered on from this bundle's. If any channel doesn't line up, nothing
-// changes, and the failure has what `mismatches` returns.
+// keep their times, and are numbered on from this bundle's. If any channel doesn't line up, this
+// bundle doesn't change, and the failure has what `mismatches` returns. `later` is used up either
+// way, so ask `mismatches` first if you can't keep a copy of it.
 pub fn Bundle.join(edit self, take later: Bundle<Sample>) fails Misaligned {
   claim succeeds == (old self).lines_up_with(old later)
   claim if fails { identical(self, old self) }
