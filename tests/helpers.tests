@@ -58,3 +58,13 @@ pub fn is_on_time(bundle: Bundle<Int>) -> Bool {
 }
 
 pub fn span_between(a: Int, b: Int) -> Span { Span(seconds(min(a, b)), seconds(max(a, b))) }
+
+// Five seconds of video, and a gps that has fallen two readings behind.
+pub fn lagging_recording() -> Bundle<Int> {
+  var bundle = Bundle<Int>.new()
+  bundle.declare("video", Fraction(25), Fraction(0))
+  bundle.declare("gps", Fraction(1), Fraction(0))
+  bundle.append("video", numbers(0, 125))
+  bundle.append("gps", numbers(0, 3))
+  bundle
+}

@@ -1,6 +1,7 @@
 import multirate { BackwardSpan, CutShort, Fraction, Span, UnknownChannel }
 import ./helpers {
-  Plans, Tick, is_on_time, numbers, record, recording, samples_of, samples_where, span_between,
+  Plans, Tick, is_on_time, lagging_recording, numbers, record, recording, samples_of, samples_where,
+  span_between,
 }
 
 test "a slice has just the samples of its span" (plans: Plans, a: Tick, b: Tick) {
@@ -54,6 +55,18 @@ test "a trim only stops the channels that it took the end from" {
   bundle.push("video", 50)
   expect bundle.channel("video").get(50) == 50
   expect bundle.push("audio", 200) fails CutShort { name: "audio" }
+}
+
+test "a trim that reaches past a channel's end leaves it open" {
+  var bundle = lagging_recording()
+  bundle.trim(Span(Fraction(1), Fraction(100)))
+  expect bundle.push("video", 125) succeeds
+  expect bundle.push("gps", 3) succeeds
+
+  bundle = lagging_recording()
+  bundle.trim(Span(Fraction(1), Fraction(4)))
+  expect bundle.push("video", 125) fails CutShort { name: "video" }
+  expect bundle.push("gps", 3) succeeds
 }
 
 test "a channel that has lost its end stays closed through a later cut that takes nothing" {

@@ -1,6 +1,7 @@
-import multirate { CutShort, Fraction }
+import multirate { CutShort, Fraction, Span }
 import ./helpers {
-  Plan, Plans, Tick, is_on_time, numbers, record, recording, samples_of, samples_where, seconds,
+  Plan, Plans, Tick, is_on_time, lagging_recording, numbers, record, recording, samples_of,
+  samples_where, seconds,
 }
 
 test "a sample that's exactly at the cut goes in the second half" {
@@ -34,4 +35,53 @@ test "a channel that has lost its end takes no more samples" {
   expect before.push("video", 50) fails CutShort { name: "video" }
   expect before.append("audio", [200]) fails CutShort { name: "audio" }
   expect before == recording().split_at(Fraction(1)).0
+}
+
+test "a piece refuses a late sample, and is completed from the live bundle" {
+  var live = lagging_recording()
+  var piece = live.take_before(Fraction(4))
+  taken = piece
+  expect piece.push("gps", 3) fails CutShort { name: "gps" }
+  expect piece.append("gps", [3]) fails CutShort { name: "gps" }
+  expect piece == taken
+
+  for reading in [3, 4] {
+    live.push("gps", reading)
+    gps = live.channel("gps")
+    expect gps.get(reading) == reading and gps.timing.time_of(reading) == Fraction(reading)
+  }
+
+  expect not piece.is_complete(Span(Fraction(0), Fraction(4)))
+  piece.join(live.take_before(Fraction(4)))
+  expect piece.is_complete(Span(Fraction(0), Fraction(4)))
+  expect live.is_complete(Span(Fraction(4), Fraction(5)))
+}
+
+test "a first half that has every sample is closed until it's rejoined" {
+  (before, after) = lagging_recording().split_at(Fraction(100))
+  expect samples_of(before) == samples_of(lagging_recording())
+
+  var half = before
+  var part = half.slice(Span(Fraction(0), Fraction(200)))
+  for name in ["video", "gps"] {
+    expect half.push(name, 0) fails CutShort { name }
+    expect part.push(name, 0) fails CutShort { name }
+  }
+
+  half.join(after)
+  expect half == lagging_recording()
+  half.push("video", 125)
+  video = half.channel("video")
+  expect video.get(125) == 125 and video.timing.time_of(125) == Fraction(5)
+}
+
+test "only the second half records on, even if nothing was recorded yet" {
+  plan = Plan { start: 0, period: 5, count: 0 }
+  var halves = record([plan, plan]).split_at(Fraction(0))
+  for name in ["0", "1"] {
+    expect halves.0.push(name, 0) fails CutShort { name }
+    halves.1.push(name, 0)
+  }
+
+  expect samples_of(halves.0) == [[], []] and samples_of(halves.1) == [[0], [0]]
 }
