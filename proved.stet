@@ -1,5 +1,5 @@
 // Rules that span several calls. This file is only here for its proofs.
-import ./bundle { Bundle }
+import ./bundle { Bundle, CutShort }
 import ./channel { Channel }
 import ./fraction { Fraction }
 import ./span { Span }
@@ -11,6 +11,26 @@ pub fn split_and_rejoin(original: Bundle<Int>, time: Fraction) -> Bundle<Int> {
   var joined = before
   joined.join(after)
   joined
+}
+
+// Even if a channel's next sample is offered to the first half, it ends up in the one that goes on
+// recording, so the samples that follow it are never early.
+pub fn split_and_push(
+  original: Bundle<Int>,
+  time: Fraction,
+  name: Str,
+  sample: Int,
+) -> Bundle<Int> {
+  claim succeeds == original.accepts_samples(name)
+  claim if succeeds {
+    result.channels[name].timing == original.channels[name].timing
+      and result.channels[name].samples.last() == sample
+      and end_of(result.channels[name]) == end_of(original.channels[name]) + 1
+  }
+
+  var halves = original.split_at(time)
+  halves.0.push(name, sample) catch CutShort(_) { halves.1.push(name, sample) }
+  halves.1
 }
 
 // Slices of neighboring spans always join, and give the slice of both spans together.
@@ -82,8 +102,13 @@ proof fn shifting_closes_the_distance(
 pub type Cut = first_half(Fraction) | second_half(Fraction) | slice(Span) | trim(Span)
 
 // However a recording has been cut, a new sample never gets the time of one that was cut away. It's
-// accepted only if the uncut recording would have accepted it, at that same position and time.
+// accepted only if the uncut recording would have accepted it, at that same position and time, and
+// never by anything that was cut from a first half.
 pub fn cut_and_push(original: Bundle<Int>, cuts: [Cut], name: Str, sample: Int) -> Bundle<Int> {
+  claim if succeeds {
+    every cut in cuts { cut is not :first_half(_) }
+  }
+
   claim if succeeds {
     original.accepts_samples(name)
       and result.channels[name].timing == original.channels[name].timing
@@ -92,7 +117,11 @@ pub fn cut_and_push(original: Bundle<Int>, cuts: [Cut], name: Str, sample: Int) 
   }
 
   var piece = copy original
-  for cut in cuts {
+  for i, cut in cuts {
+    invariant if piece.accepts_samples(name) {
+      every done in cuts[..i] { done is not :first_half(_) }
+    }
+
     invariant if piece.accepts_samples(name) {
       original.accepts_samples(name)
         and piece.channels[name].timing == original.channels[name].timing
