@@ -49,7 +49,7 @@ demo/main.stet goes further, and edits the middle out of a recording.
 | `slice_by(name, from, to)` | Does the same for one channel's positions `from..to`. `span_of` returns that span. |
 | `trim(span)` | Keeps only the samples of a span. |
 | `nearest_cut(time)` | Finds the nearest time that's on a sample boundary in every channel, within what they hold. A tie goes to the earlier, and there may be none. |
-| `split_at(time)` | Returns the samples before a time, and the rest. |
+| `split_at(time)` | Returns the samples before a time, and the rest. Only the second half can go on recording. |
 | `take_before(time)` | Removes and returns the first of those halves, while recording goes on. |
 | `shift(delay)` | Moves every sample by the same time, as when splicing clips. |
 | `join(later)` | Adds a bundle whose channels have the same names and rates, and start just where these end. Otherwise it fails with `Misaligned`. |
@@ -57,18 +57,31 @@ demo/main.stet goes further, and edits the middle out of a recording.
 
 - A span includes its start and not its end, and a sample belongs to the span in which it was taken.
 - Samples keep their positions when they're cut out, so frame 100 is still frame 100 in a slice.
-- A channel whose latest samples were cut off refuses new ones with `CutShort`, since they'd get the times of the lost ones. To continue it, join a bundle to it.
-- Give late samples to the bundle that's still recording, and not to a piece that was taken from it. The piece may accept them, but the bundle wouldn't count them, and its later samples would be early.
+- A closed channel refuses new samples with `CutShort`, and its `is_cut_short` is true. Every channel of the first half from `split_at` or `take_before` is closed, wherever the cut falls. A slice or a trim closes just those whose latest samples it cuts off. To continue a closed channel, join a bundle to it.
 - `join` uses up `later` even when it's refused. If you can't keep a copy, ask `mismatches` first.
 
 Slicing takes time in proportion to the slice, and `trim` and `take_before` in proportion to the whole bundle, so use `slice` to divide a long recording into many pieces. `nearest_cut` and `is_complete` take a few microseconds per channel at most, however long the recording is and however many channels it has.
+
+## Completing a piece
+
+Give late samples to the bundle that's still recording, where they get their proper times. Then take the part before the same time again, and join it to the piece.
+
+```stet
+// The gps takes a reading each second, and the one for 3 s hasn't arrived.
+var piece = live.take_before(Fraction(4))
+
+live.push("gps", late_reading)
+piece.join(live.take_before(Fraction(4)))
+Console.print("{piece.is_complete(Span(Fraction(0), Fraction(4)))}")  // true
+```
 
 ## What's proved
 
 - Declaring adds an empty channel with the timing that you gave. Appending adds your samples to the end of that channel alone. Each is refused just when it should be, with the right kind of failure, and then changes nothing.
 - A cut at any time puts every sample in exactly one half, on its own side of the cut, with the position and time that it had. Joining the halves is never refused, and restores the original.
 - A slice or a trim has just the held samples of its span, with the positions and times that they had. One bundle's slices of neighboring spans always join, even empty ones, and give the slice of both spans.
-- After a split, a slice or a trim, a channel is cut short exactly when samples that came after it were cut away, or it was cut short already. So after any series of those, a new sample is either refused or gets the time that it would have had in the uncut recording.
+- The first half of a cut refuses every new sample, however it's split, sliced or trimmed again. The second half accepts a channel's next sample just when the original would have, at the same position and time.
+- After a slice or a trim, a channel is closed exactly when samples that came after it were cut away, or it was closed already. So after any series of splits, slices and trims, a new sample is either refused or gets the time that it would have had in the uncut recording.
 - `time_of(n)` is exactly `start + n / rate`, and a shift moves every sample by exactly its delay. `position_at` rounds the exact position as you ask, and answers whenever that's within an Int's range.
 - A span is called complete exactly when every channel holds every sample that's due in it. None is due before a channel's declared start, so a span from before the recording began is complete.
 - The nearest cut is on a boundary in every channel, and no such cut is nearer. One is found whenever one exists. A boundary is the time of a sample that a channel holds, or of its next one, so a channel that's late or empty limits the cuts.

@@ -27,7 +27,7 @@ pub UnknownChannel is Shown {
 
 pub CutShort is Shown {
   fn text(self) -> Text {
-    "the end of {@name} was cut off, so new samples would get the wrong times"
+    "{@name} was closed by a cut, and takes no new samples until a join continues it"
   }
 }
 
@@ -122,7 +122,7 @@ pub fn Bundle.nearest_cut(self, target: Fraction) -> Fraction? {
 }
 
 // Cuts the bundle in two: the samples that were taken before `time`, and the rest. Both halves have
-// every channel.
+// every channel, and the first refuses new samples in all of them until a join continues it.
 pub fn Bundle.split_at(take self, time: Fraction) -> (Bundle<Sample>, Bundle<Sample>) {
   claim (old self).splits_into(result.0, result.1, time)
 
@@ -131,7 +131,8 @@ pub fn Bundle.split_at(take self, time: Fraction) -> (Bundle<Sample>, Bundle<Sam
 }
 
 // Removes the first half that `split_at` would give, and returns it. Recording can go on, and if a
-// sample from before `time` arrives late, it stays here with its proper time.
+// sample from before `time` arrives late, it stays here with its proper time. To complete the
+// piece, take the part before `time` again, and join that to it.
 //
 // This moves the samples that remain, so use `slice` to divide a long recording into many pieces.
 pub fn Bundle.take_before(edit self, time: Fraction) -> Bundle<Sample> {

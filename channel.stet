@@ -11,8 +11,8 @@ pub type Channel<Sample: Owned> {
   pub readonly timing: Timing,
   pub readonly first: Int,
   pub readonly samples: List<Sample>,
-  // Whether samples were cut from the end. A new one would then be given the time of one of those,
-  // and all that followed would be early, so the channel accepts no more.
+  // Whether a cut has closed the channel to new samples. Either it lost its latest ones, and a new
+  // one would get the time of one of those, or it's a first half, and the second has to count them.
   pub readonly is_cut_short: Bool = false,
 }
   claim @first >= 0
@@ -91,7 +91,7 @@ internal fn Channel.push(edit self, take sample: Sample) { @samples.push(sample)
 
 internal fn Channel.append(edit self, take samples: List<Sample>) { @samples.append(samples) }
 
-// Removes the samples that were taken before `time`, and returns them.
+// Removes the samples that were taken before `time`, and returns them as a closed channel.
 internal fn Channel.take_before(edit self, time: Fraction) -> Channel<Sample> {
   claim (old self).splits_into(result, self, time)
 
@@ -99,8 +99,7 @@ internal fn Channel.take_before(edit self, time: Fraction) -> Channel<Sample> {
   var samples = replace(edit @samples, later)
   samples.shrink_to_fit()  // Otherwise each short piece would keep a whole recording's memory.
 
-  is_cut_short = @is_cut_short or not @samples.is_empty()
-  before = Channel { timing: @timing, first: @first, samples, is_cut_short }
+  before = Channel { timing: @timing, first: @first, samples, is_cut_short: true }
   @first = before.end()
   before
 }
@@ -212,7 +211,8 @@ pub spec fn Channel.has_boundary_at(self, time: Ratio) -> Bool {
 }
 
 // Whether `before` and `after` are the halves of this channel at `time`: each sample is in just one
-// of them, on its own side of the cut, with the position and the time that it had.
+// of them, on its own side of the cut, with the position and the time that it had. Only `after`
+// may go on recording.
 pub spec fn Channel.splits_into(
   self,
   before: Channel<Sample>,
@@ -227,7 +227,7 @@ pub spec fn Channel.splits_into(
     and (every i in 0..@samples.size {
       (i < before.samples.size) == @timing.is_before(@first + i, time)
     })
-    and before.is_cut_short == (@is_cut_short or after.samples.size > 0)
+    and before.is_cut_short
     and after.is_cut_short == @is_cut_short
 }
 

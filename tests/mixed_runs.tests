@@ -72,7 +72,7 @@ fn Twin.check(self) {
     expect channel.timing.start == in_seconds(track.declared_start)
     expect channel.start_time() == in_seconds(track.start_time())
     expect channel.end_time() == in_seconds(track.next_time)
-    expect channel.is_cut_short == track.has_lost_its_end
+    expect channel.is_cut_short == track.is_closed
 
     if track.held.get(track.held.size / 2) is some(middle) {
       position = channel.timing.position_at(in_seconds(middle.time), :floor)
@@ -120,7 +120,7 @@ fn Twin.add(
     return
   }
 
-  if track.has_lost_its_end {
+  if track.is_closed {
     expect call(edit @real) fails CutShort { .. }
     return
   }

@@ -36,7 +36,7 @@ pub data Track {
   declared_start: Ticks,
   held: List<Stamped> = [],
   next_time: Ticks,
-  has_lost_its_end: Bool = false,
+  is_closed: Bool = false,
 }
 
 pub fn Track.start_time(self) -> Ticks { @held.first()?.time else @next_time }
@@ -49,7 +49,7 @@ pub fn Track.add(edit self, value: Int) {
 fn Track.keep(edit self, from: Ticks, to: Ticks) {
   if @held.first_where(sample => sample.time >= to) is some(lost) {
     @next_time = lost.time
-    @has_lost_its_end = true
+    @is_closed = true
   }
 
   @held.retain(sample => from <= sample.time < to)
@@ -63,7 +63,12 @@ pub fn Model.between(self, from: Ticks, to: Ticks) -> Model {
   part
 }
 
-pub fn Model.before(self, time: Ticks) -> Model { @between(i128.min_value(), time) }
+// The first half of a cut is closed, wherever the cut falls.
+pub fn Model.before(self, time: Ticks) -> Model {
+  var half = @between(i128.min_value(), time)
+  for _, edit track in half.tracks { track.is_closed = true }
+  half
+}
 
 pub fn Model.from(self, time: Ticks) -> Model { @between(time, i128.max_value()) }
 
@@ -105,7 +110,7 @@ pub fn Model.join(edit self, later: Model) {
     next = later.tracks[name]
     track.held.extend(next.held)
     track.next_time = next.next_time
-    track.has_lost_its_end = next.has_lost_its_end
+    track.is_closed = next.is_closed
   }
 }
 

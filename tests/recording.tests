@@ -32,7 +32,7 @@ fn message_of<E: Shown>(call: fn() fails E) -> Text {
 test "a refusal says what was wrong" {
   var bundle = recording().split_at(Fraction(1)).0
   expect message_of(() => bundle.push("video", 50))
-    == "the end of video was cut off, so new samples would get the wrong times"
+    == "video was closed by a cut, and takes no new samples until a join continues it"
   expect message_of(() => bundle.append("gps", [1])) == "there's no channel named gps"
   expect message_of(() => bundle.declare("video", Fraction(30), Fraction(0)))
     == "there's already a channel named video"

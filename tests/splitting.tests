@@ -19,7 +19,10 @@ test "every sample is in the half that its time says" (plans: Plans, cut: Tick) 
 }
 
 test "a cut may be further away than any position" {
-  expect recording().split_at(Fraction(Int.max_value())).0 == recording()
+  var halves = recording().split_at(Fraction(Int.max_value()))
+  expect samples_of(halves.0) == samples_of(recording())
+  halves.0.join(halves.1)
+  expect halves.0 == recording()
   expect recording().split_at(Fraction(Int.min_value())).1 == recording()
 }
 
