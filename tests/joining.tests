@@ -1,4 +1,4 @@
-import multirate { Bundle, Fraction, Misaligned }
+import multirate { Bundle, Fraction, Misaligned, Span }
 import ./helpers { Plan, Plans, Tick, is_on_time, numbers, record, recording, samples_of, seconds }
 
 test "pieces rejoin into the original, wherever they were cut" (plans: Plans, cuts: List<Tick>) {
@@ -50,6 +50,54 @@ test "every channel that wouldn't line up is reported, and nothing changes" {
       "gps is only in the earlier bundle",
       "depth is only in the later bundle",
     ].join("; ")
+}
+
+// Video and gps from `start` seconds, with `make`'s sample for each of these numbers.
+fn clip<Sample: Owned>(
+  start: Int,
+  frames: [Int],
+  readings: [Int],
+  make: fn(Int) -> Sample,
+) -> Bundle<Sample> {
+  var bundle = Bundle<Sample>.new()
+  bundle.declare("video", Fraction(25), Fraction(start))
+  bundle.declare("gps", Fraction(1), Fraction(start))
+  bundle.append("video", frames.map(number => make(number)))
+  bundle.append("gps", readings.map(number => make(number)))
+  bundle
+}
+
+// Nothing here may copy a Sample, so the compiler can't save the piece by copying it.
+fn join_after_a_refusal<Sample: Owned>(make: fn(Int) -> Sample, number_of: fn(Sample) -> Int) {
+  var archive = clip(0, numbers(0, 49), [0, 1], make)
+  var live = clip(2, numbers(50, 100), [2, 3], make)
+  var piece = live.take_before(Fraction(3))
+
+  expect archive.join(piece) fails Misaligned {
+    channels: Map.of_pairs([("video", :gap(Fraction(1, 25)))]),
+  }
+
+  expect numbers_in(archive, number_of) == [numbers(0, 49), [0, 1]]
+  expect numbers_in(piece, number_of) == [numbers(50, 75), [2]]
+
+  archive.push("video", make(49))
+  archive.join(piece)
+  expect numbers_in(archive, number_of) == [numbers(0, 75), [0, 1, 2]]
+  expect archive.is_complete(Span(Fraction(0), Fraction(3)))
+}
+
+fn numbers_in<Sample: Owned>(bundle: Bundle<Sample>, number_of: fn(Sample) -> Int) -> List<List<Int>> {
+  bundle.channels.map((_, channel) => channel.samples.map(sample => number_of(sample)))
+}
+
+test "a piece that was refused can be joined once the gap is filled" {
+  join_after_a_refusal(number => number, sample => sample)
+}
+
+unique type Buffer { number: Int }
+
+test "a refused piece survives even if its samples can't be copied" {
+  join_after_a_refusal(number => Buffer { number }, buffer => buffer.number)
 }
 
 test "halves don't join in the wrong order" {
