@@ -1,5 +1,5 @@
 // Rules that span several calls. This file is only here for its proofs.
-import ./bundle { Bundle, CutShort }
+import ./bundle { Bundle, CutShort, Misaligned }
 import ./channel { Channel }
 import ./fraction { Fraction }
 import ./span { Span }
@@ -41,6 +41,27 @@ pub fn slice_and_rejoin(whole: Bundle<Int>, left: Span, right: Span, both: Span)
   var joined = whole.slice(left)
   joined.join(whole.slice(right))
   joined
+}
+
+// Whether or not a join is refused, the two bundles still hold every sample between them, once and
+// in order. Sample can't be copied here, so that doesn't come from a hidden copy.
+pub fn try_to_join<Sample: Owned>(
+  take earlier: Bundle<Sample>,
+  take later: Bundle<Sample>,
+) -> (Bundle<Sample>, Bundle<Sample>) {
+  claim every name: Text {
+    identical(
+      samples_of(result.0, name) + samples_of(result.1, name),
+      samples_of(old earlier, name) + samples_of(old later, name),
+    )
+  }
+
+  earlier.join(later) catch Misaligned(_) {}
+  (earlier, later)
+}
+
+spec fn samples_of<Sample: Owned>(bundle: Bundle<Sample>, name: Text) -> [Sample] {
+  if bundle.channels.has(name) { bundle.channels[name].samples } else { [] }
 }
 
 pub proof fn joining_moves_no_sample(
