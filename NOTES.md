@@ -1,9 +1,9 @@
 # Notes
 
 ## Open questions
+- **Should a refused `push` or `append` give its samples back?** For now it doesn't. A caller who uses them again gets a copy, but samples that can't be copied are lost, unless the caller looked at the channel's `is_cut_short` first. To give them back, every call would have to change its form, as `join` did.
 - **Is a span complete if it begins before a channel's first sample?** For now it is, since that channel was declared to have no samples then. Otherwise a recording whose sound starts 10 ms late could never call its first second complete. Samples that were cut away do count as missing. But a join keeps the earlier bundle's declared start, so what the later one lost before that time no longer counts.
 - **May the nearest cut lie outside the recording?** For now it may not: it has to be at the start or end of what each channel holds, or between two of its samples. So a channel that starts late or lags behind limits the cuts, and an empty one allows only the time of its next sample.
-- **Should a refused join give the later bundle back?** For now it doesn't, so a refused `archive.join(live.take_before(time))` loses that piece unless the caller asked `mismatches` first. `join` could instead edit `later`, and empty it only on success.
 - **Should joining an empty bundle reopen a channel that was cut short?** For now it does, since a joined channel accepts new samples just when the later bundle's did. The next sample then gets the time of one that was cut away. The alternative is to reopen it only when the join adds samples.
 - **Does `take_before` have to be fast on a long backlog?** For now it moves all that remains, so dividing an hour of 48 kHz sound into seconds takes minutes, where `slice` takes 40 ms. But `slice` needs samples that can be copied. To make it fast, `samples` would have to stop being one contiguous List.
 
@@ -13,7 +13,7 @@
 3. Sample n is at exactly start + n / rate, however long the recording is and however often it has been sliced, trimmed or joined.
 4. A span is called complete only when every channel has all of its samples for it.
 5. The nearest cut is on a sample boundary in every channel, and no other such cut is nearer.
-6. A join never moves a sample in time. If a channel wouldn't line up, I'm told about every such channel, with the true reason and its exact size, and the earlier bundle doesn't change.
+6. A join never moves a sample in time. If a channel wouldn't line up, I'm told about every such channel, with the true reason and its exact size. A refused join changes neither bundle, and loses no sample.
 7. A channel of a first half, or one whose end was cut off, refuses new samples, however often it's cut again, until a join continues it.
 8. A short piece of a long recording holds only its own samples' memory, however it was cut.
 9. Finding the nearest cut takes time in proportion to the number of channels, however their rates are related.

@@ -28,10 +28,9 @@ fn main() {
   cut = recording.nearest_cut(Fraction(1)) else return
   Console.print("{cut}")  // 1001/1000
 
-  (before, after) = recording.split_at(cut)
-  var rejoined = before
-  rejoined.join(after)
-  Console.print("{rejoined == recording}")  // true
+  var (before, after) = recording.split_at(cut)
+  before.join(edit after)
+  Console.print("{before == recording}")  // true
 }
 ```
 
@@ -52,13 +51,14 @@ demo/main.stet goes further, and edits the middle out of a recording.
 | `split_at(time)` | Returns the samples before a time, and the rest. Only the second half can go on recording. |
 | `take_before(time)` | Removes and returns the first of those halves, while recording goes on. |
 | `shift(delay)` | Moves every sample by the same time, as when splicing clips. |
-| `join(later)` | Adds a bundle whose channels have the same names and rates, and start just where these end. Otherwise it fails with `Misaligned`. |
+| `join(edit later)` | Moves in the samples of a bundle whose channels have the same names and rates, and start just where these end. Otherwise it fails with `Misaligned`. |
 | `mismatches(later)` | Lists the channels that would stop a join, each with its gap, overlap or other reason. |
 
 - A span includes its start and not its end, and a sample belongs to the span in which it was taken.
 - Samples keep their positions when they're cut out, so frame 100 is still frame 100 in a slice.
 - A closed channel refuses new samples with `CutShort`, and its `is_cut_short` is true. Every channel of the first half from `split_at` or `take_before` is closed, wherever the cut falls. A slice or a trim closes just those whose latest samples it cuts off. To continue a closed channel, join a bundle to it.
-- `join` uses up `later` even when it's refused. If you can't keep a copy, ask `mismatches` first.
+- `push` and `append` use up their samples even when they're refused. If yours can't be copied, look at `channel(name).is_cut_short` first.
+- A join that succeeds leaves `later` with no channels. One that's refused changes neither bundle, so you can mend what it reports and try again. Neither copies a sample.
 
 Slicing takes time in proportion to the slice, and `trim` and `take_before` in proportion to the whole bundle, so use `slice` to divide a long recording into many pieces. `nearest_cut` and `is_complete` take a few microseconds per channel at most, however long the recording is and however many channels it has.
 
@@ -71,7 +71,8 @@ Give late samples to the bundle that's still recording, where they get their pro
 var piece = live.take_before(Fraction(4))
 
 live.push("gps", late_reading)
-piece.join(live.take_before(Fraction(4)))
+var late = live.take_before(Fraction(4))
+piece.join(edit late)
 Console.print("{piece.is_complete(Span(Fraction(0), Fraction(4)))}")  // true
 ```
 
@@ -85,7 +86,7 @@ Console.print("{piece.is_complete(Span(Fraction(0), Fraction(4)))}")  // true
 - `time_of(n)` is exactly `start + n / rate`, and a shift moves every sample by exactly its delay. `position_at` rounds the exact position as you ask, and answers whenever that's within an Int's range.
 - A span is called complete exactly when every channel holds every sample that's due in it. None is due before a channel's declared start, so a span from before the recording began is complete.
 - The nearest cut is on a boundary in every channel, and no such cut is nearer. One is found whenever one exists. A boundary is the time of a sample that a channel holds, or of its next one, so a channel that's late or empty limits the cuts.
-- A join succeeds exactly when every channel lines up, and then moves no sample in time. Otherwise it leaves the earlier bundle as it was, and names just the channels that don't.
+- A join succeeds exactly when every channel lines up, and then empties the later bundle into the earlier, and moves no sample in time. Otherwise it leaves both bundles as they were, and names just the channels that don't.
 - Each reported reason is true, with the two rates or the exact size of the gap or overlap. Shifting the later bundle by that size lines that channel up, though it moves the others too.
 - Adding, subtracting, multiplying, dividing and negating fractions is exact, and so is `is_below`.
 

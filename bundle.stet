@@ -205,12 +205,13 @@ pub fn Bundle.shift(edit self, delay: Fraction) {
 }
 
 // Adds the samples of a bundle that carries on where this one ends, matching channels by name. They
-// keep their times, and are numbered on from this bundle's. If any channel doesn't line up, this
-// bundle doesn't change, and the failure has what `mismatches` returns. `later` is used up either
-// way, so ask `mismatches` first if you can't keep a copy of it.
-pub fn Bundle.join(edit self, take later: Bundle<Sample>) fails Misaligned {
+// keep their times, and are numbered on from this bundle's. They're moved, and `later` is left with
+// no channels. If any channel doesn't line up, neither bundle changes, and the failure has what
+// `mismatches` returns.
+pub fn Bundle.join(edit self, edit later: Bundle<Sample>) fails Misaligned {
   claim succeeds == (old self).lines_up_with(old later)
-  claim if fails { identical(self, old self) }
+  claim if fails { identical(self, old self) and identical(later, old later) }
+  claim if succeeds { later.channels.is_empty() }
   claim if fails Misaligned { channels } { identical(channels, (old self).mismatches(old later)) }
   claim if succeeds {
     @has_names_of(old self) and every name, channel in @channels {
@@ -220,8 +221,9 @@ pub fn Bundle.join(edit self, take later: Bundle<Sample>) fails Misaligned {
 
   mismatches = @mismatches(later)
   if not mismatches.is_empty() { fail Misaligned { channels: mismatches } }
+  var sequels = replace(edit later.channels, Map())
   for name, edit channel in @channels {
-    channel.join(later.channels.swap_remove(name) else panic("a missing channel is a mismatch"))
+    channel.join(sequels.swap_remove(name) else panic("a missing channel is a mismatch"))
   }
 }
 

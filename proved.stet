@@ -7,9 +7,8 @@ import ./span { Span }
 pub fn split_and_rejoin(original: Bundle<Int>, time: Fraction) -> Bundle<Int> {
   claim succeeds and result == original
 
-  (before, after) = original.split_at(time)
-  var joined = before
-  joined.join(after)
+  var (joined, after) = original.split_at(time)
+  joined.join(edit after)
   joined
 }
 
@@ -38,8 +37,8 @@ pub fn slice_and_rejoin(whole: Bundle<Int>, left: Span, right: Span, both: Span)
   require both.start == left.start, left.end == right.start, right.end == both.end
   claim succeeds and result.is_slice_of(whole, both)
 
-  var joined = whole.slice(left)
-  joined.join(whole.slice(right))
+  var joined = whole.slice(left), later = whole.slice(right)
+  joined.join(edit later)
   joined
 }
 
@@ -56,7 +55,7 @@ pub fn try_to_join<Sample: Owned>(
     )
   }
 
-  earlier.join(later) catch Misaligned(_) {}
+  earlier.join(edit later) catch Misaligned(_) {}
   (earlier, later)
 }
 

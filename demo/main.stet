@@ -40,7 +40,7 @@ fn try_removing(recording: Bundle<Sample>, unwanted: Span) {
   var edited = rest.take_before(unwanted.start)
   _ = rest.take_before(unwanted.end)
   rest.shift(unwanted.duration().neg())
-  edited.join(rest) catch Misaligned(report) {
+  edited.join(edit rest) catch Misaligned(report) {
     Console.print("  refused, since {report}")
     return
   }

@@ -33,9 +33,9 @@ fn main() {
     span = Span(from, start.add(Fraction(second)).sub(Fraction(1, 17)))
     check(not live.is_complete(span), "a segment isn't complete before it's recorded")
     fill(edit live, span)
-    segment = live.take_before(span.end)
+    var segment = live.take_before(span.end)
     check(segment.is_complete(span), "a recorded segment is complete")
-    archive.join(segment)
+    archive.join(edit segment)
     from = span.end
   }
 

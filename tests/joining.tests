@@ -4,8 +4,12 @@ import ./helpers { Plan, Plans, Tick, is_on_time, numbers, record, recording, sa
 test "pieces rejoin into the original, wherever they were cut" (plans: Plans, cuts: List<Tick>) {
   var rest = record(plans)
   var joined = rest.take_before(seconds(0))
-  for cut in cuts { joined.join(rest.take_before(seconds(cut))) }
-  joined.join(rest)
+  for cut in cuts {
+    var piece = rest.take_before(seconds(cut))
+    joined.join(edit piece)
+  }
+
+  joined.join(edit rest)
   expect joined == record(plans)
 }
 
@@ -19,7 +23,7 @@ test "a bundle that was declared separately joins if it starts on time" (plans: 
   }
 
   var joined = record(plans)
-  joined.join(later)
+  joined.join(edit later)
   expect samples_of(joined).map(samples => samples.size) == plans.map(plan => plan.count + 3)
   expect is_on_time(joined)
 }
@@ -37,10 +41,11 @@ test "every channel that wouldn't line up is reported, and nothing changes" {
   later.declare("sensor", Fraction(10, 3), Fraction(2_000_000_000_001, 1_000_000_000_000))
   later.declare("light", Fraction(1), Fraction(2))
   later.push("light", 0)
+  original_later = later
 
   report = earlier.mismatches(later)
-  expect earlier.join(later) fails Misaligned { channels } and channels == report
-  expect earlier == original
+  expect earlier.join(edit later) fails Misaligned { channels } and channels == report
+  expect earlier == original and later == original_later
   expect report.get("audio") == :overlap(Fraction(1, 100))
   expect "{Misaligned { channels: report }}"
     == [
@@ -73,7 +78,7 @@ fn join_after_a_refusal<Sample: Owned>(make: fn(Int) -> Sample, number_of: fn(Sa
   var live = clip(2, numbers(50, 100), [2, 3], make)
   var piece = live.take_before(Fraction(3))
 
-  expect archive.join(piece) fails Misaligned {
+  expect archive.join(edit piece) fails Misaligned {
     channels: Map.of_pairs([("video", :gap(Fraction(1, 25)))]),
   }
 
@@ -81,12 +86,16 @@ fn join_after_a_refusal<Sample: Owned>(make: fn(Int) -> Sample, number_of: fn(Sa
   expect numbers_in(piece, number_of) == [numbers(50, 75), [2]]
 
   archive.push("video", make(49))
-  archive.join(piece)
+  archive.join(edit piece)
   expect numbers_in(archive, number_of) == [numbers(0, 75), [0, 1, 2]]
   expect archive.is_complete(Span(Fraction(0), Fraction(3)))
+  expect piece.channels.is_empty()
 }
 
-fn numbers_in<Sample: Owned>(bundle: Bundle<Sample>, number_of: fn(Sample) -> Int) -> List<List<Int>> {
+fn numbers_in<Sample: Owned>(
+  bundle: Bundle<Sample>,
+  number_of: fn(Sample) -> Int,
+) -> List<List<Int>> {
   bundle.channels.map((_, channel) => channel.samples.map(sample => number_of(sample)))
 }
 
@@ -108,7 +117,7 @@ test "halves don't join in the wrong order" {
 test "recording can go on after the halves are rejoined" {
   var after = record([Plan { start: 0, period: 5, count: 3 }])
   var joined = after.take_before(seconds(7))
-  joined.join(after)
+  joined.join(edit after)
   joined.push("0", 15)
   expect samples_of(joined) == [[0, 5, 10, 15]] and is_on_time(joined)
 }
@@ -118,7 +127,7 @@ fn without(from: Fraction, to: Fraction) -> Bundle<Int> {
   var edited = rest.take_before(from)
   _ = rest.take_before(to)
   rest.shift(from.sub(to))
-  edited.join(rest)
+  edited.join(edit rest)
   edited
 }
 

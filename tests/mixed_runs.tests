@@ -140,15 +140,19 @@ fn Twin.shift(edit self, delay: Ticks) {
   @model.shift(delay)
 }
 
-fn Twin.join(edit self, later: Twin) {
+// Joins a copy of `original`, so that a run can use the same clip again.
+fn Twin.join(edit self, original: Twin) {
+  var later = copy original
   report = @model.mismatches(later.model)
   expect @real.mismatches(later.real) == report
   if report.is_empty() {
-    @real.join(later.real)
-    @model.join(later.model)
+    @real.join(edit later.real)
+    @model.join(edit later.model)
   } else {
-    expect @real.join(later.real) fails Misaligned { channels } and channels == report
+    expect @real.join(edit later.real) fails Misaligned { channels } and channels == report
   }
+
+  later.check()
 }
 
 // Steps act on `current`, and leave a piece that they cut from it in `spare`. Samples are numbered

@@ -105,13 +105,15 @@ pub fn Model.mismatches(self, later: Model) -> Map<Text, Mismatch> {
 }
 
 // The later samples keep their stamps, so a join that moved one would show.
-pub fn Model.join(edit self, later: Model) {
+pub fn Model.join(edit self, edit later: Model) {
   for name, edit track in @tracks {
     next = later.tracks[name]
     track.held.extend(next.held)
     track.next_time = next.next_time
     track.is_closed = next.is_closed
   }
+
+  later.tracks.clear()
 }
 
 // Returns how many samples are due before a time, whether or not they're held.

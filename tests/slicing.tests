@@ -22,8 +22,8 @@ test "trimming leaves what slicing returns" (plans: Plans, spans: List<(Tick, Ti
 test "neighboring slices join into one" (plans: Plans, ticks: [Tick; 3]) {
   [a, b, c] = ticks.sorted() else panic("sorting keeps the size")
   bundle = record(plans)
-  var joined = bundle.slice(span_between(a, b))
-  joined.join(bundle.slice(span_between(b, c)))
+  var joined = bundle.slice(span_between(a, b)), later = bundle.slice(span_between(b, c))
+  joined.join(edit later)
   expect joined == bundle.slice(span_between(a, c))
 }
 

@@ -21,7 +21,7 @@ test "every sample is in the half that its time says" (plans: Plans, cut: Tick) 
 test "a cut may be further away than any position" {
   var halves = recording().split_at(Fraction(Int.max_value()))
   expect samples_of(halves.0) == samples_of(recording())
-  halves.0.join(halves.1)
+  halves.0.join(edit halves.1)
   expect halves.0 == recording()
   expect recording().split_at(Fraction(Int.min_value())).1 == recording()
 }
@@ -55,23 +55,23 @@ test "a piece refuses a late sample, and is completed from the live bundle" {
   }
 
   expect not piece.is_complete(Span(Fraction(0), Fraction(4)))
-  piece.join(live.take_before(Fraction(4)))
+  var late = live.take_before(Fraction(4))
+  piece.join(edit late)
   expect piece.is_complete(Span(Fraction(0), Fraction(4)))
   expect live.is_complete(Span(Fraction(4), Fraction(5)))
 }
 
 test "a first half that has every sample is closed until it's rejoined" {
-  (before, after) = lagging_recording().split_at(Fraction(100))
-  expect samples_of(before) == samples_of(lagging_recording())
+  var (half, after) = lagging_recording().split_at(Fraction(100))
+  expect samples_of(half) == samples_of(lagging_recording())
 
-  var half = before
   var part = half.slice(Span(Fraction(0), Fraction(200)))
   for name in ["video", "gps"] {
     expect half.push(name, 0) fails CutShort { name }
     expect part.push(name, 0) fails CutShort { name }
   }
 
-  half.join(after)
+  half.join(edit after)
   expect half == lagging_recording()
   half.push("video", 125)
   video = half.channel("video")
