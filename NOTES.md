@@ -17,6 +17,7 @@
 7. A channel of a first half, or one whose end was cut off, refuses new samples, however often it's cut again, until a join continues it.
 8. A short piece of a long recording holds only its own samples' memory, however it was cut.
 9. Finding the nearest cut takes time in proportion to the number of channels, however their rates are related.
+10. Slicing takes time in proportion to the slice, however long the recording is.
 
 ## Other rules
 - A channel name is declared once, a rate is above 0, and a span doesn't run backward. Anything else is refused. Times may be negative.

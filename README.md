@@ -100,6 +100,7 @@ They're checked for bundles of Int, and cover calls that return. They don't rule
 - That channels keep their order.
 - The messages of failures, and the names and numbers in all but `Misaligned`.
 - That a short piece doesn't keep a long recording's memory (test/memory.stet).
+- That slicing an hour of 48 kHz sound into its 3,600 seconds takes under half a second (test/slicing_time.stet).
 - That `nearest_cut` takes under a second on 2,000 channels of unrelated rates (test/many_channels.stet).
 
 The tests also take generated runs of appends, cuts, trims, shifts and joins in both a bundle and a plain model, at rates such as 30000/1001 and at times beyond 64 bits (tests/mixed_runs.tests). A script streams an hour of video and sound through 3,600 cuts. No test checks the other speeds that are given above.
