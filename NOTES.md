@@ -2,10 +2,6 @@
 
 ## Open questions
 - **Should a refused `push` or `append` give its samples back?** For now it doesn't. A caller who uses them again gets a copy, but samples that can't be copied are lost, unless the caller looked at the channel's `is_cut_short` first. To give them back, every call would have to change its form, as `join` did.
-- **Is a span complete if it begins before a channel's first sample?** For now it is, since that channel was declared to have no samples then. Otherwise a recording whose sound starts 10 ms late could never call its first second complete. Samples that were cut away do count as missing. But a join keeps the earlier bundle's declared start, so what the later one lost before that time no longer counts.
-- **May the nearest cut lie outside the recording?** For now it may not: it has to be at the start or end of what each channel holds, or between two of its samples. So a channel that starts late or lags behind limits the cuts, and an empty one allows only the time of its next sample.
-- **Should joining an empty bundle reopen a channel that was cut short?** For now it does, since a joined channel accepts new samples just when the later bundle's did. The next sample then gets the time of one that was cut away. The alternative is to reopen it only when the join adds samples.
-- **Does `take_before` have to be fast on a long backlog?** For now it moves all that remains, so dividing an hour of 48 kHz sound into seconds takes minutes, where `slice` takes 40 ms. But `slice` needs samples that can be copied. To make it fast, `samples` would have to stop being one contiguous List.
 
 ## Rules that must always hold
 1. Wherever I cut, every sample is in exactly one half: the first if it was taken before the cut, and otherwise the second.
@@ -20,6 +16,11 @@
 10. Slicing takes time in proportion to the slice, however long the recording is.
 
 ## Other rules
+- No sample is due before a channel's declared start, so a span may begin before it and be complete. Samples that were cut away do count as missing.
+- A join keeps the earlier bundle's declared start, so what the later one lost before that time no longer counts.
+- The nearest cut stays within what every channel holds. So a channel that starts late or lags behind limits the cuts, and an empty one allows only the time of its next sample.
+- Joining an open bundle that lines up reopens a closed channel, even if that bundle is empty. Joining a closed one closes it.
+- `take_before` may take time in proportion to what remains.
 - A channel name is declared once, a rate is above 0, and a span doesn't run backward. Anything else is refused. Times may be negative.
 - Slices and halves keep every channel, even one that's left empty. An empty channel still has to line up in a join, by the time of its next sample.
 - A channel has one reason in a report. If its rates differ, any gap or overlap isn't reported.

@@ -56,7 +56,7 @@ demo/main.stet goes further, and edits the middle out of a recording.
 
 - A span includes its start and not its end, and a sample belongs to the span in which it was taken.
 - Samples keep their positions when they're cut out, so frame 100 is still frame 100 in a slice.
-- A closed channel refuses new samples with `CutShort`, and its `is_cut_short` is true. Every channel of the first half from `split_at` or `take_before` is closed, wherever the cut falls. A slice or a trim closes just those whose latest samples it cuts off. To continue a closed channel, join a bundle to it.
+- A closed channel refuses new samples with `CutShort`, and its `is_cut_short` is true. Every channel of the first half from `split_at` or `take_before` is closed, wherever the cut falls. A slice or a trim closes just those whose latest samples it cuts off. To reopen a closed channel, join an open one that lines up, even an empty one.
 - `push` and `append` use up their samples even when they're refused. If yours can't be copied, look at `channel(name).is_cut_short` first.
 - A join that succeeds leaves `later` with no channels. One that's refused changes neither bundle, so you can mend what it reports and try again. Neither copies a sample.
 
@@ -64,7 +64,7 @@ Slicing takes time in proportion to the slice, and `trim` and `take_before` in p
 
 ## Completing a piece
 
-Give late samples to the bundle that's still recording, where they get their proper times. Then take the part before the same time again, and join it to the piece.
+Give late samples to the bundle that's still recording, where they get their proper times. Then take the part before the same time again, and join it to the piece, which stays closed. Don't use a `slice` of the live bundle for that, since it may be open, and would reopen the piece.
 
 ```stet
 // The gps takes a reading each second, and the one for 3 s hasn't arrived.

@@ -122,6 +122,15 @@ test "recording can go on after the halves are rejoined" {
   expect samples_of(joined) == [[0, 5, 10, 15]] and is_on_time(joined)
 }
 
+test "joining an open bundle reopens a closed channel, even if it's empty" {
+  var piece = clip(0, numbers(0, 50), [0, 1], number => number).split_at(Fraction(1)).0
+  var empty = clip(1, [], [], number => number)
+  piece.join(edit empty)
+  piece.push("video", 25)
+  piece.push("gps", 1)
+  expect piece == clip(0, numbers(0, 26), [0, 1], number => number)
+}
+
 fn without(from: Fraction, to: Fraction) -> Bundle<Int> {
   var rest = recording()
   var edited = rest.take_before(from)

@@ -59,6 +59,7 @@ test "a piece refuses a late sample, and is completed from the live bundle" {
   piece.join(edit late)
   expect piece.is_complete(Span(Fraction(0), Fraction(4)))
   expect live.is_complete(Span(Fraction(4), Fraction(5)))
+  expect piece.push("gps", 4) fails CutShort { name: "gps" }
 }
 
 test "a first half that has every sample is closed until it's rejoined" {
