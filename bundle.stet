@@ -15,6 +15,7 @@ Bundle is Equal
 pub data DuplicateChannel { name: Text }
 pub data UnknownChannel { name: Text }
 pub data CutShort { name: Text }
+pub data NegativeCount { count: Int }
 pub data Misaligned { channels: Map<Text, Mismatch> }
 
 pub DuplicateChannel is Shown {
@@ -29,6 +30,10 @@ pub CutShort is Shown {
   fn text(self) -> Text {
     "{@name} was closed by a cut, and takes no new samples until a join continues it"
   }
+}
+
+pub NegativeCount is Shown {
+  fn text(self) -> Text { "a count of lost samples can't be negative, and {@count} is" }
 }
 
 pub Misaligned is Shown {
@@ -51,6 +56,7 @@ pub fn Bundle.declare(edit self, name: Str, take rate: Fraction, take start: Fra
       and added.timing.rate == old rate
       and added.timing.start == old start
       and added.first == 0
+      and added.next_position() == 0
       and added.samples.is_empty()
       and not added.is_cut_short
   }
@@ -70,7 +76,7 @@ pub fn Bundle.channel(self, name: Str) -> read Channel<Sample> fails UnknownChan
 pub fn Bundle.push(edit self, name: Str, take sample: Sample) fails UnknownChannel | CutShort {
   claim succeeds == (old self).accepts_samples(name)
   claim (fails UnknownChannel) == not (old @channels).has(name)
-  claim if succeeds { @extends(old self, name, [old sample]) } else { identical(self, old self) }
+  claim if succeeds { @extends(old self, name, [old sample], 0) } else { identical(self, old self) }
 
   edit channel = @channels.get(name) else fail UnknownChannel { name }
   if channel.is_cut_short { fail CutShort { name } }
@@ -82,11 +88,26 @@ pub fn Bundle.append(edit self, name: Str, take samples: List<Sample>)
     fails UnknownChannel | CutShort {
   claim succeeds == (old self).accepts_samples(name)
   claim (fails UnknownChannel) == not (old @channels).has(name)
-  claim if succeeds { @extends(old self, name, old samples) } else { identical(self, old self) }
+  claim if succeeds { @extends(old self, name, old samples, 0) } else { identical(self, old self) }
 
   edit channel = @channels.get(name) else fail UnknownChannel { name }
   if channel.is_cut_short { fail CutShort { name } }
   channel.append(samples)
+}
+
+// Says that a channel's next `count` samples were lost. They take up their positions and times, so
+// the sample after them gets its true time.
+pub fn Bundle.mark_lost(edit self, name: Str, count: Int)
+    fails NegativeCount | UnknownChannel | CutShort {
+  claim succeeds == (count >= 0 and (old self).accepts_samples(name))
+  claim (fails NegativeCount) == (count < 0)
+  claim (fails UnknownChannel) == (count >= 0 and not (old @channels).has(name))
+  claim if succeeds { @extends(old self, name, [], count) } else { identical(self, old self) }
+
+  if count < 0 { fail NegativeCount { count } }
+  edit channel = @channels.get(name) else fail UnknownChannel { name }
+  if channel.is_cut_short { fail CutShort { name } }
+  channel.mark_lost(count)
 }
 
 // Whether every channel has all of its samples for a span. To find those that don't, ask each
@@ -98,8 +119,8 @@ pub fn Bundle.is_complete(self, span: Span) -> Bool {
 }
 
 // Returns the time nearest to `target` that's on a sample boundary in every channel, or the earlier
-// of two that are equally near. A boundary is the time of a sample that's held, or of the next one.
-// Returns none if the channels share no boundary.
+// of two that are equally near. A boundary is the time of a sample that's held or lost, or of the
+// next one. Returns none if the channels share no boundary.
 pub fn Bundle.nearest_cut(self, target: Fraction) -> Fraction? {
   claim if result is some(cut) { @has_boundary_at(cut.value()) }
   claim every time: Ratio {
@@ -264,15 +285,18 @@ pub spec fn Bundle.accepts_samples(self, name: Str) -> Bool {
   @channels.get(name) is some(channel) and not channel.is_cut_short
 }
 
-// Whether this is the original with more samples at the end of one channel.
-pub spec fn Bundle.extends(self, original: Bundle<Sample>, name: Str, more: [Sample]) -> Bool {
+// Whether this is the original with more samples or lost positions at the end of one channel.
+pub spec fn Bundle.extends(
+  self,
+  original: Bundle<Sample>,
+  name: Str,
+  more: [Sample],
+  lost: Int,
+) -> Bool {
   @differs_only_in(name, original)
     and @channels.get(name) is some(channel)
     and original.channels.get(name) is some(before)
-    and identical(channel.samples, before.samples + more)
-    and channel.timing == before.timing
-    and channel.first == before.first
-    and channel.is_cut_short == before.is_cut_short
+    and channel.extends(before, more, lost)
 }
 
 pub spec fn Bundle.differs_only_in(self, name: Str, other: Bundle<Sample>) -> Bool {

@@ -2,22 +2,33 @@
 import big { Integer }
 import ./exact { Ratio, Whole }
 import ./fraction { Fraction }
+import ./layout { Layout }
 import ./span { Span }
 import ./timing { Timing }
 
-// Holds the samples at positions `first..end()`. Cutting a channel leaves its timing alone and only
-// moves `first`, so each sample keeps both its position and its time.
+// Has the positions `first..end()`, each of which holds a sample or was lost. Cutting a channel
+// leaves its timing alone and only moves `first`, so each sample keeps its position and its time.
 pub type Channel<Sample: Owned> {
   pub readonly timing: Timing,
   pub readonly first: Int,
+  // The samples that are held, in order. After a hole, one's position isn't `first` plus its index.
   pub readonly samples: List<Sample>,
+  layout: Layout,
   // Whether a cut has closed the channel to new samples. Either it lost its latest ones, and a new
   // one would get the time of one of those, or it's a first half, and the second has to count them.
   pub readonly is_cut_short: Bool = false,
 }
   claim @first >= 0
+  claim @samples.size == @layout.rank(@layout.size)
 
 Channel is Equal
+
+// The positions `from..to`, which are a longest run of lost ones.
+pub data Hole { from: Int, to: Int }
+
+pub Hole is Shown {
+  fn text(self) -> Text { "{@from}..{@to}" }
+}
 
 // Why one bundle's channel can't be continued by another's. Gaps and overlaps are in seconds.
 pub type Mismatch =
@@ -40,13 +51,13 @@ pub Mismatch is Shown {
 }
 
 internal fn Channel.new(take timing: Timing) -> Channel<Sample> {
-  Channel { timing, first: 0, samples: [] }
+  Channel { timing, first: 0, samples: [], layout: Layout.new() }
 }
 
 // Returns the position that the next sample will have.
-pub fn Channel.end(self) -> Int { @first + @samples.size }
+pub fn Channel.end(self) -> Int { @first + @layout.size }
 
-// Returns the time of the first sample that's held, or of the next one if there are none.
+// Returns the time of the first position, held or lost, or of the next one if there are none.
 pub fn Channel.start_time(self) -> Fraction {
   claim result.value().equals(@timing.exact_time(@first))
 
@@ -55,75 +66,102 @@ pub fn Channel.start_time(self) -> Fraction {
 
 // Returns the time that the next sample will have.
 pub fn Channel.end_time(self) -> Fraction {
-  claim result.value().equals(@timing.exact_time(@first + @samples.size))
+  claim result.value().equals(@timing.exact_time(@next_position()))
 
   @timing.time_of(@end())
 }
 
-// Returns the sample at a position, or none if it hasn't arrived or was cut away.
+// Returns the sample at a position, or none if it was lost, was cut away or hasn't arrived.
 pub fn Channel.get(self, position: Int) -> read Sample? {
-  claim (result is not none) == (@first <= position < @first + @samples.size)
-  claim if result is some(sample) { identical(sample, @samples[position - @first]) }
+  claim (result is not none) == @holds(position)
+  claim if result is some(sample) { identical(sample, @samples[@index_at(position)]) }
 
-  if position < @first { none } else { @samples.get(position - @first) }
+  if position < @first { return none }
+  @samples.get(try @layout.index_of(position - @first))
+}
+
+// Lists the holes, earliest first.
+pub fn Channel.holes(self) -> List<Hole> {
+  claim every position: Whole {
+    @is_lost(position.number) == any hole in result { hole.from <= position.number < hole.to }
+  }
+
+  claim every hole in result { hole.from < hole.to }
+  claim every i in 1..result.size { result[i - 1].to < result[i].from }
+
+  @layout.losses.map(loss => Hole { from: @first + loss.from, to: @first + loss.to })
 }
 
 // Whether every sample that's due during the span is here. None is due before the declared start,
-// but one that was cut away is missing, just like one that hasn't arrived.
+// but one that was lost or cut away is missing, just like one that hasn't arrived.
 pub fn Channel.is_complete(self, span: Span) -> Bool {
   claim result == @holds_all_of(span)
 
   var from = @timing.first_position_from(span.start)
   if from.sign() < 0 { from = Integer.from_int(0) }
   to = @timing.first_position_from(span.end)
-  if to.compare(from) <= 0 { return true }
-
-  // If any sample is missing, then the first or the last one is.
-  prove if @holds_all_of(span) {
-    not @is_missing(Whole { number: from.value() }, span)
-      and not @is_missing(Whole { number: to.value() - 1 }, span)
-  }
-
-  from.compare(Integer.from_int(@first)) >= 0 and to.compare(Integer.from_int(@end())) <= 0
+  to.compare(@skip_held(from)) <= 0
 }
 
-internal fn Channel.push(edit self, take sample: Sample) { @samples.push(sample) }
+internal fn Channel.push(edit self, take sample: Sample) {
+  claim @extends(old self, [old sample], 0)
 
-internal fn Channel.append(edit self, take samples: List<Sample>) { @samples.append(samples) }
+  @layout.add_held(1)
+  @samples.push(sample)
+}
 
-// Removes the samples that were taken before `time`, and returns them as a closed channel.
+internal fn Channel.append(edit self, take samples: List<Sample>) {
+  claim @extends(old self, old samples, 0)
+
+  @layout.add_held(samples.size)
+  @samples.append(samples)
+}
+
+internal fn Channel.mark_lost(edit self, count: Int) {
+  proved require count >= 0
+  claim @extends(old self, [], count)
+
+  @layout.add_lost(count)
+}
+
+// Removes the positions before `time`, and returns them as a closed channel.
 internal fn Channel.take_before(edit self, time: Fraction) -> Channel<Sample> {
   claim (old self).splits_into(result, self, time)
 
-  later = @samples.split_off(@count_before(time))
+  count = @count_before(time)
+  later = @samples.split_off(@layout.held_before(count))
   var samples = replace(edit @samples, later)
   samples.shrink_to_fit()  // Otherwise each short piece would keep a whole recording's memory.
 
-  before = Channel { timing: @timing, first: @first, samples, is_cut_short: true }
-  @first = before.end()
+  layout = @layout.slice(0, count)
+  before = Channel { timing: @timing, first: @first, samples, layout, is_cut_short: true }
+  @layout = @layout.slice(count, @layout.size)
+  @first += count
   before
 }
 
 internal fn Channel.slice<Sample: Owned + Copy>(self, span: Span) -> Channel<Sample> {
   claim result.is_slice_of(self, span)
 
-  (from, to) = @indexes_during(span)
+  (from, to) = @offsets_during(span)
   Channel {
     timing: @timing,
     first: @first + from,
-    samples: copy @samples[from..to],
-    is_cut_short: @is_cut_short or to < @samples.size,
+    samples: copy @samples[@layout.held_before(from)..@layout.held_before(to)],
+    layout: @layout.slice(from, to),
+    is_cut_short: @is_cut_short or to < @layout.size,
   }
 }
 
 internal fn Channel.trim(edit self, span: Span) {
   claim @is_slice_of(old self, span)
 
-  (from, to) = @indexes_during(span)
-  if to < @samples.size { @is_cut_short = true }
-  @samples.truncate(to)
-  @samples.remove_range(0, from)
+  (from, to) = @offsets_during(span)
+  if to < @layout.size { @is_cut_short = true }
+  @samples.truncate(@layout.held_before(to))
+  @samples.remove_range(0, @layout.held_before(from))
   @samples.shrink_to_fit()
+  @layout = @layout.slice(from, to)
   @first += from
 }
 
@@ -144,7 +182,7 @@ internal fn Channel.mismatch(self, later: Channel<Sample>) -> Mismatch? {
 
   end = @end_time()
   next = later.start_time()
-  spec exact_end = @timing.exact_time(@first + @samples.size)
+  spec exact_end = @timing.exact_time(@next_position())
   spec exact_next = later.timing.exact_time(later.first)
   proof {
     end.value().equals_differ_alike(exact_end, next.value(), exact_next)
@@ -160,24 +198,34 @@ internal fn Channel.join(edit self, take later: Channel<Sample>) {
   claim @is_join_of(old self, old later)
 
   @is_cut_short = later.is_cut_short
+  @layout.append(later.layout)
   @samples.append(later.samples)
 }
 
-// Returns the range of `samples` that was taken during a span.
-fn Channel.indexes_during(self, span: Span) -> (Int, Int) {
-  claim 0 <= result.0 <= result.1 <= @samples.size
-  claim every i in 0..@samples.size {
-    (i < result.0) == @timing.is_before(@first + i, span.start)
-      and (i < result.1) == @timing.is_before(@first + i, span.end)
+// Returns the first position from this one on that isn't held.
+fn Channel.skip_held(self, position: Integer) -> Integer {
+  claim result.value() >= position.value() and not @holds(result.value())
+  claim every skipped in position.value()..result.value() { @holds(skipped) }
+
+  if position.to_int() is some(small) and @first <= small < @end() {
+    return Integer.from_int(@first + @layout.skip_held(small - @first))
   }
+
+  position
+}
+
+// Returns the channel's positions during a span, as offsets from `first`.
+fn Channel.offsets_during(self, span: Span) -> (Int, Int) {
+  claim 0 <= result.0 <= result.1 <= @layout.size
+  claim @is_divided_at(@first + result.0, span.start)
+  claim @is_divided_at(@first + result.1, span.end)
 
   (@count_before(span.start), @count_before(span.end))
 }
 
-// Returns how many of the samples that are held were taken before `time`.
+// Returns how many of the channel's positions, held or lost, are before `time`.
 fn Channel.count_before(self, time: Fraction) -> Int {
-  claim 0 <= result <= @samples.size
-  claim every i in 0..@samples.size { (i < result) == @timing.is_before(@first + i, time) }
+  claim @is_divided_at(@first + result, time)
 
   clamp_position(@timing.first_position_from(time), @first, @end()) - @first
 }
@@ -192,27 +240,70 @@ fn clamp_position(position: Integer, low: Int, high: Int) -> Int {
   }
 }
 
+pub spec fn Channel.next_position(self) -> Int { @first + @layout.size }
+
+pub spec fn Channel.holds(self, position: Int) -> Bool { @layout.holds(position - @first) }
+
+pub spec fn Channel.is_lost(self, position: Int) -> Bool {
+  @first <= position < @next_position() and not @holds(position)
+}
+
+// How many of `samples` come before a position.
+pub spec fn Channel.index_at(self, position: Int) -> Int { @layout.rank(position - @first) }
+
+// What `get` returns.
+pub spec fn Channel.at(self, position: Int) -> Sample? {
+  if @holds(position) { @samples.get(@index_at(position)) } else { none }
+}
+
+// Whether all of a part's positions have the same times here, and the same samples or losses.
+pub spec fn Channel.contains(self, part: Channel<Sample>) -> Bool {
+  @timing == part.timing
+    and @first <= part.first
+    and part.next_position() <= @next_position()
+    and every position in part.first..part.next_position() {
+      identical(@at(position), part.at(position))
+    }
+}
+
+// Whether this is the original, followed by more samples and then by some lost positions.
+pub spec fn Channel.extends(self, original: Channel<Sample>, more: [Sample], lost: Int) -> Bool {
+  end = original.next_position()
+  @contains(original)
+    and identical(@samples, original.samples + more)
+    and (every i, sample in more { identical(@at(end + i), some(sample)) })
+    and (every position in end + more.size..@next_position() { @is_lost(position) })
+    and @first == original.first
+    and @next_position() == end + more.size + lost
+    and @is_cut_short == original.is_cut_short
+}
+
 pub spec fn Channel.holds_all_of(self, span: Span) -> Bool {
   every position: Whole { not @is_missing(position, span) }
 }
 
 spec fn Channel.is_missing(self, position: Whole, span: Span) -> Bool {
-  position.number >= 0
-    and @timing.is_during(position.number, span)
-    and not (@first <= position.number < @first + @samples.size)
+  position.number >= 0 and @timing.is_during(position.number, span) and not @holds(position.number)
 }
 
-// Whether one of the samples that are held, or else the next one, is at exactly this time.
+// Whether one of the positions, held or lost, or else the next one, is at exactly this time.
 pub spec fn Channel.has_boundary_at(self, time: Ratio) -> Bool {
   any position: Whole {
-    @first <= position.number <= @first + @samples.size
+    @first <= position.number <= @next_position()
       and @timing.exact_time(position.number).equals(time)
   }
 }
 
-// Whether `before` and `after` are the halves of this channel at `time`: each sample is in just one
-// of them, on its own side of the cut, with the position and the time that it had. Only `after`
-// may go on recording.
+// Whether `cut` separates the channel's positions that are before `time` from the rest.
+pub spec fn Channel.is_divided_at(self, cut: Int, time: Fraction) -> Bool {
+  @first <= cut <= @next_position() and every position in @first..@next_position() {
+    (position < cut) == @timing.is_before(position, time)
+  }
+}
+
+// Whether `before` and `after` are the halves of this channel at `time`: each sample or loss is in
+// just one of them, on its own side of the cut, with the position and the time that it had. Only
+// `after` may go on recording.
 pub spec fn Channel.splits_into(
   self,
   before: Channel<Sample>,
@@ -220,32 +311,29 @@ pub spec fn Channel.splits_into(
   time: Fraction,
 ) -> Bool {
   identical(before.samples + after.samples, @samples)
-    and before.timing == @timing
-    and after.timing == @timing
+    and @contains(before)
+    and @contains(after)
     and before.first == @first
-    and after.first == @first + before.samples.size
-    and (every i in 0..@samples.size {
-      (i < before.samples.size) == @timing.is_before(@first + i, time)
-    })
+    and before.next_position() == after.first
+    and after.next_position() == @next_position()
+    and @is_divided_at(after.first, time)
     and before.is_cut_short
     and after.is_cut_short == @is_cut_short
 }
 
-// Whether this channel has just those of `whole`'s samples that were taken during the span, with
+// Whether this channel has just those of `whole`'s samples and losses that are in the span, with
 // the positions and the times that they had, and is cut short if this cut or an earlier one took
-// its end. Even an empty slice has its place, between the samples before the span and those after.
+// its end. Even an empty slice has its place, between the positions before the span and those
+// after.
 pub spec fn Channel.is_slice_of(self, whole: Channel<Sample>, span: Span) -> Bool {
-  from = @first - whole.first
-  to = from + @samples.size
-  @timing == whole.timing
+  from = whole.index_at(@first)
+  to = whole.index_at(@next_position())
+  whole.contains(self)
     and 0 <= from <= to <= whole.samples.size
     and identical(@samples, whole.samples[from..to])
-    and @is_cut_short == (whole.is_cut_short or to < whole.samples.size)
-    and every i in 0..whole.samples.size {
-      (from <= i < to) == whole.timing.is_during(whole.first + i, span)
-        and (i < from) == whole.timing.is_before(whole.first + i, span.start)
-        and (i < to) == whole.timing.is_before(whole.first + i, span.end)
-    }
+    and @is_cut_short == (whole.is_cut_short or @next_position() < whole.next_position())
+    and whole.is_divided_at(@first, span.start)
+    and whole.is_divided_at(@next_position(), span.end)
 }
 
 pub spec fn Channel.is_shift_of(self, original: Channel<Sample>, delay: Fraction) -> Bool {
@@ -256,14 +344,14 @@ pub spec fn Channel.is_shift_of(self, original: Channel<Sample>, delay: Fraction
 // Whether `later` has the same rate, and begins just when this channel's next sample is due.
 pub spec fn Channel.lines_up_with(self, later: Channel<Sample>) -> Bool {
   @timing.rate.value().equals(later.timing.rate.value())
-    and @timing.exact_time(@first + @samples.size).equals(later.timing.exact_time(later.first))
+    and @timing.exact_time(@next_position()).equals(later.timing.exact_time(later.first))
 }
 
 // Whether this is the true reason that `later` doesn't line up, with its exact size. A difference
 // in rates comes first, since no shift would mend that.
 pub spec fn Channel.differs_by(self, later: Channel<Sample>, reason: Mismatch) -> Bool {
   has_same_rate = @timing.rate.value().equals(later.timing.rate.value())
-  end = @timing.exact_time(@first + @samples.size)
+  end = @timing.exact_time(@next_position())
   next = later.timing.exact_time(later.first)
   match reason {
     :only_in_earlier | :only_in_later => false
@@ -276,9 +364,15 @@ pub spec fn Channel.differs_by(self, later: Channel<Sample>, reason: Mismatch) -
   }
 }
 
+// Whether this is `earlier`, followed by `later`'s samples and losses.
 pub spec fn Channel.is_join_of(self, earlier: Channel<Sample>, later: Channel<Sample>) -> Bool {
+  renumbering = earlier.next_position() - later.first
   identical(@samples, earlier.samples + later.samples)
-    and @timing == earlier.timing
+    and @contains(earlier)
     and @first == earlier.first
+    and @next_position() == later.next_position() + renumbering
     and @is_cut_short == later.is_cut_short
+    and every position in later.first..later.next_position() {
+      identical(@at(position + renumbering), later.at(position))
+    }
 }

@@ -9,6 +9,8 @@ internal data Loss { from: Int, to: Int, total: Int }
 // never empty or touching, so `==` doesn't depend on how a layout came about.
 internal type Layout { internal readonly size: Int, internal readonly losses: List<Loss> }
 
+Layout is Equal
+
 internal fn Layout.new() -> Layout { Layout { size: 0, losses: [] } }
 
 // Returns how many of the offsets before this one are held.
@@ -97,4 +99,16 @@ fn Layout.start_of(self, index: Int) -> Int {
 // Returns how many offsets are in the losses before this index.
 fn Layout.lost_before(self, index: Int) -> Int {
   if index == 0 { 0 } else { @losses[index - 1].total }
+}
+
+// How many of the offsets before this one are held. Unlike the code, it adds up the losses.
+internal spec fn Layout.rank(self, offset: Int) -> Int { offset - count_lost(@losses, offset) }
+
+internal spec fn Layout.holds(self, offset: Int) -> Bool {
+  0 <= offset < @size and @rank(offset) < @rank(offset + 1)
+}
+
+spec fn count_lost(losses: [Loss], before: Int) -> Int {
+  last = losses.last() else return 0
+  count_lost(losses[..losses.size - 1], before) + max(0, min(before, last.to) - last.from)
 }

@@ -12,6 +12,7 @@ import ./timing
 
 pub type Bundle<Sample: Owned> = bundle.Bundle<Sample>
 pub type Channel<Sample: Owned> = channel.Channel<Sample>
+pub type Hole = channel.Hole
 pub type Mismatch = channel.Mismatch
 pub type Timing = timing.Timing
 pub type Span = span.Span
@@ -22,6 +23,7 @@ pub type Ratio = exact.Ratio  // Only claims use this.
 pub type DuplicateChannel = bundle.DuplicateChannel
 pub type UnknownChannel = bundle.UnknownChannel
 pub type CutShort = bundle.CutShort
+pub type NegativeCount = bundle.NegativeCount
 pub type Misaligned = bundle.Misaligned
 pub type InvalidRate = timing.InvalidRate
 pub type BackwardSpan = span.BackwardSpan

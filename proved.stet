@@ -24,7 +24,7 @@ pub fn split_and_push(
   claim if succeeds {
     result.channels[name].timing == original.channels[name].timing
       and result.channels[name].samples.last() == sample
-      and end_of(result.channels[name]) == end_of(original.channels[name]) + 1
+      and result.channels[name].next_position() == original.channels[name].next_position() + 1
   }
 
   var halves = original.split_at(time)
@@ -67,16 +67,15 @@ pub proof fn joining_moves_no_sample(
   earlier: Channel<Int>,
   later: Channel<Int>,
   joined: Channel<Int>,
-  i: Int,
+  position: Int,
 ) {
   require earlier.lines_up_with(later), joined.is_join_of(earlier, later)
-  require 0 <= i < later.samples.size
+  require later.first <= position < later.next_position()
 
-  spec index = earlier.samples.size + i
+  spec renumbered = earlier.next_position() + position - later.first
 
-  claim joined.samples[index] == later.samples[i]
-  claim joined.timing.exact_time(joined.first + index)
-    .equals(later.timing.exact_time(later.first + i))
+  claim joined.at(renumbered) == later.at(position)
+  claim joined.timing.exact_time(renumbered).equals(later.timing.exact_time(position))
 }
 
 // A user can repair a recording by the report. If a channel has the same rate in both bundles, then
@@ -109,7 +108,7 @@ proof fn shifting_closes_the_distance(
   moved: Channel<Int>,
   delay: Fraction,
 ) {
-  spec end = earlier.timing.exact_time(end_of(earlier))
+  spec end = earlier.timing.exact_time(earlier.next_position())
   spec next = later.timing.exact_time(later.first)
 
   require moved.is_shift_of(later, delay), delay.value().equals(end.minus(next))
@@ -133,7 +132,7 @@ pub fn cut_and_push(original: Bundle<Int>, cuts: [Cut], name: Str, sample: Int) 
     original.accepts_samples(name)
       and result.channels[name].timing == original.channels[name].timing
       and result.channels[name].samples.last() == sample
-      and end_of(result.channels[name]) == end_of(original.channels[name]) + 1
+      and result.channels[name].next_position() == original.channels[name].next_position() + 1
   }
 
   var piece = copy original
@@ -145,7 +144,7 @@ pub fn cut_and_push(original: Bundle<Int>, cuts: [Cut], name: Str, sample: Int) 
     invariant if piece.accepts_samples(name) {
       original.accepts_samples(name)
         and piece.channels[name].timing == original.channels[name].timing
-        and end_of(piece.channels[name]) == end_of(original.channels[name])
+        and piece.channels[name].next_position() == original.channels[name].next_position()
     }
 
     match cut {
@@ -159,5 +158,3 @@ pub fn cut_and_push(original: Bundle<Int>, cuts: [Cut], name: Str, sample: Int) 
   piece.push(name, sample)
   piece
 }
-
-spec fn end_of(channel: Channel<Int>) -> Int { channel.first + channel.samples.size }

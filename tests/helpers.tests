@@ -68,3 +68,26 @@ pub fn lagging_recording() -> Bundle<Int> {
   bundle.append("gps", numbers(0, 3))
   bundle
 }
+
+// Five seconds in which video lost frames 50..53, and the gps lost readings 2..4.
+pub fn with_dropouts<Sample: Owned>(make: fn(Int) -> Sample) -> Bundle<Sample> {
+  var bundle = Bundle<Sample>.new()
+  bundle.declare("video", Fraction(25), Fraction(0))
+  bundle.declare("gps", Fraction(1), Fraction(0))
+  bundle.append("video", numbers(0, 50).map(number => make(number)))
+  bundle.mark_lost("video", 3)
+  bundle.append("video", numbers(53, 125).map(number => make(number)))
+  bundle.append("gps", [make(0), make(1)])
+  bundle.mark_lost("gps", 2)
+  bundle.push("gps", make(4))
+  bundle
+}
+
+pub fn patchy_recording() -> Bundle<Int> { with_dropouts(number => number) }
+
+// Each channel's holes, as in "50..51 52..53".
+pub fn holes_of<Sample: Owned>(bundle: Bundle<Sample>) -> List<Text> {
+  bundle.channels.map((_, channel) => channel.holes().map(hole => "{hole}").join(" "))
+}
+
+pub fn whole_seconds(from: Int, to: Int) -> Span { Span(Fraction(from), Fraction(to)) }

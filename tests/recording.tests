@@ -33,6 +33,8 @@ test "a refusal says what was wrong" {
   var bundle = recording().split_at(Fraction(1)).0
   expect message_of(() => bundle.push("video", 50))
     == "video was closed by a cut, and takes no new samples until a join continues it"
+  expect message_of(() => bundle.mark_lost("video", -1))
+    == "a count of lost samples can't be negative, and -1 is"
   expect message_of(() => bundle.append("gps", [1])) == "there's no channel named gps"
   expect message_of(() => bundle.declare("video", Fraction(30), Fraction(0)))
     == "there's already a channel named video"
