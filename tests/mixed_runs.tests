@@ -1,6 +1,6 @@
 // Takes generated steps in both a real bundle and the model, and compares them after each one.
 import multirate {
-  BackwardSpan, Bundle, CutShort, DuplicateChannel, Misaligned, Span, UnknownChannel,
+  BackwardSpan, Bundle, CutShort, DuplicateChannel, Misaligned, NegativeCount, Span, UnknownChannel,
 }
 import ./helpers { numbers }
 import ./model { Model, Rate, Ticks, Track, in_seconds, second }
@@ -29,6 +29,7 @@ type Step =
   | declare(Name, Rate, Near)
   | push(Name)
   | append(Name, Packets)
+  | mark_lost(Name, Offset)
   | split_at(Near)
   | take_before(Near)
   | take_before_era(Era)
@@ -47,7 +48,10 @@ type Step =
 
 type Steps = List<Step> where it.size <= 30
 
-data Setup { rate: Rate, lateness: Offset, packets: Packets }
+type Few = Int where 0 <= it <= 2
+data Dropout { lost: Few, then_held: Few }
+type Dropouts = List<Dropout> where it.size <= 3
+data Setup { rate: Rate, lateness: Offset, dropouts: Dropouts = [], packets: Packets }
 
 fn length_of(rate: Rate, packets: Int, nudge: Nudge) -> Ticks {
   rate.period() * packets * rate.packet + match nudge {
@@ -67,14 +71,16 @@ fn Twin.check(self) {
   expect @real.channels.keys() == @model.tracks.keys()
   for name, track in @model.tracks {
     channel = @real.channel(name)
-    expect channel.samples == track.held.map(sample => sample.value)
+    expect channel.samples == track.stamps.filter_map(sample => sample.value)
     expect channel.timing.rate == track.rate.fraction()
     expect channel.timing.start == in_seconds(track.declared_start)
     expect channel.start_time() == in_seconds(track.start_time())
     expect channel.end_time() == in_seconds(track.next_time)
     expect channel.is_cut_short == track.is_closed
+    expect channel.holes().map(hole => @real.span_of(name, hole.from, hole.to))
+      == track.holes().map(((from, to)) => span_of(from, to))
 
-    if track.held.get(track.held.size / 2) is some(middle) {
+    if track.stamps.get(track.stamps.size / 2) is some(middle) {
       position = channel.timing.position_at(in_seconds(middle.time), :floor)
       expect position is some(found) and channel.get(found) == middle.value
     }
@@ -129,6 +135,19 @@ fn Twin.add(
   for value in values { track.add(value) }
 }
 
+fn Twin.mark_lost(edit self, name: Str, count: Int) {
+  if count < 0 {
+    expect @real.mark_lost(name, count) fails NegativeCount { .. }
+  } else if not @model.tracks.has(name) {
+    expect @real.mark_lost(name, count) fails UnknownChannel { .. }
+  } else if @model.tracks[name].is_closed {
+    expect @real.mark_lost(name, count) fails CutShort { .. }
+  } else {
+    @real.mark_lost(name, count)
+    for _ in 0..count { @model.tracks[name].add(none) }
+  }
+}
+
 fn Twin.take_before(edit self, time: Ticks) -> Twin {
   before = Twin { real: @real.take_before(in_seconds(time)), model: @model.before(time) }
   @model = @model.from(time)
@@ -164,6 +183,11 @@ fn Run.new(era: Era, setups: [Setup]) -> Run {
   for i, setup in setups {
     name = Name.all[i].name
     run.current.declare(name, setup.rate, era.time + length_of(setup.rate, setup.lateness, :exact))
+    for dropout in setup.dropouts {
+      run.mark_lost(name, dropout.lost)
+      run.append(name, dropout.then_held)
+    }
+
     run.append(name, setup.packets)
   }
 
@@ -175,8 +199,14 @@ fn Run.new_samples(edit self, count: Int) -> List<Int> {
   numbers(@sample_count - count, @sample_count)
 }
 
+fn Run.packet_size(self, name: Str) -> Int { @current.model.tracks.get(name)?.rate.packet else 1 }
+
+fn Run.mark_lost(edit self, name: Str, packets: Int) {
+  @current.mark_lost(name, packets * @packet_size(name))
+}
+
 fn Run.append(edit self, name: Str, packets: Int) {
-  values = @new_samples(packets * (@current.model.tracks.get(name)?.rate.packet else 1))
+  values = @new_samples(packets * @packet_size(name))
   @current.add(name, values, (edit real) => real.append(name, values))
 }
 
@@ -247,6 +277,7 @@ fn Run.take_step(edit self, step: Step) {
       @current.add(name.name, values, (edit real) => real.push(name.name, values[0]))
     }
     :append(name, packets) => @append(name.name, packets)
+    :mark_lost(name, packets) => @mark_lost(name.name, packets)
     :split_at(near) => @split_at(@current.time_of(near))
     :take_before(near) => @spare = @current.take_before(@current.time_of(near))
     :take_before_era(era) => @spare = @current.take_before(era.time)

@@ -29,30 +29,46 @@ pub fn Rate.period(self) -> Ticks { second * @seconds / @samples }
 
 expect Rate.all.all(rate => rate.period() * rate.samples == second * rate.seconds)
 
-pub data Stamped { time: Ticks, value: Int }
+// A sample that was lost has a stamp and no value.
+pub data Stamped { time: Ticks, value: Int? }
 
 pub data Track {
   rate: Rate,
   declared_start: Ticks,
-  held: List<Stamped> = [],
+  stamps: List<Stamped> = [],
   next_time: Ticks,
   is_closed: Bool = false,
 }
 
-pub fn Track.start_time(self) -> Ticks { @held.first()?.time else @next_time }
+pub fn Track.start_time(self) -> Ticks { @stamps.first()?.time else @next_time }
 
-pub fn Track.add(edit self, value: Int) {
-  @held.push(Stamped { time: @next_time, value })
+pub fn Track.add(edit self, value: Int?) {
+  @stamps.push(Stamped { time: @next_time, value })
   @next_time += @rate.period()
 }
 
+// Returns the start and the end of each longest run among these samples' times.
+fn Track.runs_of(self, times: [Ticks]) -> List<(Ticks, Ticks)> {
+  var runs = List<(Ticks, Ticks)>()
+  for time in times {
+    if runs.last()?.1 != time { runs.push((time, time)) }
+    runs[runs.size - 1].1 += @rate.period()
+  }
+
+  runs
+}
+
+pub fn Track.holes(self) -> List<(Ticks, Ticks)> {
+  @runs_of(@stamps.filter(sample => sample.value is none).map(sample => sample.time))
+}
+
 fn Track.keep(edit self, from: Ticks, to: Ticks) {
-  if @held.first_where(sample => sample.time >= to) is some(lost) {
-    @next_time = lost.time
+  if @stamps.first_where(sample => sample.time >= to) is some(cut_off) {
+    @next_time = cut_off.time
     @is_closed = true
   }
 
-  @held.retain(sample => from <= sample.time < to)
+  @stamps.retain(sample => from <= sample.time < to)
 }
 
 pub data Model { tracks: Map<Text, Track> = Map() }
@@ -76,7 +92,7 @@ pub fn Model.shift(edit self, delay: Ticks) {
   for _, edit track in @tracks {
     track.declared_start += delay
     track.next_time += delay
-    for edit sample in track.held { sample.time += delay }
+    for edit sample in track.stamps { sample.time += delay }
   }
 }
 
@@ -108,7 +124,7 @@ pub fn Model.mismatches(self, later: Model) -> Map<Text, Mismatch> {
 pub fn Model.join(edit self, edit later: Model) {
   for name, edit track in @tracks {
     next = later.tracks[name]
-    track.held.extend(next.held)
+    track.stamps.extend(next.stamps)
     track.next_time = next.next_time
     track.is_closed = next.is_closed
   }
@@ -124,11 +140,11 @@ fn Track.count_due_before(self, time: Ticks) -> i128 {
 pub fn Model.is_complete(self, from: Ticks, to: Ticks) -> Bool {
   @tracks.all((_, track) => {
     due = track.count_due_before(to) - track.count_due_before(from)
-    track.held.count(sample => from <= sample.time < to) == due
+    track.stamps.count(sample => from <= sample.time < to and sample.value is not none) == due
   })
 }
 
-fn Track.boundaries(self) -> List<Ticks> { @held.map(sample => sample.time) + [@next_time] }
+fn Track.boundaries(self) -> List<Ticks> { @stamps.map(sample => sample.time) + [@next_time] }
 
 pub fn Model.nearest_cut(self, target: Ticks) -> Ticks? {
   if @tracks.is_empty() { return target }
