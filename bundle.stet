@@ -14,9 +14,13 @@ Bundle is Equal
 
 pub data DuplicateChannel { name: Text }
 pub data UnknownChannel { name: Text }
-pub data CutShort { name: Text }
 pub data NegativeCount { count: Int }
+pub data PastLargestPosition { name: Text }
 pub data Misaligned { channels: Map<Text, Mismatch> }
+
+// The channel is closed. `push` and `append` also fail with this if it has too little `room`, since
+// another type of failure would break the callers that list theirs.
+pub data CutShort { name: Text }
 
 pub DuplicateChannel is Shown {
   fn text(self) -> Text { "there's already a channel named {@name}" }
@@ -34,6 +38,10 @@ pub CutShort is Shown {
 
 pub NegativeCount is Shown {
   fn text(self) -> Text { "a count of lost samples can't be negative, and {@count} is" }
+}
+
+pub PastLargestPosition is Shown {
+  fn text(self) -> Text { "{@name} would pass the largest position" }
 }
 
 pub Misaligned is Shown {
@@ -74,39 +82,41 @@ pub fn Bundle.channel(self, name: Str) -> read Channel<Sample> fails UnknownChan
 
 // Adds a channel's next sample.
 pub fn Bundle.push(edit self, name: Str, take sample: Sample) fails UnknownChannel | CutShort {
-  claim succeeds == (old self).accepts_samples(name)
+  claim succeeds == (old self).accepts_samples(name, 1)
   claim (fails UnknownChannel) == not (old @channels).has(name)
   claim if succeeds { @extends(old self, name, [old sample], 0) } else { identical(self, old self) }
 
   edit channel = @channels.get(name) else fail UnknownChannel { name }
-  if channel.is_cut_short { fail CutShort { name } }
+  if channel.is_cut_short or channel.room() == 0 { fail CutShort { name } }
   channel.push(sample)
 }
 
 // Adds a channel's next samples. Channels needn't keep pace with each other.
 pub fn Bundle.append(edit self, name: Str, take samples: List<Sample>)
     fails UnknownChannel | CutShort {
-  claim succeeds == (old self).accepts_samples(name)
+  claim succeeds == (old self).accepts_samples(name, old samples.size)
   claim (fails UnknownChannel) == not (old @channels).has(name)
   claim if succeeds { @extends(old self, name, old samples, 0) } else { identical(self, old self) }
 
   edit channel = @channels.get(name) else fail UnknownChannel { name }
-  if channel.is_cut_short { fail CutShort { name } }
+  if channel.is_cut_short or samples.size > channel.room() { fail CutShort { name } }
   channel.append(samples)
 }
 
 // Says that a channel's next `count` samples were lost. They take up their positions and times, so
 // the sample after them gets its true time.
 pub fn Bundle.mark_lost(edit self, name: Str, count: Int)
-    fails NegativeCount | UnknownChannel | CutShort {
-  claim succeeds == (count >= 0 and (old self).accepts_samples(name))
+    fails NegativeCount | UnknownChannel | CutShort | PastLargestPosition {
+  claim succeeds == (count >= 0 and (old self).accepts_samples(name, count))
   claim (fails NegativeCount) == (count < 0)
   claim (fails UnknownChannel) == (count >= 0 and not (old @channels).has(name))
+  claim (fails CutShort) == (count >= 0 and (old @channels).get(name)?.is_cut_short == true)
   claim if succeeds { @extends(old self, name, [], count) } else { identical(self, old self) }
 
   if count < 0 { fail NegativeCount { count } }
   edit channel = @channels.get(name) else fail UnknownChannel { name }
   if channel.is_cut_short { fail CutShort { name } }
+  if count > channel.room() { fail PastLargestPosition { name } }
   channel.mark_lost(count)
 }
 
@@ -230,7 +240,7 @@ pub fn Bundle.shift(edit self, delay: Fraction) {
 // no channels. If any channel doesn't line up, neither bundle changes, and the failure has what
 // `mismatches` returns.
 pub fn Bundle.join(edit self, edit later: Bundle<Sample>) fails Misaligned {
-  claim succeeds == (old self).lines_up_with(old later)
+  claim succeeds == (old self).can_join(old later)
   claim if fails { identical(self, old self) and identical(later, old later) }
   claim if succeeds { later.channels.is_empty() }
   claim if fails Misaligned { channels } { identical(channels, (old self).mismatches(old later)) }
@@ -281,8 +291,8 @@ pub fn Bundle.mismatches(self, later: Bundle<Sample>) -> Map<Text, Mismatch> {
   found
 }
 
-pub spec fn Bundle.accepts_samples(self, name: Str) -> Bool {
-  @channels.get(name) is some(channel) and not channel.is_cut_short
+pub spec fn Bundle.accepts_samples(self, name: Str, count: Int) -> Bool {
+  @channels.get(name) is some(channel) and not channel.is_cut_short and channel.has_room_for(count)
 }
 
 // Whether this is the original with more samples or lost positions at the end of one channel.
@@ -326,14 +336,14 @@ pub spec fn Bundle.is_slice_of(self, whole: Bundle<Sample>, span: Span) -> Bool 
     and every name, channel in @channels { channel.is_slice_of(whole.channels[name], span) }
 }
 
-pub spec fn Bundle.lines_up_with(self, later: Bundle<Sample>) -> Bool {
+pub spec fn Bundle.can_join(self, later: Bundle<Sample>) -> Bool {
   @has_names_of(later)
-    and every name, channel in @channels { channel.lines_up_with(later.channels[name]) }
+    and every name, channel in @channels { channel.can_join(later.channels[name]) }
 }
 
 pub spec fn Bundle.is_mismatched(self, later: Bundle<Sample>, name: Text) -> Bool {
   if @channels.has(name) and later.channels.has(name) {
-    not @channels[name].lines_up_with(later.channels[name])
+    not @channels[name].can_join(later.channels[name])
   } else {
     @channels.has(name) or later.channels.has(name)
   }

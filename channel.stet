@@ -18,7 +18,7 @@ pub type Channel<Sample: Owned> {
   // one would get the time of one of those, or it's a first half, and the second has to count them.
   pub readonly is_cut_short: Bool = false,
 }
-  claim @first >= 0
+  claim @first >= 0 and @first + @layout.size <= Int.max_value()
   claim @samples.size == @layout.rank(@layout.size)
 
 Channel is Equal
@@ -31,6 +31,9 @@ pub Hole is Shown {
 }
 
 // Why one bundle's channel can't be continued by another's. Gaps and overlaps are in seconds.
+//
+// A channel that would pass the largest position is reported by its gap, which is 0 if it lines up.
+// A case of its own would break every caller that matches on these.
 pub type Mismatch =
   | only_in_earlier
   | only_in_later
@@ -44,6 +47,7 @@ pub Mismatch is Shown {
       :only_in_earlier => "is only in the earlier bundle"
       :only_in_later => "is only in the later bundle"
       :different_rates(earlier, later) => "would change its rate from {earlier} to {later}"
+      :gap(length) if length.numerator.is_zero() => "would pass the largest position"
       :gap(length) => "would have a gap of {length} s"
       :overlap(length) => "would overlap by {length} s"
     }
@@ -56,6 +60,13 @@ internal fn Channel.new(take timing: Timing) -> Channel<Sample> {
 
 // Returns the position that the next sample will have.
 pub fn Channel.end(self) -> Int { @first + @layout.size }
+
+// Returns how many more positions the channel can take, given that `end()` has to fit in an Int.
+pub fn Channel.room(self) -> Int {
+  claim @has_room_for(result) and not @has_room_for(result + 1)
+
+  Int.max_value() - @end()
+}
 
 // Returns the time of the first position, held or lost, or of the next one if there are none.
 pub fn Channel.start_time(self) -> Fraction {
@@ -104,6 +115,7 @@ pub fn Channel.is_complete(self, span: Span) -> Bool {
 }
 
 internal fn Channel.push(edit self, take sample: Sample) {
+  proved require @has_room_for(1)
   claim @extends(old self, [old sample], 0)
 
   @layout.add_held(1)
@@ -111,6 +123,7 @@ internal fn Channel.push(edit self, take sample: Sample) {
 }
 
 internal fn Channel.append(edit self, take samples: List<Sample>) {
+  proved require @has_room_for(samples.size)
   claim @extends(old self, old samples, 0)
 
   @layout.add_held(samples.size)
@@ -118,7 +131,7 @@ internal fn Channel.append(edit self, take samples: List<Sample>) {
 }
 
 internal fn Channel.mark_lost(edit self, count: Int) {
-  proved require count >= 0
+  proved require count >= 0, @has_room_for(count)
   claim @extends(old self, [], count)
 
   @layout.add_lost(count)
@@ -171,9 +184,9 @@ internal fn Channel.shift(edit self, delay: Fraction) {
   @timing.shift(delay)
 }
 
-// Returns why `later` doesn't carry on exactly where this channel ends, or none if it does.
+// Returns why `later` can't carry on exactly where this channel ends, or none if it can.
 internal fn Channel.mismatch(self, later: Channel<Sample>) -> Mismatch? {
-  claim (result is none) == @lines_up_with(later)
+  claim (result is none) == @can_join(later)
   claim if result is some(reason) { @differs_by(later, reason) }
 
   if not @timing.rate.sub(later.timing.rate).numerator.is_zero() {
@@ -191,10 +204,12 @@ internal fn Channel.mismatch(self, later: Channel<Sample>) -> Mismatch? {
 
   if end.is_below(next) { return :gap(next.sub(end)) }
   if next.is_below(end) { return :overlap(end.sub(next)) }
+  if later.layout.size > @room() { return :gap(Fraction(0)) }
   none
 }
 
 internal fn Channel.join(edit self, take later: Channel<Sample>) {
+  proved require @has_room_for(later.length())
   claim @is_join_of(old self, old later)
 
   @is_cut_short = later.is_cut_short
@@ -241,6 +256,13 @@ fn clamp_position(position: Integer, low: Int, high: Int) -> Int {
 }
 
 pub spec fn Channel.next_position(self) -> Int { @first + @layout.size }
+
+pub spec fn Channel.length(self) -> Int { @next_position() - @first }
+
+// The largest position is 2^63 - 2.
+pub spec fn Channel.has_room_for(self, count: Int) -> Bool {
+  @next_position() + count - 1 <= (1 << 63) - 2
+}
 
 pub spec fn Channel.holds(self, position: Int) -> Bool { @layout.holds(position - @first) }
 
@@ -347,7 +369,11 @@ pub spec fn Channel.lines_up_with(self, later: Channel<Sample>) -> Bool {
     and @timing.exact_time(@next_position()).equals(later.timing.exact_time(later.first))
 }
 
-// Whether this is the true reason that `later` doesn't line up, with its exact size. A difference
+pub spec fn Channel.can_join(self, later: Channel<Sample>) -> Bool {
+  @lines_up_with(later) and @has_room_for(later.length())
+}
+
+// Whether this is the true reason that `later` can't be joined, with its exact size. A difference
 // in rates comes first, since no shift would mend that.
 pub spec fn Channel.differs_by(self, later: Channel<Sample>, reason: Mismatch) -> Bool {
   has_same_rate = @timing.rate.value().equals(later.timing.rate.value())
@@ -357,8 +383,10 @@ pub spec fn Channel.differs_by(self, later: Channel<Sample>, reason: Mismatch) -
     :only_in_earlier | :only_in_later => false
     :different_rates(from, to) =>
       not has_same_rate and from == @timing.rate and to == later.timing.rate
-    :gap(length) =>
-      has_same_rate and length.value().top > 0 and length.value().equals(next.minus(end))
+    :gap(length) => has_same_rate
+      and length.value().equals(next.minus(end))
+      and (length.value().top > 0
+        or (length.value().top == 0 and not @has_room_for(later.length())))
     :overlap(length) =>
       has_same_rate and length.value().top > 0 and length.value().equals(end.minus(next))
   }

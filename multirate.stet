@@ -24,6 +24,7 @@ pub type DuplicateChannel = bundle.DuplicateChannel
 pub type UnknownChannel = bundle.UnknownChannel
 pub type CutShort = bundle.CutShort
 pub type NegativeCount = bundle.NegativeCount
+pub type PastLargestPosition = bundle.PastLargestPosition
 pub type Misaligned = bundle.Misaligned
 pub type InvalidRate = timing.InvalidRate
 pub type BackwardSpan = span.BackwardSpan

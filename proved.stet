@@ -20,7 +20,7 @@ pub fn split_and_push(
   name: Str,
   sample: Int,
 ) -> Bundle<Int> {
-  claim succeeds == original.accepts_samples(name)
+  claim succeeds == original.accepts_samples(name, 1)
   claim if succeeds {
     result.channels[name].timing == original.channels[name].timing
       and result.channels[name].samples.last() == sample
@@ -83,7 +83,10 @@ pub proof fn joining_moves_no_sample(
 pub fn shift_as_reported(earlier: Bundle<Int>, later: Bundle<Int>, name: Text) -> Bundle<Int> {
   require earlier.channels.has(name), later.channels.has(name)
   require earlier.channels[name].timing.rate == later.channels[name].timing.rate
-  claim not earlier.is_mismatched(result, name)
+  claim earlier.channels[name].lines_up_with(result.channels[name])
+  claim if earlier.channels[name].has_room_for(later.channels[name].length()) {
+    not earlier.is_mismatched(result, name)
+  }
 
   delay = match earlier.mismatches(later).get(name) {
     some(:gap(length)) => length.neg()
@@ -129,7 +132,7 @@ pub fn cut_and_push(original: Bundle<Int>, cuts: [Cut], name: Str, sample: Int) 
   }
 
   claim if succeeds {
-    original.accepts_samples(name)
+    original.accepts_samples(name, 1)
       and result.channels[name].timing == original.channels[name].timing
       and result.channels[name].samples.last() == sample
       and result.channels[name].next_position() == original.channels[name].next_position() + 1
@@ -137,12 +140,12 @@ pub fn cut_and_push(original: Bundle<Int>, cuts: [Cut], name: Str, sample: Int) 
 
   var piece = copy original
   for i, cut in cuts {
-    invariant if piece.accepts_samples(name) {
+    invariant if piece.accepts_samples(name, 1) {
       every done in cuts[..i] { done is not :first_half(_) }
     }
 
-    invariant if piece.accepts_samples(name) {
-      original.accepts_samples(name)
+    invariant if piece.accepts_samples(name, 1) {
+      original.accepts_samples(name, 1)
         and piece.channels[name].timing == original.channels[name].timing
         and piece.channels[name].next_position() == original.channels[name].next_position()
     }

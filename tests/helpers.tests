@@ -91,3 +91,8 @@ pub fn holes_of<Sample: Owned>(bundle: Bundle<Sample>) -> List<Text> {
 }
 
 pub fn whole_seconds(from: Int, to: Int) -> Span { Span(Fraction(from), Fraction(to)) }
+
+pub fn message_of<E: Shown>(call: fn() fails E) -> Text {
+  call() catch e { return "{e}" }
+  "accepted"
+}

@@ -1,5 +1,5 @@
 import multirate { Bundle, DuplicateChannel, Fraction, InvalidRate, UnknownChannel }
-import ./helpers { numbers, recording }
+import ./helpers { message_of, numbers, recording }
 
 test "samples get their positions and times in the order that they arrive" {
   var bundle = recording()
@@ -22,11 +22,6 @@ test "a refused call changes nothing" {
   expect bundle.append("gps", []) fails UnknownChannel { name: "gps" }
   expect bundle.channel("gps") fails UnknownChannel { name: "gps" }
   expect bundle == recording()
-}
-
-fn message_of<E: Shown>(call: fn() fails E) -> Text {
-  call() catch e { return "{e}" }
-  "accepted"
 }
 
 test "a refusal says what was wrong" {

@@ -1,0 +1,55 @@
+import multirate { Bundle, CutShort, Fraction, Misaligned, PastLargestPosition }
+import ./helpers { message_of, whole_seconds }
+
+const largest = 9_223_372_036_854_775_806
+
+// A channel of one reading a second, which has lost all of them so far.
+fn silence(start: Int, count: Int) -> Bundle<Int> {
+  var bundle = Bundle<Int>.new()
+  bundle.declare("gps", Fraction(1), Fraction(start))
+  bundle.mark_lost("gps", count)
+  bundle
+}
+
+test "a sample after a vast hole has its exact time" {
+  var bundle = Bundle<Int>.new()
+  bundle.declare("audio", Fraction(48_000), Fraction(0))
+  bundle.mark_lost("audio", 1_000_000_000_000_000)
+  bundle.push("audio", 7)
+  audio = bundle.channel("audio")
+  expect audio.get(audio.end() - 1) == 7
+  expect audio.timing.time_of(audio.end() - 1) == Fraction(62_500_000_000, 3)
+}
+
+test "a channel can reach the largest position, and can't pass it" {
+  var bundle = silence(0, largest)
+  _ = bundle.take_before(Fraction(each(0, 5, largest)))
+  original = bundle
+  expect bundle.mark_lost("gps", each(2, Int.max_value())) fails PastLargestPosition { name: "gps" }
+  expect bundle.append("gps", [1, 2]) fails CutShort { name: "gps" }
+  expect bundle == original
+
+  bundle.push("gps", 1)
+  full = bundle
+  expect bundle.push("gps", 2) fails CutShort { name: "gps" }
+  expect message_of(() => bundle.mark_lost("gps", 1)) == "gps would pass the largest position"
+  bundle.mark_lost("gps", 0)
+  bundle.append("gps", [])
+  expect bundle == full and bundle.channel("gps").room() == 0
+  expect bundle.channel("gps").get(largest) == 1
+  expect bundle.is_complete(whole_seconds(largest, largest + 1))
+  expect bundle.nearest_cut(Fraction(largest + 1)) == Fraction(largest + 1)
+}
+
+test "a join can reach the largest position, and can't pass it" {
+  var earlier = silence(0, largest), later = silence(largest, 2)
+  report = earlier.mismatches(later)
+  expect report.get("gps") == :gap(Fraction(0))
+  expect earlier.join(edit later) fails Misaligned { channels } and channels == report
+  expect message_of(() => earlier.join(edit later)) == "gps would pass the largest position"
+  expect earlier == silence(0, largest) and later == silence(largest, 2)
+
+  later = silence(largest, 1)
+  earlier.join(edit later)
+  expect earlier == silence(0, largest + 1)
+}
