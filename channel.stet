@@ -1,4 +1,6 @@
 // One sequence of evenly spaced samples. Only a Bundle can make or change one.
+part held
+
 import big { Integer }
 import ./exact { Ratio, Whole }
 import ./fraction { Fraction }

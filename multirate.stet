@@ -12,6 +12,8 @@ import ./timing
 
 pub type Bundle<Sample: Owned> = bundle.Bundle<Sample>
 pub type Channel<Sample: Owned> = channel.Channel<Sample>
+pub type HeldSamples<Sample: Owned> = channel.HeldSamples<Sample>
+pub type HeldSample<Sample: Owned> = channel.HeldSample<Sample>
 pub type Hole = channel.Hole
 pub type Mismatch = channel.Mismatch
 pub type Timing = timing.Timing

@@ -18,6 +18,7 @@ test "a sample after a vast hole has its exact time" {
   bundle.push("audio", 7)
   audio = bundle.channel("audio")
   expect audio.get(audio.end() - 1) == 7
+  expect audio.held().map(held => held.position) == [1_000_000_000_000_000]
   expect audio.timing.time_of(audio.end() - 1) == Fraction(62_500_000_000, 3)
 }
 

@@ -9,6 +9,16 @@ test "lost samples take up their positions and times" {
   expect holes_of(bundle) == ["50..53", "2..4"]
 }
 
+test "going through the held samples gives their true positions" {
+  bundle = patchy_recording()
+  expect bundle.channel("gps").held().map(held => held.position) == [0, 1, 4]
+
+  part = bundle.slice_by("video", 51, 55)
+  expect part.channel("video").held().map(held => (held.position, copy held.sample))
+    == [(53, 53), (54, 54)]
+  expect bundle.slice_by("video", 50, 53).channel("video").held().count() == 0
+}
+
 test "a span with a lost sample isn't complete" {
   expect patchy_recording().is_complete(whole_seconds(0, 2))
   expect patchy_recording().is_complete(whole_seconds(4, 5))

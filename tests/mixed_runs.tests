@@ -80,6 +80,13 @@ fn Twin.check(self) {
     expect channel.holes().map(hole => @real.span_of(name, hole.from, hole.to))
       == track.holes().map(((from, to)) => span_of(from, to))
 
+    var positions = List<Int>()
+    for i, sample in track.stamps {
+      if sample.value is not none { positions.push(channel.first + i) }
+    }
+
+    expect channel.held().map(held => held.position) == positions
+
     if track.stamps.get(track.stamps.size / 2) is some(middle) {
       position = channel.timing.position_at(in_seconds(middle.time), :floor)
       expect position is some(found) and channel.get(found) == middle.value
