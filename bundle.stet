@@ -120,12 +120,31 @@ pub fn Bundle.mark_lost(edit self, name: Str, count: Int)
   channel.mark_lost(count)
 }
 
-// Whether every channel has all of its samples for a span. To find those that don't, ask each
-// channel's own `is_complete`.
+// Whether every channel has all of its samples for a span. If not, `missing` says what's lacking.
 pub fn Bundle.is_complete(self, span: Span) -> Bool {
   claim result == every _, channel in @channels { channel.holds_all_of(span) }
 
   @channels.all((_, channel) => channel.is_complete(span))
+}
+
+// Lists the runs of samples that are due during a span and aren't here, whether they were lost,
+// were cut away or haven't arrived. Channels keep their order, and one that lacks nothing is left
+// out.
+pub fn Bundle.missing(self, span: Span) -> Map<Text, List<Span>> {
+  claim every name: Text {
+    result.has(name) == (@channels.has(name) and not @channels[name].holds_all_of(span))
+  }
+
+  claim every name, entries in result { @channels[name].lacks_just(entries, span) }
+  claim result.is_empty() == @is_complete(span)
+
+  var found = Map<Text, List<Span>>()
+  for name, channel in @channels {
+    entries = channel.missing(span)
+    if not entries.is_empty() { found[name] = entries }
+  }
+
+  found
 }
 
 // Returns the time nearest to `target` that's on a sample boundary in every channel, or the earlier

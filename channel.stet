@@ -110,10 +110,25 @@ pub fn Channel.holes(self) -> List<Hole> {
 pub fn Channel.is_complete(self, span: Span) -> Bool {
   claim result == @holds_all_of(span)
 
-  var from = @timing.first_position_from(span.start)
-  if from.sign() < 0 { from = Integer.from_int(0) }
-  to = @timing.first_position_from(span.end)
+  (from, to) = @positions_due(span)
   to.compare(@skip_held(from)) <= 0
+}
+
+// Lists each longest run of samples that are due during the span and aren't here, earliest first.
+// An entry goes from its first sample's time to the time of the position after its last.
+pub fn Channel.missing(self, span: Span) -> List<Span> {
+  claim @lacks_just(result, span)
+  claim result.is_empty() == @holds_all_of(span)
+
+  (from, to) = @positions_due(span)
+  var entries = List<Span>(), start = @skip_held(from)
+  while start.compare(to) < 0 {
+    end = @skip_missing(start, to)
+    entries.push(@timing.span_between(start, end))
+    start = @skip_held(end)
+  }
+
+  entries
 }
 
 internal fn Channel.push(edit self, take sample: Sample) {
@@ -219,6 +234,18 @@ internal fn Channel.join(edit self, take later: Channel<Sample>) {
   @samples.append(later.samples)
 }
 
+// Returns the range of positions that are due during a span, however far away it is.
+fn Channel.positions_due(self, span: Span) -> (Integer, Integer) {
+  claim every position: Whole {
+    (result.0.value() <= position.number < result.1.value())
+      == (position.number >= 0 and @timing.is_during(position.number, span))
+  }
+
+  var from = @timing.first_position_from(span.start)
+  if from.sign() < 0 { from = Integer.from_int(0) }
+  (from, @timing.first_position_from(span.end))
+}
+
 // Returns the first position from this one on that isn't held.
 fn Channel.skip_held(self, position: Integer) -> Integer {
   claim result.value() >= position.value() and not @holds(result.value())
@@ -229,6 +256,18 @@ fn Channel.skip_held(self, position: Integer) -> Integer {
   }
 
   position
+}
+
+// Returns the first position in `from..to` that's held, or `to` if there's none.
+fn Channel.skip_missing(self, from: Integer, to: Integer) -> Integer {
+  proved require from.value() <= to.value()
+  claim from.value() <= result.value() <= to.value()
+  claim result.value() == to.value() or @holds(result.value())
+  claim every skipped in from.value()..result.value() { not @holds(skipped) }
+
+  offset = @layout.skip_lost(clamp_position(from, @first, @end()) - @first)
+  found = Integer.from_int(@first + offset)
+  if offset < @layout.size and found.compare(to) < 0 { found } else { to }
 }
 
 // Returns the channel's positions during a span, as offsets from `first`.
@@ -308,6 +347,19 @@ pub spec fn Channel.holds_all_of(self, span: Span) -> Bool {
 
 spec fn Channel.is_missing(self, position: Whole, span: Span) -> Bool {
   position.number >= 0 and @timing.is_during(position.number, span) and not @holds(position.number)
+}
+
+// Whether these entries cover just the samples that are missing from a span. Each starts and ends
+// at a position's time, and they're in order and apart, so each is a longest run.
+pub spec fn Channel.lacks_just(self, entries: [Span], span: Span) -> Bool {
+  (every position: Whole {
+    @is_missing(position, span)
+      == any entry in entries { @timing.is_during(position.number, entry) }
+  })
+    and (every entry in entries { @timing.is_run(entry) })
+    and every i in 1..entries.size {
+      entries[i - 1].end.value().is_below(entries[i].start.value())
+    }
 }
 
 // Whether one of the positions, held or lost, or else the next one, is at exactly this time.

@@ -1,6 +1,6 @@
 // When a channel's samples are taken, and conversions between their positions and times.
 import big { Integer }
-import ./exact { Ratio }
+import ./exact { Ratio, Whole }
 import ./fraction { Fraction }
 import ./span { Span }
 
@@ -43,9 +43,39 @@ pub spec fn Timing.is_during(self, position: Int, span: Span) -> Bool {
 pub fn Timing.time_of(self, position: Int) -> Fraction {
   claim result.value().equals(@exact_time(position))
 
-  elapsed = @rate.denominator.mul_int(position).mul(@start.denominator)
+  @wide_time_of(Integer.from_int(position))
+}
+
+// The same as `time_of`, for a position that may be any distance away.
+internal fn Timing.wide_time_of(self, position: Integer) -> Fraction {
+  claim result.value().equals(@exact_time(position.value()))
+
+  elapsed = @rate.denominator.mul(position).mul(@start.denominator)
   numerator = @start.numerator.mul(@rate.numerator).add(elapsed)
   Fraction.reduced(numerator, @start.denominator.mul(@rate.numerator))
+}
+
+// Returns the span of the positions `from..to`.
+internal fn Timing.span_between(self, from: Integer, to: Integer) -> Span {
+  proved require from.value() < to.value()
+  claim @is_span_of(result, from.value(), to.value())
+
+  Span(@wide_time_of(from), @wide_time_of(to)) catch _ {
+    panic("a later position has a later time")
+  }
+}
+
+pub spec fn Timing.is_span_of(self, span: Span, from: Int, to: Int) -> Bool {
+  span.start.value().equals(@exact_time(from)) and span.end.value().equals(@exact_time(to))
+}
+
+// Whether a span goes from one position's time to a later position's.
+pub spec fn Timing.is_run(self, span: Span) -> Bool {
+  any from: Whole {
+    any to: Whole {
+      from.number < to.number and @is_span_of(span, from.number, to.number)
+    }
+  }
 }
 
 // Converts a time to a position. `:floor` gives the latest sample at or before that time, such as

@@ -64,6 +64,8 @@ fn length_of(rate: Rate, packets: Int, nudge: Nudge) -> Ticks {
 
 fn span_of(from: Ticks, to: Ticks) -> Span { Span(in_seconds(from), in_seconds(to)) }
 
+fn spans_of(runs: [(Ticks, Ticks)]) -> List<Span> { runs.map(((from, to)) => span_of(from, to)) }
+
 // A real bundle, and the model of what it should be.
 data Twin { real: Bundle<Int> = Bundle.new(), model: Model = Model {} }
 
@@ -78,7 +80,7 @@ fn Twin.check(self) {
     expect channel.end_time() == in_seconds(track.next_time)
     expect channel.is_cut_short == track.is_closed
     expect channel.holes().map(hole => @real.span_of(name, hole.from, hole.to))
-      == track.holes().map(((from, to)) => span_of(from, to))
+      == spans_of(track.holes())
 
     var positions = List<Int>()
     for i, sample in track.stamps {
@@ -105,6 +107,8 @@ fn Twin.times_of(self, one: Near, other: Near) -> (Ticks, Ticks) {
 
 fn Twin.check_answers(self, from: Ticks, to: Ticks) {
   expect @real.is_complete(span_of(from, to)) == @model.is_complete(from, to)
+  expect @real.missing(span_of(from, to)).map((name, entries) => (name, entries))
+    == @model.missing(from, to).map(((name, runs)) => (name, spans_of(runs)))
   for target in [from, to] {
     expect @real.nearest_cut(in_seconds(target))
       == @model.nearest_cut(target).map(cut => in_seconds(cut))

@@ -144,6 +144,25 @@ pub fn Model.is_complete(self, from: Ticks, to: Ticks) -> Bool {
   })
 }
 
+// Too many samples may be due to visit them all, so this lists the stretches between the held ones.
+fn Track.missing(self, from: Ticks, to: Ticks) -> List<(Ticks, Ticks)> {
+  var stretches = List<(Ticks, Ticks)>()
+  var start = @declared_start + @count_due_before(from) * @rate.period()
+  for sample in @stamps {
+    if from <= sample.time < to and sample.value is not none {
+      stretches.push((start, sample.time))
+      start = sample.time + @rate.period()
+    }
+  }
+
+  stretches.push((start, @declared_start + @count_due_before(to) * @rate.period()))
+  stretches.filter(stretch => stretch.0 < stretch.1)
+}
+
+pub fn Model.missing(self, from: Ticks, to: Ticks) -> List<(Text, List<(Ticks, Ticks)>)> {
+  @tracks.map((name, track) => (name, track.missing(from, to))).filter(entry => entry.1.size > 0)
+}
+
 fn Track.boundaries(self) -> List<Ticks> { @stamps.map(sample => sample.time) + [@next_time] }
 
 pub fn Model.nearest_cut(self, target: Ticks) -> Ticks? {
