@@ -16,6 +16,7 @@ pub data DuplicateChannel { name: Text }
 pub data UnknownChannel { name: Text }
 pub data NegativeCount { count: Int }
 pub data PastLargestPosition { name: Text }
+pub data NotLost { name: Text, position: Int }
 pub data Misaligned { channels: Map<Text, Mismatch> }
 
 // The channel is closed. `push` and `append` also fail with this if it has too little `room`, since
@@ -42,6 +43,12 @@ pub NegativeCount is Shown {
 
 pub PastLargestPosition is Shown {
   fn text(self) -> Text { "{@name} would pass the largest position" }
+}
+
+pub NotLost is Shown {
+  fn text(self) -> Text {
+    "position {@position} of {@name} isn't lost, so it can't be filled"
+  }
 }
 
 pub Misaligned is Shown {
@@ -118,6 +125,38 @@ pub fn Bundle.mark_lost(edit self, name: Str, count: Int)
   if channel.is_cut_short { fail CutShort { name } }
   if count > channel.room() { fail PastLargestPosition { name } }
   channel.mark_lost(count)
+}
+
+// Moves late samples into a channel from `position` on, and leaves the list empty. If any of those
+// positions isn't lost, it names the first, and changes neither the bundle nor the list. A closed
+// channel can be filled, and stays closed.
+pub fn Bundle.fill(edit self, name: Str, position: Int, edit samples: List<Sample>)
+    fails UnknownChannel | NotLost {
+  claim succeeds
+    == ((old @channels).has(name)
+      and (old @channels)[name].has_lost_all(position, position + old samples.size))
+  claim (fails UnknownChannel) == not (old @channels).has(name)
+  claim if fails {
+    identical(self, old self) and identical(samples, old samples)
+  }
+
+  claim if fails NotLost { position: named, .. } {
+    position <= named < position + samples.size
+      and @channels[name].has_lost_all(position, named)
+      and not @channels[name].is_lost(named)
+  }
+
+  claim if succeeds {
+    samples.is_empty()
+      and @differs_only_in(name, old self)
+      and @channels[name].is_fill_of((old @channels)[name], position, old samples)
+  }
+
+  edit channel = @channels.get(name) else fail UnknownChannel { name }
+  if samples.is_empty() { return }
+  end = channel.skip_lost(position)
+  if end - position < samples.size { fail NotLost { name, position: end } }
+  channel.fill(position, samples.take())
 }
 
 // Whether every channel has all of its samples for a span. If not, `missing` says what's lacking.

@@ -154,6 +154,23 @@ internal fn Channel.mark_lost(edit self, count: Int) {
   @layout.add_lost(count)
 }
 
+internal fn Channel.fill(edit self, position: Int, take samples: List<Sample>) {
+  proved require samples.size > 0, @has_lost_all(position, position + samples.size)
+  claim @is_fill_of(old self, position, old samples)
+
+  offset = position - @first
+  index = @layout.held_before(offset)
+  @layout.fill(offset, offset + samples.size)
+  @samples.replace_range(index, index, samples)
+}
+
+// Returns the first position from this one on that isn't lost.
+internal fn Channel.skip_lost(self, position: Int) -> Int {
+  claim result >= position and @has_lost_all(position, result) and not @is_lost(result)
+
+  if @first <= position < @end() { @first + @layout.skip_lost(position - @first) } else { position }
+}
+
 // Removes the positions before `time`, and returns them as a closed channel.
 internal fn Channel.take_before(edit self, time: Fraction) -> Channel<Sample> {
   claim (old self).splits_into(result, self, time)
@@ -311,6 +328,10 @@ pub spec fn Channel.is_lost(self, position: Int) -> Bool {
   @first <= position < @next_position() and not @holds(position)
 }
 
+pub spec fn Channel.has_lost_all(self, from: Int, to: Int) -> Bool {
+  every position in from..to { @is_lost(position) }
+}
+
 // How many of `samples` come before a position.
 pub spec fn Channel.index_at(self, position: Int) -> Int { @layout.rank(position - @first) }
 
@@ -339,6 +360,23 @@ pub spec fn Channel.extends(self, original: Channel<Sample>, more: [Sample], los
     and @first == original.first
     and @next_position() == end + more.size + lost
     and @is_cut_short == original.is_cut_short
+}
+
+// Whether this is the original with these samples from position `start` on, and no other change.
+pub spec fn Channel.is_fill_of(
+  self,
+  original: Channel<Sample>,
+  start: Int,
+  late: [Sample],
+) -> Bool {
+  @timing == original.timing
+    and @first == original.first
+    and @next_position() == original.next_position()
+    and @is_cut_short == original.is_cut_short
+    and (every i, sample in late { identical(@at(start + i), some(sample)) })
+    and every position in @first..@next_position() {
+      start <= position < start + late.size or identical(@at(position), original.at(position))
+    }
 }
 
 pub spec fn Channel.holds_all_of(self, span: Span) -> Bool {

@@ -27,6 +27,7 @@ pub type UnknownChannel = bundle.UnknownChannel
 pub type CutShort = bundle.CutShort
 pub type NegativeCount = bundle.NegativeCount
 pub type PastLargestPosition = bundle.PastLargestPosition
+pub type NotLost = bundle.NotLost
 pub type Misaligned = bundle.Misaligned
 pub type InvalidRate = timing.InvalidRate
 pub type BackwardSpan = span.BackwardSpan

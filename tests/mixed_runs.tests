@@ -1,6 +1,7 @@
 // Takes generated steps in both a real bundle and the model, and compares them after each one.
 import multirate {
-  BackwardSpan, Bundle, CutShort, DuplicateChannel, Misaligned, NegativeCount, Span, UnknownChannel,
+  BackwardSpan, Bundle, CutShort, DuplicateChannel, Misaligned, NegativeCount, NotLost, Span,
+  UnknownChannel,
 }
 import ./helpers { numbers }
 import ./model { Model, Rate, Ticks, Track, in_seconds, second }
@@ -30,6 +31,7 @@ type Step =
   | push(Name)
   | append(Name, Packets)
   | mark_lost(Name, Offset)
+  | fill(Name, Few, Offset, Few)
   | split_at(Near)
   | take_before(Near)
   | take_before_era(Era)
@@ -157,6 +159,31 @@ fn Twin.mark_lost(edit self, name: Str, count: Int) {
     @real.mark_lost(name, count)
     for _ in 0..count { @model.tracks[name].add(none) }
   }
+}
+
+// Fills from an offset into one of the holes, or into the channel if it has too few of them.
+fn Twin.fill(edit self, name: Str, hole: Int, offset: Int, values: [Int]) {
+  var late = copy values
+  edit track = @model.tracks.get(name) else {
+    expect @real.fill(name, offset, edit late) fails UnknownChannel { .. }
+    expect late == values
+    return
+  }
+
+  period = track.rate.period()
+  start = (track.holes().get(hole)?.0 else track.start_time()) + period * offset
+  first = Int((start - track.declared_start) / period)
+  places = List.filled_by(values.size, i => track.find_lost(start + period * i))
+  if places.find_where(place => place is none) is some(i) {
+    expect @real.fill(name, first, edit late) fails NotLost { position, .. }
+      and position == first + i
+    expect late == values
+    return
+  }
+
+  @real.fill(name, first, edit late)
+  expect late.is_empty()
+  for i, place in places.filter_map(place => place) { track.stamps[place].value = values[i] }
 }
 
 fn Twin.take_before(edit self, time: Ticks) -> Twin {
@@ -289,6 +316,7 @@ fn Run.take_step(edit self, step: Step) {
     }
     :append(name, packets) => @append(name.name, packets)
     :mark_lost(name, packets) => @mark_lost(name.name, packets)
+    :fill(name, hole, offset, count) => @current.fill(name.name, hole, offset, @new_samples(count))
     :split_at(near) => @split_at(@current.time_of(near))
     :take_before(near) => @spare = @current.take_before(@current.time_of(near))
     :take_before_era(era) => @spare = @current.take_before(era.time)
@@ -333,6 +361,21 @@ test "any run of calls agrees with the model" (era: Era, setups: Setups, steps: 
     run.take_step(step)
     run.current.check()
     run.spare.check()
+  }
+}
+
+// A run seldom draws several fills that are accepted, so this one does nothing else.
+test "any run of fills agrees with the model" (
+  era: Era,
+  setup: Setup,
+  fills: [(Few, Few, Few); 6],
+) {
+  var run = Run(era, [setup])
+  for (hole, offset, count) in fills {
+    run.take_step(:fill(:a, hole, offset, count))
+    run.current.check()
+    track = run.current.model.tracks["a"]
+    run.current.check_answers(track.start_time(), track.next_time)
   }
 }
 

@@ -62,6 +62,10 @@ pub fn Track.holes(self) -> List<(Ticks, Ticks)> {
   @runs_of(@stamps.filter(sample => sample.value is none).map(sample => sample.time))
 }
 
+pub fn Track.find_lost(self, time: Ticks) -> Int? {
+  @stamps.find_where(sample => sample.time == time and sample.value is none)
+}
+
 fn Track.keep(edit self, from: Ticks, to: Ticks) {
   if @stamps.first_where(sample => sample.time >= to) is some(cut_off) {
     @next_time = cut_off.time
