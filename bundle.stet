@@ -304,7 +304,7 @@ pub fn Bundle.join(edit self, edit later: Bundle<Sample>) fails Misaligned {
   claim if fails Misaligned { channels } { identical(channels, (old self).mismatches(old later)) }
   claim if succeeds {
     @has_names_of(old self) and every name, channel in @channels {
-      channel.is_join_of((old self).channels[name], (old later).channels[name])
+      channel.is_join_of((old self).channels[name], (old later).channels[name], 0)
     }
   }
 
@@ -313,6 +313,35 @@ pub fn Bundle.join(edit self, edit later: Bundle<Sample>) fails Misaligned {
   var sequels = replace(edit later.channels, Map())
   for name, edit channel in @channels {
     channel.join(sequels.swap_remove(name) else panic("a missing channel is a mismatch"))
+  }
+}
+
+// The same as `join`, but also accepts a channel whose gap is a whole number of its sample periods,
+// and marks those positions as lost. A failure names only the channels that stop this join.
+pub fn Bundle.join_across_gap(edit self, edit later: Bundle<Sample>) fails Misaligned {
+  claim succeeds == every name: Text { not (old self).stops_join_across_gap(old later, name) }
+  claim if fails { identical(self, old self) and identical(later, old later) }
+  claim if succeeds { later.channels.is_empty() }
+  claim if fails Misaligned { channels } {
+    (every name: Text { channels.has(name) == @stops_join_across_gap(later, name) })
+      and every name, reason in channels { @differs_by(later, name, reason) }
+  }
+
+  claim if succeeds {
+    @has_names_of(old self) and every name, channel in @channels {
+      channel.is_join_across_gap_of((old self).channels[name], (old later).channels[name])
+    }
+  }
+
+  var mismatches = @mismatches(later)
+  mismatches.retain((name, reason) => {
+    reason is not :gap(_) or @channels[name].gap_before(later.channels[name]) is none
+  })
+
+  if not mismatches.is_empty() { fail Misaligned { channels: mismatches } }
+  var sequels = replace(edit later.channels, Map())
+  for name, edit channel in @channels {
+    channel.join_across_gap(sequels.swap_remove(name) else panic("a missing channel is a mismatch"))
   }
 }
 
@@ -396,12 +425,20 @@ pub spec fn Bundle.is_slice_of(self, whole: Bundle<Sample>, span: Span) -> Bool 
 
 pub spec fn Bundle.can_join(self, later: Bundle<Sample>) -> Bool {
   @has_names_of(later)
-    and every name, channel in @channels { channel.can_join(later.channels[name]) }
+    and every name, channel in @channels { channel.can_join(later.channels[name], 0) }
 }
 
 pub spec fn Bundle.is_mismatched(self, later: Bundle<Sample>, name: Text) -> Bool {
   if @channels.has(name) and later.channels.has(name) {
-    not @channels[name].can_join(later.channels[name])
+    not @channels[name].can_join(later.channels[name], 0)
+  } else {
+    @channels.has(name) or later.channels.has(name)
+  }
+}
+
+pub spec fn Bundle.stops_join_across_gap(self, later: Bundle<Sample>, name: Text) -> Bool {
+  if @channels.has(name) and later.channels.has(name) {
+    not @channels[name].can_join_across_gap(later.channels[name])
   } else {
     @channels.has(name) or later.channels.has(name)
   }

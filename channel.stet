@@ -220,7 +220,7 @@ internal fn Channel.shift(edit self, delay: Fraction) {
 
 // Returns why `later` can't carry on exactly where this channel ends, or none if it can.
 internal fn Channel.mismatch(self, later: Channel<Sample>) -> Mismatch? {
-  claim (result is none) == @can_join(later)
+  claim (result is none) == @can_join(later, 0)
   claim if result is some(reason) { @differs_by(later, reason) }
 
   if not @timing.rate.sub(later.timing.rate).numerator.is_zero() {
@@ -242,13 +242,33 @@ internal fn Channel.mismatch(self, later: Channel<Sample>) -> Mismatch? {
   none
 }
 
+// Returns how many positions would have to be marked as lost before `later` could be joined, or
+// none if no number of them would do.
+internal fn Channel.gap_before(self, later: Channel<Sample>) -> Int? {
+  claim if result is some(lost) { lost >= 0 and @can_join(later, lost) }
+  claim (result is not none) == @can_join_across_gap(later)
+
+  if not @timing.rate.sub(later.timing.rate).numerator.is_zero() { return none }
+  next = later.start_time()
+  position = try @timing.position_of(next)
+  if position < @end() or later.layout.size > Int.max_value() - position { return none }
+  position - @end()
+}
+
 internal fn Channel.join(edit self, take later: Channel<Sample>) {
   proved require @has_room_for(later.length())
-  claim @is_join_of(old self, old later)
+  claim @is_join_of(old self, old later, 0)
 
   @is_cut_short = later.is_cut_short
   @layout.append(later.layout)
   @samples.append(later.samples)
+}
+
+internal fn Channel.join_across_gap(edit self, take later: Channel<Sample>) {
+  claim @is_join_across_gap_of(old self, old later)
+
+  @mark_lost(@gap_before(later) else panic("any other gap is a mismatch"))
+  @join(later)
 }
 
 // Returns the range of positions that are due during a span, however far away it is.
@@ -455,14 +475,19 @@ pub spec fn Channel.is_shift_of(self, original: Channel<Sample>, delay: Fraction
     and identical(self, Channel { ..original, timing: @timing })
 }
 
-// Whether `later` has the same rate, and begins just when this channel's next sample is due.
-pub spec fn Channel.lines_up_with(self, later: Channel<Sample>) -> Bool {
+// Whether `later` has the same rate, and begins just when this channel's next sample would be due
+// after `lost` more positions.
+pub spec fn Channel.lines_up_with(self, later: Channel<Sample>, lost: Int) -> Bool {
   @timing.rate.value().equals(later.timing.rate.value())
-    and @timing.exact_time(@next_position()).equals(later.timing.exact_time(later.first))
+    and @timing.exact_time(@next_position() + lost).equals(later.timing.exact_time(later.first))
 }
 
-pub spec fn Channel.can_join(self, later: Channel<Sample>) -> Bool {
-  @lines_up_with(later) and @has_room_for(later.length())
+pub spec fn Channel.can_join(self, later: Channel<Sample>, lost: Int) -> Bool {
+  @lines_up_with(later, lost) and @has_room_for(lost + later.length())
+}
+
+pub spec fn Channel.can_join_across_gap(self, later: Channel<Sample>) -> Bool {
+  any lost: Whole { lost.number >= 0 and @can_join(later, lost.number) }
 }
 
 // Whether this is the true reason that `later` can't be joined, with its exact size. A difference
@@ -484,15 +509,32 @@ pub spec fn Channel.differs_by(self, later: Channel<Sample>, reason: Mismatch) -
   }
 }
 
-// Whether this is `earlier`, followed by `later`'s samples and losses.
-pub spec fn Channel.is_join_of(self, earlier: Channel<Sample>, later: Channel<Sample>) -> Bool {
-  renumbering = earlier.next_position() - later.first
+// Whether this is `earlier`, followed by `lost` lost positions, and then by `later`'s samples and
+// losses.
+pub spec fn Channel.is_join_of(
+  self,
+  earlier: Channel<Sample>,
+  later: Channel<Sample>,
+  lost: Int,
+) -> Bool {
+  renumbering = earlier.next_position() + lost - later.first
   identical(@samples, earlier.samples + later.samples)
     and @contains(earlier)
+    and @has_lost_all(earlier.next_position(), earlier.next_position() + lost)
     and @first == earlier.first
     and @next_position() == later.next_position() + renumbering
     and @is_cut_short == later.is_cut_short
     and every position in later.first..later.next_position() {
       identical(@at(position + renumbering), later.at(position))
     }
+}
+
+// Whether this is their join, with just as many lost positions between as keep `later` on time.
+pub spec fn Channel.is_join_across_gap_of(
+  self,
+  earlier: Channel<Sample>,
+  later: Channel<Sample>,
+) -> Bool {
+  lost = @length() - earlier.length() - later.length()
+  lost >= 0 and earlier.lines_up_with(later, lost) and @is_join_of(earlier, later, lost)
 }

@@ -67,12 +67,13 @@ pub proof fn joining_moves_no_sample(
   earlier: Channel<Int>,
   later: Channel<Int>,
   joined: Channel<Int>,
+  lost: Int,
   position: Int,
 ) {
-  require earlier.lines_up_with(later), joined.is_join_of(earlier, later)
+  require earlier.lines_up_with(later, lost), joined.is_join_of(earlier, later, lost)
   require later.first <= position < later.next_position()
 
-  spec renumbered = earlier.next_position() + position - later.first
+  spec renumbered = earlier.next_position() + lost + position - later.first
 
   claim joined.at(renumbered) == later.at(position)
   claim joined.timing.exact_time(renumbered).equals(later.timing.exact_time(position))
@@ -83,7 +84,7 @@ pub proof fn joining_moves_no_sample(
 pub fn shift_as_reported(earlier: Bundle<Int>, later: Bundle<Int>, name: Text) -> Bundle<Int> {
   require earlier.channels.has(name), later.channels.has(name)
   require earlier.channels[name].timing.rate == later.channels[name].timing.rate
-  claim earlier.channels[name].lines_up_with(result.channels[name])
+  claim earlier.channels[name].lines_up_with(result.channels[name], 0)
   claim if earlier.channels[name].has_room_for(later.channels[name].length()) {
     not earlier.is_mismatched(result, name)
   }

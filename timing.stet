@@ -105,6 +105,17 @@ pub fn Timing.position_at(self, time: Fraction, rounding: Round) -> Int? {
   @wide_position_at(time, rounding).to_int()
 }
 
+// Returns the position that's at exactly this time, if there is one and it fits in an Int.
+internal fn Timing.position_of(self, time: Fraction) -> Int? {
+  claim every position: Int {
+    (result == position) == @exact_time(position).equals(time.value())
+  }
+
+  (top, bottom) = @unrounded_position(time)
+  division = top.div_rem_floor(bottom) else panic("denominators are never 0")
+  if division.remainder.is_zero() { division.quotient.to_int() } else { none }
+}
+
 internal fn Timing.shift(edit self, delay: Fraction) {
   claim @is_shift_of(old self, delay)
 

@@ -54,3 +54,18 @@ test "a join can reach the largest position, and can't pass it" {
   earlier.join(edit later)
   expect earlier == silence(0, largest + 1)
 }
+
+test "a join across a gap can reach the largest position, and can't pass it" {
+  var earlier = silence(0, 1), later = silence(largest, 2)
+  expect earlier.join_across_gap(edit later) fails Misaligned {
+    channels: Map.of_pairs([("gps", :gap(Fraction(largest - 1)))]),
+  }
+
+  var long_before = silence(-largest, 0)
+  expect long_before.join_across_gap(edit later) fails Misaligned { .. }
+  expect earlier == silence(0, 1) and later == silence(largest, 2)
+
+  later = silence(largest, 1)
+  earlier.join_across_gap(edit later)
+  expect earlier == silence(0, largest + 1)
+}

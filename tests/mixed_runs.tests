@@ -26,6 +26,8 @@ data Near { name: Name, packets: Offset, nudge: Nudge }
 // What can be wrong with a channel of a bundle that's declared to carry on from another.
 type Flaw = missing | renamed | rate(Rate) | start(Offset, Nudge) | start_era(Era)
 
+type Join = plain | across_gap
+
 type Step =
   | declare(Name, Rate, Near)
   | push(Name)
@@ -47,6 +49,8 @@ type Step =
   | join_to_spare
   | splice(Name)
   | join_sequel([Flaw?; 3], Packets)
+  | join_across_gap
+  | join_late_sequel([Offset; 3], Packets)
 
 type Steps = List<Step> where it.size <= 30
 
@@ -197,16 +201,37 @@ fn Twin.shift(edit self, delay: Ticks) {
   @model.shift(delay)
 }
 
+fn Join.call(self, edit earlier: Bundle<Int>, edit later: Bundle<Int>) {
+  match self {
+    :plain => earlier.join(edit later)
+    :across_gap => earlier.join_across_gap(edit later)
+  }
+}
+
+// The model has a stamp for each lost sample, so tests/largest_position.tests covers longer gaps.
+fn Twin.can_model_gaps(self, later: Twin) -> Bool {
+  not @model.tracks.any((name, track) => {
+    later.model.tracks.get(name) is some(next) and track.periods_before(next) > 50_000
+  })
+}
+
 // Joins a copy of `original`, so that a run can use the same clip again.
-fn Twin.join(edit self, original: Twin) {
-  var later = copy original
-  report = @model.mismatches(later.model)
-  expect @real.mismatches(later.real) == report
+fn Twin.join(edit self, original: Twin, kind: Join) {
+  var later = copy original, joined = copy @model
+  expect @real.mismatches(later.real) == @model.mismatches(later.model)
+  if kind is :across_gap {
+    if not @can_model_gaps(later) { return }
+    joined.mark_gaps(later.model)
+  }
+
+  report = joined.mismatches(later.model)
   if report.is_empty() {
-    @real.join(edit later.real)
-    @model.join(edit later.model)
+    kind.call(edit @real, edit later.real)
+    joined.join(edit later.model)
+    @model = joined
   } else {
-    expect @real.join(edit later.real) fails Misaligned { channels } and channels == report
+    expect kind.call(edit @real, edit later.real) fails Misaligned { channels }
+      and channels == report
   }
 
   later.check()
@@ -279,12 +304,12 @@ fn Run.splice(edit self, name: Str) {
   earlier = @current.model.tracks.get(name) else return
   later = @spare.model.tracks.get(name) else return
   @spare.shift(earlier.next_time - later.start_time())
-  @current.join(@spare)
+  @current.join(@spare, :plain)
 }
 
 // Records a new bundle that carries on from the current one, apart from its flaws, and tries to
 // join it. Its channels are in the opposite order.
-fn Run.join_sequel(edit self, flaws: [Flaw?], packets: Int) {
+fn Run.join_sequel(edit self, flaws: [Flaw?], packets: Int, kind: Join) {
   swap(edit @current, edit @spare)
   @current = Twin {}
   for i, name in reverse Name.all {
@@ -304,7 +329,7 @@ fn Run.join_sequel(edit self, flaws: [Flaw?], packets: Int) {
   }
 
   swap(edit @current, edit @spare)
-  @current.join(@spare)
+  @current.join(@spare, kind)
 }
 
 fn Run.take_step(edit self, step: Step) {
@@ -345,10 +370,13 @@ fn Run.take_step(edit self, step: Step) {
         is some(cut) {
       @split_at(cut)
     }
-    :join => @current.join(@spare)
-    :join_to_spare => @spare.join(@current)
+    :join => @current.join(@spare, :plain)
+    :join_to_spare => @spare.join(@current, :plain)
     :splice(name) => @splice(name.name)
-    :join_sequel(flaws, packets) => @join_sequel(flaws, packets)
+    :join_sequel(flaws, packets) => @join_sequel(flaws, packets, :plain)
+    :join_across_gap => @current.join(@spare, :across_gap)
+    :join_late_sequel(delays, packets) =>
+      @join_sequel(delays.map(delay => some(Flaw.start(delay, :exact))), packets, :across_gap)
   }
 }
 
@@ -385,7 +413,7 @@ test "a join reports the reason and size of each flaw" (
   flaws: [Flaw?; 3],
 ) {
   var run = Run(era, setups)
-  run.join_sequel(flaws, 1)
+  run.join_sequel(flaws, 1, each(Join.all))
   run.current.check()
 }
 

@@ -124,6 +124,21 @@ pub fn Model.mismatches(self, later: Model) -> Map<Text, Mismatch> {
   found
 }
 
+// Marks as lost each gap that's a whole number of periods, after which that track lines up.
+pub fn Model.mark_gaps(edit self, later: Model) {
+  for name, edit track in @tracks {
+    next = later.tracks.get(name) else continue
+    for _ in 0..track.periods_before(next) { track.add(none) }
+  }
+}
+
+// Returns the length of a gap in periods, or 0 unless it's a whole number that positions can count.
+pub fn Track.periods_before(self, later: Track) -> Int {
+  gap = later.start_time() - @next_time
+  if @rate != later.rate or gap < 0 or gap % @rate.period() != 0 { return 0 }
+  if @count_due_before(later.next_time) > Int.max_value() { 0 } else { Int(gap / @rate.period()) }
+}
+
 // The later samples keep their stamps, so a join that moved one would show.
 pub fn Model.join(edit self, edit later: Model) {
   for name, edit track in @tracks {
