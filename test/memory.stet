@@ -1,6 +1,6 @@
 // Checks that a short piece of a long recording holds only its own samples' memory, however it was
 // cut. A list's spare room doesn't show in its value, so no claim or ordinary test can see this.
-import multirate { Bundle, Fraction, Span }
+import multirate { BackwardSpan, Bundle, Fraction, Span }
 import runtime
 import tasks
 
@@ -14,6 +14,18 @@ fn long_recording() -> Bundle<u8> {
   var recording = Bundle<u8>.new()
   recording.declare("audio", Fraction(rate), Fraction(0))
   recording.append("audio", List.filled(rate * seconds, u8(1)))
+  recording
+}
+
+// The same with 700,000 holes, whose list takes 17 MB.
+fn patchy_recording() -> Bundle<u8> {
+  var recording = Bundle<u8>.new()
+  recording.declare("audio", Fraction(rate), Fraction(0))
+  for _ in 0..seconds * 1000 {
+    recording.mark_lost("audio", 47)
+    recording.push("audio", 1)
+  }
+
   recording
 }
 
@@ -48,18 +60,26 @@ fn check_the_measure() {
   if held < sample_count(recordings) / 2 { panic("three recordings took only {held} bytes") }
 }
 
-fn main() {
-  check_the_measure()
+fn check_pieces<E>(samples_per_second: Int, record: fn() -> Bundle<u8> fails E)
+    fails E | BackwardSpan {
   for way in Way.all {
     before = bytes_in_use()
-    pieces = List.filled_by(piece_count, _ => one_second_of(long_recording(), way))
+    pieces = List.filled_by(piece_count, _ => one_second_of(record(), way))
     held = bytes_in_use() - before
 
-    // The pieces need 0.6 MB together, and would hold 400 MB if each kept its recording's memory.
+    // The pieces need under 1 MB together, and would hold over 200 MB if each kept its recording's.
     if held > 8_000_000 {
       panic("{piece_count} one-second pieces by {way} hold {held} bytes")
     }
 
-    if sample_count(pieces) != piece_count * rate { panic("{way} gave the wrong pieces") }
+    if sample_count(pieces) != piece_count * samples_per_second {
+      panic("{way} gave the wrong pieces")
+    }
   }
+}
+
+fn main() {
+  check_the_measure()
+  check_pieces(rate, long_recording)
+  check_pieces(1000, patchy_recording)
 }
