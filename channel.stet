@@ -90,6 +90,9 @@ pub fn Channel.get(self, position: Int) -> read Sample? {
   claim if result is some(sample) { identical(sample, @samples[@index_at(position)]) }
 
   if position < @first { return none }
+
+  // Searching even an empty list of holes would make each read three times as slow.
+  if @layout.losses.is_empty() { return @samples.get(position - @first) }
   @samples.get(try @layout.index_of(position - @first))
 }
 

@@ -1,5 +1,6 @@
 // Which of a channel's positions are held and which are lost. Positions are given here as offsets
 // from the channel's first.
+import hint
 
 // The offsets `from..to` are lost. `total` counts those and all earlier ones, so that a sample's
 // index can be found without adding up the holes before it.
@@ -21,6 +22,7 @@ internal fn Layout.held_before(self, offset: Int) -> Int {
 
 // Returns an offset's index among those that are held, or none if it isn't one of them.
 internal fn Layout.index_of(self, offset: Int) -> Int? {
+  hint.no_inline()  // Inlined, this slows a caller's loop over a channel that has no holes.
   next = @next_loss(offset)
   if offset < @start_of(next) { offset - @lost_before(next) } else { none }
 }
