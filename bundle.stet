@@ -1,7 +1,7 @@
 // The operations that act on all of a recording's channels together.
 import ./channel { Channel, Mismatch }
 import ./cuts { Cuts }
-import ./exact { Ratio }
+import ./exact { Ratio, Whole }
 import ./fraction { Fraction }
 import ./span { BackwardSpan, Span }
 import ./timing { InvalidRate, Timing }
@@ -333,11 +333,7 @@ pub fn Bundle.join_across_gap(edit self, edit later: Bundle<Sample>) fails Misal
     }
   }
 
-  var mismatches = @mismatches(later)
-  mismatches.retain((name, reason) => {
-    reason is not :gap(_) or @channels[name].gap_before(later.channels[name]) is none
-  })
-
+  mismatches = @mismatches_across_gap(later)
   if not mismatches.is_empty() { fail Misaligned { channels: mismatches } }
   var sequels = replace(edit later.channels, Map())
   for name, edit channel in @channels {
@@ -374,6 +370,28 @@ pub fn Bundle.mismatches(self, later: Bundle<Sample>) -> Map<Text, Mismatch> {
 
     if not @channels.has(name) { found[name] = :only_in_later }
   }
+
+  found
+}
+
+// Returns every channel that would stop `join_across_gap`, with the reason.
+fn Bundle.mismatches_across_gap(self, later: Bundle<Sample>) -> Map<Text, Mismatch> {
+  claim every name: Text { result.has(name) == @stops_join_across_gap(later, name) }
+  claim every name, reason in result { @differs_by(later, name, reason) }
+
+  var found = @mismatches(later)
+  prove every name, channel in @channels {
+    if later.channels.get(name) is some(next)
+        and channel.can_join(next, Whole { number: 0 }.number) {
+      channel.can_join_across_gap(next)
+    }
+  }
+
+  found.retain((name, _) => {
+    channel = @channels.get(name) else return true
+    next = later.channels.get(name) else return true
+    channel.gap_before(next) is none
+  })
 
   found
 }

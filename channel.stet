@@ -1,5 +1,5 @@
 // One sequence of evenly spaced samples. Only a Bundle can make or change one.
-part held
+part held, proofs/channel
 
 import big { Integer }
 import ./exact { Ratio, Whole }
@@ -126,9 +126,32 @@ pub fn Channel.missing(self, span: Span) -> List<Span> {
   (from, to) = @positions_due(span)
   var entries = List<Span>(), start = @skip_held(from)
   while start.compare(to) < 0 {
+    invariant from.value() <= start.value() and not @holds(start.value())
+    invariant every position: Whole {
+      (position.number < start.value() and @is_missing(position, span))
+        == any entry in entries { @timing.is_during(position.number, entry) }
+    }
+
+    invariant every entry in entries { @timing.is_run(entry) }
+    invariant every i in 1..entries.size {
+      entries[i - 1].end.value().is_below(entries[i].start.value())
+    }
+
+    invariant if entries.last() is some(last) {
+      not @holds_all_of(span)
+        and (start.value() >= to.value()
+          or last.end.value().is_below(@timing.exact_time(start.value())))
+    }
+
+    prove @is_missing(Whole { number: start.value() }, span)
     end = @skip_missing(start, to)
     entries.push(@timing.span_between(start, end))
     start = @skip_held(end)
+    proof @timing.times_compare_as_positions(
+      entries[entries.size - 1].end.value(),
+      end.value(),
+      start.value(),
+    )
   }
 
   entries
@@ -163,6 +186,7 @@ internal fn Channel.fill(edit self, position: Int, take samples: List<Sample>) {
 
   offset = position - @first
   index = @layout.held_before(offset)
+  proof @lost_positions_have_no_samples(position, position + samples.size)
   @layout.fill(offset, offset + samples.size)
   @samples.replace_range(index, index, samples)
 }

@@ -9,6 +9,10 @@ pub fn split_and_rejoin(original: Bundle<Int>, time: Fraction) -> Bundle<Int> {
 
   var (joined, after) = original.split_at(time)
   joined.join(edit after)
+  prove every name, channel in joined.channels { channel == original.channels[name] } by {
+    channel.equals_if_it_reads_alike(original.channels[name])
+  }
+
   joined
 }
 

@@ -58,11 +58,22 @@ internal fn Timing.wide_time_of(self, position: Integer) -> Fraction {
 // Returns the span of the positions `from..to`.
 internal fn Timing.span_between(self, from: Integer, to: Integer) -> Span {
   proved require from.value() < to.value()
-  claim @is_span_of(result, from.value(), to.value())
-
-  Span(@wide_time_of(from), @wide_time_of(to)) catch _ {
-    panic("a later position has a later time")
+  claim @is_span_of(result, from.value(), to.value()) and @is_run(result)
+  claim every position: Whole {
+    @is_during(position.number, result) == (from.value() <= position.number < to.value())
   }
+
+  start = @wide_time_of(from)
+  end = @wide_time_of(to)
+  prove every position: Whole {
+    @is_before(position.number, start) == (position.number < from.value())
+      and @is_before(position.number, end) == (position.number < to.value())
+  } by {
+    @times_compare_as_positions(start.value(), from.value(), position.number)
+    @times_compare_as_positions(end.value(), to.value(), position.number)
+  }
+
+  Span(start, end) catch _ { panic("a later position has a later time") }
 }
 
 pub spec fn Timing.is_span_of(self, span: Span, from: Int, to: Int) -> Bool {
@@ -113,6 +124,10 @@ internal fn Timing.position_of(self, time: Fraction) -> Int? {
 
   (top, bottom) = @unrounded_position(time)
   division = top.div_rem_floor(bottom) else panic("denominators are never 0")
+  prove every position: Int {
+    @exact_time(position).equals(time.value()) == (position * bottom.value() == top.value())
+  }
+
   if division.remainder.is_zero() { division.quotient.to_int() } else { none }
 }
 
@@ -164,4 +179,14 @@ internal proof fn Timing.samples_are_in_order(self, earlier: Int, later: Int, ti
   about @is_before(earlier, time), @is_before(later, time)
 
   claim if earlier <= later and @is_before(later, time) { @is_before(earlier, time) }
+}
+
+internal proof fn Timing.times_compare_as_positions(self, time: Ratio, position: Int, other: Int) {
+  require time.equals(@exact_time(position))
+  claim @exact_time(other).is_below(time) == (other < position)
+  claim time.is_below(@exact_time(other)) == (position < other)
+
+  time.equals_compare_alike(@exact_time(position), @exact_time(other))
+  prove @exact_time(other).is_below(@exact_time(position)) == (other < position)
+  prove @exact_time(position).is_below(@exact_time(other)) == (position < other)
 }

@@ -7,7 +7,7 @@ proof fn boundaries_are_whole_positions<Sample: Owned>(channel: Channel<Sample>,
   claim channel.has_boundary_at(time)
     == (divides(position.bottom, position.top)
       and channel.first * position.bottom <= position.top
-      and position.top <= (channel.first + channel.samples.size) * position.bottom)
+      and position.top <= channel.next_position() * position.bottom)
 
   prove every n: Whole {
     if position.top == n.number * position.bottom { divides(position.bottom, position.top) }

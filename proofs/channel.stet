@@ -1,0 +1,35 @@
+// Lemmas about a channel's positions.
+part of channel
+
+internal proof fn Channel.equals_if_it_reads_alike(self, other: Channel<Sample>) {
+  require @contains(other), @length() == other.length(), @is_cut_short == other.is_cut_short
+  claim identical(self, other)
+
+  @matches_up_to(other, @next_position())
+  @layout.equals_if_it_agrees(other.layout)
+}
+
+proof fn Channel.matches_up_to(self, other: Channel<Sample>, end: Int) {
+  require @contains(other), @length() == other.length(), @first <= end <= @next_position()
+  claim @layout.agrees_with(other.layout, end - @first)
+  claim every i in 0..@index_at(end) { identical(@samples.get(i), other.samples.get(i)) }
+  decreases end
+
+  if end > @first {
+    @matches_up_to(other, end - 1)
+    prove identical(@at(end - 1), other.at(end - 1))
+    prove @holds(end - 1) == other.holds(end - 1)
+    prove @index_at(end) == other.index_at(end)
+  }
+}
+
+proof fn Channel.lost_positions_have_no_samples(self, from: Int, to: Int) {
+  require from <= to, @has_lost_all(from, to)
+  claim @index_at(from) == @index_at(to)
+  decreases to - from
+
+  if from < to {
+    @lost_positions_have_no_samples(from, to - 1)
+    prove @is_lost(to - 1)
+  }
+}
