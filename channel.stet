@@ -430,7 +430,7 @@ pub spec fn Channel.holds_all_of(self, span: Span) -> Bool {
   every position: Whole { not @is_missing(position, span) }
 }
 
-spec fn Channel.is_missing(self, position: Whole, span: Span) -> Bool {
+internal spec fn Channel.is_missing(self, position: Whole, span: Span) -> Bool {
   position.number >= 0 and @timing.is_during(position.number, span) and not @holds(position.number)
 }
 

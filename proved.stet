@@ -1,6 +1,7 @@
 // Rules that span several calls. This file is only here for its proofs.
 import ./bundle { Bundle, CutShort, Misaligned }
 import ./channel { Channel }
+import ./exact { Whole }
 import ./fraction { Fraction }
 import ./span { Span }
 
@@ -165,4 +166,67 @@ pub fn cut_and_push(original: Bundle<Int>, cuts: [Cut], name: Str, sample: Int) 
 
   piece.push(name, sample)
   piece
+}
+
+pub type Repair = mark_lost(Text, Int) | fill(Text, Int, List<Int>) | join_across_gap(Bundle<Int>)
+
+// Whether it's accepted or refused, none of these calls moves, replaces or drops a held sample.
+pub fn try_to_repair(original: Bundle<Int>, take repair: Repair) -> Bundle<Int> {
+  claim every name, before in original.channels {
+    result.channels.get(name) is some(after)
+      and after.timing == before.timing
+      and every position: Int {
+        if before.at(position) is some(sample) { after.at(position) == sample }
+      }
+  }
+
+  var bundle = copy original
+  match edit repair {
+    :mark_lost(name, count) => bundle.mark_lost(name, count) catch _ {}
+    :fill(name, position, samples) => bundle.fill(name, position, edit samples) catch _ {}
+    :join_across_gap(later) => bundle.join_across_gap(edit later) catch _ {}
+  }
+
+  bundle
+}
+
+// No way of asking passes a lost sample off as held.
+pub fn ask_about_a_loss(
+  bundle: Bundle<Int>,
+  name: Text,
+  position: Int,
+  span: Span,
+) -> Map<Text, List<Span>> {
+  require bundle.channels.has(name)
+
+  spec channel = bundle.channels[name]
+
+  proved require channel.is_lost(position), channel.timing.is_during(position, span)
+  claim channel.get(position) is none
+  claim not bundle.is_complete(span)
+  claim result.get(name) is some(entries)
+    and any entry in entries { channel.timing.is_during(position, entry) }
+
+  prove channel.is_missing(Whole { number: position }, span)
+  bundle.missing(span)
+}
+
+// Nothing about how losses were marked or filled is left behind for `==` to see.
+pub proof fn channels_that_read_alike_are_equal(one: Channel<Int>, other: Channel<Int>) {
+  require one.timing == other.timing, one.is_cut_short == other.is_cut_short
+  require one.first == other.first, one.next_position() == other.next_position()
+  require every position in one.first..one.next_position() {
+    one.at(position) == other.at(position)
+  }
+
+  claim one == other
+
+  one.equals_if_it_reads_alike(other)
+}
+
+// Programs that mark no loss can go on counting `samples` from `first`.
+pub proof fn samples_count_from_first_without_holes(channel: Channel<Int>, index: Int) {
+  require channel.holes().is_empty(), 0 <= index <= channel.samples.size
+  claim channel.end() == channel.first + channel.samples.size
+  claim channel.at(channel.first + index) == channel.samples.get(index)
 }
