@@ -50,7 +50,6 @@ internal fn Layout.skip_held(self, offset: Int) -> Int {
   claim offset <= result <= @size and not @holds(result)
   claim @rank(result) == @rank(offset) + result - offset
 
-  proof counts_around(@losses, @next_loss(offset))
   max(offset, @start_of(@next_loss(offset)))
 }
 
@@ -60,8 +59,6 @@ internal fn Layout.skip_lost(self, offset: Int) -> Int {
   claim offset <= result <= @size and (result == @size or @holds(result))
   claim @rank(result) == @rank(offset)
 
-  proof counts_around(@losses, @next_loss(offset))
-  proof counts_around(@losses, @next_loss(offset) + 1)
   loss = @losses.get(@next_loss(offset)) else return offset
   if loss.from <= offset { loss.to } else { offset }
 }
@@ -71,7 +68,6 @@ internal fn Layout.add_held(edit self, count: Int) {
   claim @size == old @size + count and @agrees_with(old self, old @size)
   claim every offset in old @size..=@size { @rank(offset) == @rank(old @size) + offset - old @size }
 
-  proof counts_around(@losses, @losses.size)
   @size += count
 }
 

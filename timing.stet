@@ -186,7 +186,6 @@ internal proof fn Timing.times_compare_as_positions(self, time: Ratio, position:
   claim @exact_time(other).is_below(time) == (other < position)
   claim time.is_below(@exact_time(other)) == (position < other)
 
-  time.equals_compare_alike(@exact_time(position), @exact_time(other))
   prove @exact_time(other).is_below(@exact_time(position)) == (other < position)
   prove @exact_time(position).is_below(@exact_time(other)) == (position < other)
 }

@@ -15,12 +15,7 @@ proof fn Channel.matches_up_to(self, other: Channel<Sample>, end: Int) {
   claim every i in 0..@index_at(end) { identical(@samples.get(i), other.samples.get(i)) }
   decreases end
 
-  if end > @first {
-    @matches_up_to(other, end - 1)
-    prove identical(@at(end - 1), other.at(end - 1))
-    prove @holds(end - 1) == other.holds(end - 1)
-    prove @index_at(end) == other.index_at(end)
-  }
+  if end > @first { @matches_up_to(other, end - 1) }
 }
 
 proof fn Channel.lost_positions_have_no_samples(self, from: Int, to: Int) {
@@ -28,8 +23,5 @@ proof fn Channel.lost_positions_have_no_samples(self, from: Int, to: Int) {
   claim @index_at(from) == @index_at(to)
   decreases to - from
 
-  if from < to {
-    @lost_positions_have_no_samples(from, to - 1)
-    prove @is_lost(to - 1)
-  }
+  if from < to { @lost_positions_have_no_samples(from, to - 1) }
 }

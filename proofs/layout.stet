@@ -63,8 +63,6 @@ internal proof fn Layout.equals_if_it_agrees(self, other: Layout) {
   claim self == other
 
   first_losses_match(self, other, max(@losses.size, other.losses.size))
-  prove @losses.get(min(@losses.size, other.losses.size))
-    == other.losses.get(min(@losses.size, other.losses.size))
 }
 
 proof fn first_losses_match(one: Layout, other: Layout, count: Int) {
