@@ -1,6 +1,6 @@
 # multirate
 
-A Stet package for recordings whose channels run at different rates, such as pictures, sound and sensor readings. It slices, trims and joins them together. Rates and times are exact fractions of any size, so the channels never drift apart.
+A Stet package for recordings whose channels run at different rates, such as pictures, sound and sensor readings. It slices, trims and joins them together, and keeps track of the samples that were lost. Rates and times are exact fractions of any size, so the channels never drift apart.
 
 Add it to your project with `stet add path/to/this/folder media/multirate`.
 
@@ -42,29 +42,66 @@ demo/main.stet goes further, and edits the middle out of a recording.
 |-|-|
 | `declare(name, rate, start)` | Adds a channel, whose sample n is at `start + n / rate`. |
 | `push(name, sample)`, `append(name, samples)` | Add a channel's next samples. |
-| `channel(name)` | Returns a channel, with its `samples`, its positions `first..end()` and its `timing`. `timing.time_of` and `timing.position_at` convert between positions and times. |
+| `mark_lost(name, count)` | Says that a channel's next samples were lost. |
+| `fill(name, position, edit samples)` | Moves late samples into positions that were lost. |
+| `channel(name)` | Returns a channel, with its held `samples`, its positions `first..end()` and its `timing`. `timing.time_of` and `timing.position_at` convert between positions and times. `get(position)` reads a sample, `held()` goes through them all with their positions, and `holes()` lists the lost ones. |
 | `is_complete(span)` | Says whether every channel has all of its samples for a span. |
+| `missing(span)` | Lists the runs of samples that each channel lacks for a span. |
 | `slice(span)` | Copies the samples of a span. |
 | `slice_by(name, from, to)` | Does the same for one channel's positions `from..to`. `span_of` returns that span. |
 | `trim(span)` | Keeps only the samples of a span. |
-| `nearest_cut(time)` | Finds the nearest time that's on a sample boundary in every channel, within what they hold. A tie goes to the earlier, and there may be none. |
+| `nearest_cut(time)` | Finds the nearest time that's on a sample boundary in every channel, among their held and lost positions. A tie goes to the earlier, and there may be none. |
 | `split_at(time)` | Returns the samples before a time, and the rest. Only the second half can go on recording. |
 | `take_before(time)` | Removes and returns the first of those halves, while recording goes on. |
 | `shift(delay)` | Moves every sample by the same time, as when splicing clips. |
 | `join(edit later)` | Moves in the samples of a bundle whose channels have the same names and rates, and start just where these end. Otherwise it fails with `Misaligned`. |
-| `mismatches(later)` | Lists the channels that would stop a join, each with its gap, overlap or other reason. |
+| `join_across_gap(edit later)` | Does the same, but also accepts a channel whose gap is a whole number of its sample periods, and marks those as lost. |
+| `mismatches(later)` | Lists the channels that would stop a plain join, each with its gap, overlap or other reason. |
 
 - A span includes its start and not its end, and a sample belongs to the span in which it was taken.
 - Samples keep their positions when they're cut out, so frame 100 is still frame 100 in a slice.
-- A closed channel refuses new samples with `CutShort`, and its `is_cut_short` is true. Every channel of the first half from `split_at` or `take_before` is closed, wherever the cut falls. A slice or a trim closes just those whose latest samples it cuts off. To reopen a closed channel, join an open one that lines up, even an empty one.
-- `push` and `append` use up their samples even when they're refused. If yours can't be copied, look at `channel(name).is_cut_short` first.
+- A closed channel refuses new samples and losses with `CutShort`, and its `is_cut_short` is true. Every channel of the first half from `split_at` or `take_before` is closed, wherever the cut falls. A slice or a trim closes just those whose latest positions it cuts off, held or lost. To reopen a closed channel, join an open one that lines up, even an empty one.
+- `push` and `append` use up their samples even when they're refused. If yours can't be copied, look at the channel's `is_cut_short` and `room()` first.
 - A join that succeeds leaves `later` with no channels. One that's refused changes neither bundle, so you can mend what it reports and try again. Neither copies a sample.
 
 Slicing takes time in proportion to the slice, and `trim` and `take_before` in proportion to the whole bundle, so use `slice` to divide a long recording into many pieces. `nearest_cut` and `is_complete` take a few microseconds per channel at most, however long the recording is and however many channels it has.
 
+## Dropouts
+
+A lost sample takes up its position and its time, and has no value. A hole is a longest run of them.
+
+```stet
+var recording = Bundle<Int>.new()
+recording.declare("gps", Fraction(1), Fraction(0))
+recording.append("gps", [100, 101])
+recording.mark_lost("gps", 2)
+recording.push("gps", 104)
+
+gps = recording.channel("gps")
+for hole in gps.holes() { Console.print("{hole}") }  // 2..4
+for held in gps.held() { Console.print("{held.position}: {held.sample}") }  // 0: 100, 1: 101, 4: 104
+
+span = Span(Fraction(0), Fraction(5))
+for name, entries in recording.missing(span) {
+  for entry in entries { Console.print("{name} lacks {entry}") }  // gps lacks 2 s to 4 s
+}
+
+var late: List<Int> = [102, 103]
+recording.fill("gps", 2, edit late)
+Console.print("{recording.is_complete(span)}")  // true
+```
+
+- `samples` has only the held samples, so after a hole, a sample's position isn't `first` plus its index. Use `held()` or `get`.
+- `missing` has an entry for each longest run of samples that are due in the span and were lost, were cut away or haven't arrived. It goes from the run's first time to the time of the position after its last. A channel that lacks nothing is left out.
+- A fill that succeeds empties your list. If any of its positions isn't lost, it fails with `NotLost`, which names the first, and you keep your samples. A closed channel can be filled, and stays closed.
+- Cuts, shifts and joins treat a lost position as they treat a sample.
+- A hole costs the same however long it is. Slicing, reading and asking about a span find their holes by binary search. A fill takes time in proportion to what follows it.
+
+**The largest position is 2^63 - 2,** or 9,223,372,036,854,775,806, and a channel's `room()` says how many more it can take. A call that would pass it is refused, and changes nothing. `mark_lost` fails with `PastLargestPosition`. The older calls keep their types of failure, so `push` and `append` fail with `CutShort`, and a join fails with `Misaligned`, which gives that channel's gap, or a gap of 0 if it lines up.
+
 ## Completing a piece
 
-Give late samples to the bundle that's still recording, where they get their proper times. Then take the part before the same time again, and join it to the piece, which stays closed. Don't use a `slice` of the live bundle for that, since it may be open, and would reopen the piece.
+A sample that was marked as lost goes to whichever bundle has its position, by `fill`. Give other late samples to the bundle that's still recording, where they get their proper times. Then take the part before the same time again, and join it to the piece, which stays closed. Don't use a `slice` of the live bundle for that, since it may be open, and would reopen the piece.
 
 ```stet
 // The gps takes a reading each second, and the one for 3 s hasn't arrived.
@@ -79,15 +116,19 @@ Console.print("{piece.is_complete(Span(Fraction(0), Fraction(4)))}")  // true
 ## What's proved
 
 - Declaring adds an empty channel with the timing that you gave. Appending adds your samples to the end of that channel alone. Each is refused just when it should be, with the right kind of failure, and then changes nothing.
-- A cut at any time puts every sample in exactly one half, on its own side of the cut, with the position and time that it had. Joining the halves is never refused, and restores the original.
-- A slice or a trim has just the held samples of its span, with the positions and times that they had. One bundle's slices of neighboring spans always join, even empty ones, and give the slice of both spans.
+- Marking adds just that many lost positions to the end of one channel. Filling puts your samples at just the positions that you gave. Each is refused just when it should be, and then changes nothing. A refused fill names the first position that isn't lost, and leaves you your samples.
+- Marking, filling and joining across a gap never move, replace or drop a held sample. No channel passes the largest position.
+- A lost position gives no sample. `holes` lists exactly the longest runs of them, in order, and each step of `held` gives the next held sample with its position. Two channels with the same timing, positions, samples and losses are equal if both are open or both closed.
+- `missing` covers exactly the samples that are due and not held, in longest runs, earliest first. It's empty just when the span is complete.
+- A cut at any time puts every sample and lost position in exactly one half, on its own side of the cut, with the position and time that it had. Joining the halves is never refused, and restores the original.
+- A slice or a trim has just the held samples and lost positions of its span, with the positions and times that they had. One bundle's slices of neighboring spans always join, even empty ones, and give the slice of both spans.
 - The first half of a cut refuses every new sample, however it's split, sliced or trimmed again. The second half accepts a channel's next sample just when the original would have, at the same position and time.
-- After a slice or a trim, a channel is closed exactly when samples that came after it were cut away, or it was closed already. So after any series of splits, slices and trims, a new sample is either refused or gets the time that it would have had in the uncut recording.
+- After a slice or a trim, a channel is closed exactly when positions that came after it were cut away, or it was closed already. So after any series of splits, slices and trims, a new sample is either refused or gets the time that it would have had in the uncut recording.
 - `time_of(n)` is exactly `start + n / rate`, and a shift moves every sample by exactly its delay. `position_at` rounds the exact position as you ask, and answers whenever that's within an Int's range.
 - A span is called complete exactly when every channel holds every sample that's due in it. None is due before a channel's declared start, so a span from before the recording began is complete.
-- The nearest cut is on a boundary in every channel, and no such cut is nearer. One is found whenever one exists. A boundary is the time of a sample that a channel holds, or of its next one, so a channel that's late or empty limits the cuts.
-- A join succeeds exactly when every channel lines up, and then empties the later bundle into the earlier, and moves no sample in time. Otherwise it leaves both bundles as they were, and names just the channels that don't.
-- Each reported reason is true, with the two rates or the exact size of the gap or overlap. Shifting the later bundle by that size lines that channel up, though it moves the others too.
+- The nearest cut is on a boundary in every channel, and no such cut is nearer. One is found whenever one exists. A boundary is the time of a sample that a channel holds or has lost, or of its next one, so a channel that's late or empty limits the cuts.
+- A join succeeds exactly when every channel lines up and has room, and then empties the later bundle into the earlier, and moves no sample in time. Otherwise it leaves both bundles as they were, and names just the channels that stop it. The same goes for a join across a gap, where a channel may line up after a whole number of lost positions.
+- Each reported reason is true, with the two rates or the exact size of the gap or overlap. Shifting the later bundle by that size lines that channel up, though it moves the others too. A gap of 0 is only reported for a channel with too little room.
 - Adding, subtracting, multiplying, dividing and negating fractions is exact, and so is `is_below`.
 
 ### Where the proofs stop
@@ -97,10 +138,11 @@ They're checked for bundles of Int, and cover calls that return. They don't rule
 ### What's only tested
 
 - That fractions are in lowest terms, which their `==` relies on. Their parsing, printing and `to_float`.
-- That channels keep their order.
-- The messages of failures, and the names and numbers in all but `Misaligned`.
+- That channels keep their order, in a bundle and in what's missing.
+- The messages of failures, and the names and numbers in them, apart from `Misaligned`'s report and `NotLost`'s position.
 - That a short piece doesn't keep a long recording's memory (test/memory.stet).
 - That slicing an hour of 48 kHz sound into its 3,600 seconds takes under half a second (test/slicing_time.stet).
+- That the same goes for an hour with 360,000 holes, and for 3,600 rounds of reading it, of asking about short spans, and of marking a hole of 10^15 samples and filling one of them (test/many_holes.stet).
 - That `nearest_cut` takes under a second on 2,000 channels of unrelated rates (test/many_channels.stet).
 
-The tests also take generated runs of appends, cuts, trims, shifts and joins in both a bundle and a plain model, at rates such as 30000/1001 and at times beyond 64 bits (tests/mixed_runs.tests). A script streams an hour of video and sound through 3,600 cuts. No test checks the other speeds that are given above.
+The tests also take generated runs of appends, losses, fills, cuts, trims, shifts and both joins in both a bundle and a plain model, at rates such as 30000/1001 and at times beyond 64 bits (tests/mixed_runs.tests). A script streams an hour of video and sound through 3,600 cuts. No test checks the other speeds that are given above.
