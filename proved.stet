@@ -190,25 +190,39 @@ pub fn try_to_repair(original: Bundle<Int>, take repair: Repair) -> Bundle<Int> 
   bundle
 }
 
-// No way of asking passes a lost sample off as held.
+// A lost sample can't be read, and no span in which it was due is called complete.
+pub proof fn a_lost_sample_is_never_held(
+  bundle: Bundle<Int>,
+  name: Text,
+  position: Int,
+  span: Span,
+) {
+  require is_lost_during(bundle, name, position, span)
+  claim bundle.channels[name].get(position) is none
+  claim not bundle.is_complete(span)
+
+  prove bundle.channels[name].is_missing(Whole { number: position }, span)
+}
+
+// Nor is it ever left out of what's missing.
 pub fn ask_about_a_loss(
   bundle: Bundle<Int>,
   name: Text,
   position: Int,
   span: Span,
 ) -> Map<Text, List<Span>> {
-  require bundle.channels.has(name)
-
-  spec channel = bundle.channels[name]
-
-  proved require channel.is_lost(position), channel.timing.is_during(position, span)
-  claim channel.get(position) is none
-  claim not bundle.is_complete(span)
+  proved require is_lost_during(bundle, name, position, span)
   claim result.get(name) is some(entries)
-    and any entry in entries { channel.timing.is_during(position, entry) }
+    and any entry in entries { bundle.channels[name].timing.is_during(position, entry) }
 
-  prove channel.is_missing(Whole { number: position }, span)
+  prove bundle.channels[name].is_missing(Whole { number: position }, span)
   bundle.missing(span)
+}
+
+spec fn is_lost_during(bundle: Bundle<Int>, name: Text, position: Int, span: Span) -> Bool {
+  bundle.channels.get(name) is some(channel)
+    and channel.is_lost(position)
+    and channel.timing.is_during(position, span)
 }
 
 // Nothing about how losses were marked or filled is left behind for `==` to see.
