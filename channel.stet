@@ -91,9 +91,9 @@ pub fn Channel.get(self, position: Int) -> read Sample? {
 
   if position < @first { return none }
 
-  // Searching even an empty list of holes would make each read three times as slow.
-  if @layout.losses.is_empty() { return @samples.get(position - @first) }
-  @samples.get(try @layout.index_of(position - @first))
+  // Searching even an empty list of holes would make each read much slower.
+  offset = position - @first
+  @samples.get(if @layout.losses.is_empty() { offset } else { try @layout.index_of(offset) })
 }
 
 // Lists the holes, earliest first.

@@ -2,8 +2,6 @@
 // from the channel's first.
 part proofs/layout
 
-import hint
-
 // The offsets `from..to` are lost. `total` counts those and all earlier ones, so that a sample's
 // index can be found without adding up the holes before it.
 internal data Loss { from: Int, to: Int, total: Int }
@@ -38,7 +36,6 @@ internal fn Layout.index_of(self, offset: Int) -> Int? {
   claim (result is not none) == @holds(offset)
   claim if result is some(index) { index == @rank(offset) }
 
-  hint.no_inline()  // Inlined, this slows a caller's loop over a channel that has no holes.
   next = @next_loss(offset)
   proof counts_around(@losses, next)
   if offset < @start_of(next) { offset - @lost_before(next) } else { none }
