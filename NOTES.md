@@ -1,12 +1,12 @@
 # Notes
 
 ## Open questions
-- **May `push`, `append` and `join` have a new failure for passing the largest position?** A new failure, field or kind of mismatch would stop existing programs from compiling, so for now they reuse the old ones. `push` and `append` fail with `CutShort`, whose message speaks of a cut although there was none. A join reports the channel with its gap, which is 0 if it lines up.
+None.
 
 ## Rules that must always hold
 1. Wherever I cut, every sample and every lost position is in exactly one half: the first if its time is before the cut, and otherwise the second.
 2. After a cut in two, only the second half can accept a channel's next sample, and rejoining the halves gives me back the original, even if the cut was inside a hole.
-3. Sample n is at exactly start + n / rate, however long the recording is and however often it has been sliced, trimmed or joined.
+3. Sample n is at exactly start + n / rate, however long the recording is and however often it has been sliced, trimmed, joined or renumbered. `start` is the time of position 0.
 4. A span is called complete only when every channel has all of its samples for it. A lost sample never counts as held.
 5. The nearest cut is on a sample boundary in every channel, and no other such cut is nearer.
 6. A join never moves a sample in time. If a channel wouldn't line up, I'm told about every such channel, with the true reason and its exact size. A refused join changes neither bundle, and loses no sample.
@@ -18,9 +18,12 @@
 12. Marking, filling and joining across a gap never move, replace or drop a held sample. A refused fill changes nothing, and leaves me my samples.
 13. A hole is a longest run of lost positions, and costs the same time and memory however long it is. Bundles that differ only in how their losses were marked or filled are equal.
 14. No call carries a channel past the largest position. One that would is refused, and changes nothing.
+15. Renumbering moves no sample or hole in time, and drops none. It's never refused, and takes no longer for a long clip than for a short one.
+16. After renumbering, every channel begins at position 0, and renumbering again changes nothing.
 
 ## Other rules
 - No sample is due before a channel's declared start, so a span may begin before it and be complete. Samples that were cut away do count as missing.
+- Renumbering keeps the declared start, so what was cut away before the new position 0 still counts as missing. A renumbered clip therefore isn't equal to a bundle that was declared to start where the clip does.
 - A join keeps the earlier bundle's declared start, so what the later one lost before that time no longer counts.
 - The nearest cut stays within every channel's positions, held or lost. So a channel that starts late or lags behind limits the cuts, and an empty one allows only the time of its next sample.
 - Joining an open bundle that lines up reopens a closed channel, even if that bundle is empty. Joining a closed one closes it.
