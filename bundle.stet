@@ -293,6 +293,12 @@ pub fn Bundle.shift(edit self, delay: Fraction) {
   for _, edit channel in @channels { channel.shift(delay) }
 }
 
+// Numbers each channel's positions from 0, starting with its first, held or lost, or with its next
+// if it has none. Nothing moves in time, and samples that were cut away still count as missing.
+pub fn Bundle.renumber(edit self) {
+  for _, edit channel in @channels { channel.renumber() }
+}
+
 // Adds the samples of a bundle that carries on where this one ends, matching channels by name. They
 // keep their times, and are numbered on from this bundle's. They're moved, and `later` is left with
 // no channels. If any channel doesn't line up, neither bundle changes, and the failure has what

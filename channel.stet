@@ -16,12 +16,16 @@ pub type Channel<Sample: Owned> {
   // The samples that are held, in order. After a hole, one's position isn't `first` plus its index.
   pub readonly samples: List<Sample>,
   layout: Layout,
+  // The position of the declared start. Renumbering takes it below 0, so that what was cut away
+  // still counts as missing, and doing that again and again can take it beyond an Int.
+  first_due: Integer,
   // Whether a cut has closed the channel to new samples. Either it lost its latest ones, and a new
   // one would get the time of one of those, or it's a first half, and the second has to count them.
   pub readonly is_cut_short: Bool = false,
 }
   claim @first >= 0 and @first + @layout.size <= Int.max_value()
   claim @samples.size == @layout.rank(@layout.size)
+  claim @first_due.value() <= 0
 
 Channel is Equal
 
@@ -57,7 +61,7 @@ pub Mismatch is Shown {
 }
 
 internal fn Channel.new(take timing: Timing) -> Channel<Sample> {
-  Channel { timing, first: 0, samples: [], layout: Layout.new() }
+  Channel { timing, first: 0, samples: [], layout: Layout.new(), first_due: Integer.from_int(0) }
 }
 
 // Returns the position that the next sample will have.
@@ -208,7 +212,15 @@ internal fn Channel.take_before(edit self, time: Fraction) -> Channel<Sample> {
   samples.shrink_to_fit()  // Otherwise each short piece would keep a whole recording's memory.
 
   layout = @layout.slice(0, count)
-  before = Channel { timing: @timing, first: @first, samples, layout, is_cut_short: true }
+  before = Channel {
+    timing: @timing,
+    first: @first,
+    samples,
+    layout,
+    first_due: @first_due,
+    is_cut_short: true,
+  }
+
   @layout = @layout.slice(count, @layout.size)
   @first += count
   before
@@ -223,6 +235,7 @@ internal fn Channel.slice<Sample: Owned + Copy>(self, span: Span) -> Channel<Sam
     first: @first + from,
     samples: copy @samples[@layout.held_before(from)..@layout.held_before(to)],
     layout: @layout.slice(from, to),
+    first_due: @first_due,
     is_cut_short: @is_cut_short or to < @layout.size,
   }
 }
@@ -243,6 +256,14 @@ internal fn Channel.shift(edit self, delay: Fraction) {
   claim @is_shift_of(old self, delay)
 
   @timing.shift(delay)
+}
+
+// The layout counts from `first`, so neither it nor the samples have to change.
+internal fn Channel.renumber(edit self) {
+  if @first == 0 { return }
+  @timing.renumber(@first)
+  @first_due = @first_due.sub_int(@first)
+  @first = 0
 }
 
 // Returns why `later` can't carry on exactly where this channel ends, or none if it can.
@@ -302,11 +323,11 @@ internal fn Channel.join_across_gap(edit self, take later: Channel<Sample>) {
 fn Channel.positions_due(self, span: Span) -> (Integer, Integer) {
   claim every position: Whole {
     (result.0.value() <= position.number < result.1.value())
-      == (position.number >= 0 and @timing.is_during(position.number, span))
+      == (position.number >= @first_due.value() and @timing.is_during(position.number, span))
   }
 
   var from = @timing.first_position_from(span.start)
-  if from.sign() < 0 { from = Integer.from_int(0) }
+  if from.compare(@first_due) < 0 { from = @first_due }
   (from, @timing.first_position_from(span.end))
 }
 
@@ -431,7 +452,9 @@ pub spec fn Channel.holds_all_of(self, span: Span) -> Bool {
 }
 
 internal spec fn Channel.is_missing(self, position: Whole, span: Span) -> Bool {
-  position.number >= 0 and @timing.is_during(position.number, span) and not @holds(position.number)
+  position.number >= @first_due.value()
+    and @timing.is_during(position.number, span)
+    and not @holds(position.number)
 }
 
 // Whether these entries cover just the samples that are missing from a span. Each starts and ends

@@ -144,6 +144,9 @@ pub spec fn Timing.is_shift_of(self, original: Timing, delay: Fraction) -> Bool 
   }
 }
 
+// Makes `origin` position 0.
+internal fn Timing.renumber(edit self, origin: Int) { @start = @time_of(origin) }
+
 // Returns the position that divides the samples before `time` from the rest.
 internal fn Timing.first_position_from(self, time: Fraction) -> Integer {
   claim @is_before(result.value() - 1, time) and not @is_before(result.value(), time)

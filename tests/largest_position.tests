@@ -1,4 +1,4 @@
-import multirate { Bundle, CutShort, Fraction, Misaligned, PastLargestPosition }
+import multirate { Bundle, CutShort, Fraction, Misaligned, PastLargestPosition, Span }
 import ./helpers { message_of, whole_seconds }
 
 const largest = 9_223_372_036_854_775_806
@@ -68,4 +68,19 @@ test "a join across a gap can reach the largest position, and can't pass it" {
   later = silence(largest, 1)
   earlier.join_across_gap(edit later)
   expect earlier == silence(0, largest + 1)
+}
+
+test "renumbering makes room again, however often, and forgets nothing that was cut away" {
+  var bundle = silence(0, 0)
+  for _ in 0..3 {
+    bundle.mark_lost("gps", largest + 1)
+    _ = bundle.take_before(bundle.channel("gps").end_time())
+    expect bundle.channel("gps").room() == 0
+    bundle.renumber()
+  }
+
+  bundle.push("gps", 7)
+  time = Fraction(largest + 1).mul(Fraction(3))
+  expect bundle.channel("gps").get(0) == 7 and bundle.channel("gps").start_time() == time
+  expect bundle.missing(Span(Fraction(-5), time))["gps"] == [Span(Fraction(0), time)]
 }
