@@ -42,6 +42,7 @@ type Step =
   | trim(Near, Near)
   | shift(Rate, Offset, Nudge)
   | shift_by_era(Era)
+  | renumber
   | swap
   | ask(Near, Near)
   | split_at_nearest_cut(Near)
@@ -53,6 +54,7 @@ type Step =
   | join_late_sequel([Offset; 3], Packets)
 
 type Steps = List<Step> where it.size <= 30
+type FewSteps = List<Step> where it.size <= 6
 
 type Few = Int where 0 <= it <= 2
 data Dropout { lost: Few, then_held: Few }
@@ -81,7 +83,7 @@ fn Twin.check(self) {
     channel = @real.channel(name)
     expect channel.samples == track.stamps.filter_map(sample => sample.value)
     expect channel.timing.rate == track.rate.fraction()
-    expect channel.timing.start == in_seconds(track.declared_start)
+    expect channel.timing.start == in_seconds(track.origin)
     expect channel.start_time() == in_seconds(track.start_time())
     expect channel.end_time() == in_seconds(track.next_time)
     expect channel.is_cut_short == track.is_closed
@@ -128,7 +130,7 @@ fn Twin.declare(edit self, name: Str, rate: Rate, start: Ticks) {
   }
 
   @real.declare(name, rate.fraction(), in_seconds(start))
-  @model.tracks[name] = Track { rate, declared_start: start, next_time: start }
+  @model.tracks[name] = Track { rate, declared_start: start, origin: start, next_time: start }
 }
 
 // Makes a call that adds these values to a channel, and expects the model's refusal if it has one.
@@ -176,7 +178,7 @@ fn Twin.fill(edit self, name: Str, hole: Int, offset: Int, values: [Int]) {
 
   period = track.rate.period()
   start = (track.holes().get(hole)?.0 else track.start_time()) + period * offset
-  first = Int((start - track.declared_start) / period)
+  first = Int((start - track.origin) / period)
   places = List.filled_by(values.size, i => track.find_lost(start + period * i))
   if places.find_where(place => place is none) is some(i) {
     expect @real.fill(name, first, edit late) fails NotLost { position, .. }
@@ -199,6 +201,12 @@ fn Twin.take_before(edit self, time: Ticks) -> Twin {
 fn Twin.shift(edit self, delay: Ticks) {
   @real.shift(in_seconds(delay))
   @model.shift(delay)
+}
+
+fn Twin.renumber(edit self) {
+  @real.renumber()
+  @model.renumber()
+  expect @real.channels.all((_, channel) => channel.first == 0)
 }
 
 fn Join.call(self, edit earlier: Bundle<Int>, edit later: Bundle<Int>) {
@@ -290,8 +298,8 @@ fn Run.slice_by(edit self, name: Str, from: Int, to: Int) {
     return
   }
 
-  start = track.declared_start + length_of(track.rate, from, :exact)
-  end = track.declared_start + length_of(track.rate, to, :exact)
+  start = track.origin + length_of(track.rate, from, :exact)
+  end = track.origin + length_of(track.rate, to, :exact)
   @spare = Twin {
     real: @current.real.slice_by(name, from * track.rate.packet, to * track.rate.packet),
     model: @current.model.between(start, end),
@@ -360,6 +368,7 @@ fn Run.take_step(edit self, step: Step) {
     }
     :shift(rate, packets, nudge) => @current.shift(length_of(rate, packets, nudge))
     :shift_by_era(era) => @current.shift(era.time)
+    :renumber => @current.renumber()
     :swap => swap(edit @current, edit @spare)
     :ask(one, other) => {
       (from, to) = @current.times_of(one, other)
@@ -404,6 +413,23 @@ test "any run of fills agrees with the model" (
     run.current.check()
     track = run.current.model.tracks["a"]
     run.current.check_answers(track.start_time(), track.next_time)
+  }
+}
+
+// A run seldom renumbers a bundle that has lost its beginning, so this one starts with that.
+test "any run of calls on a renumbered bundle agrees with the model" (
+  era: Era,
+  setups: Setups,
+  cut: Near,
+  steps: FewSteps,
+) {
+  var run = Run(era, setups)
+  end = run.current.model.tracks["a"].next_time
+  for step in [Step.take_before(cut), :renumber] + steps[..] {
+    run.take_step(step)
+    run.current.check()
+    run.spare.check()
+    run.current.check_answers(min(era.time - second, end), end)
   }
 }
 

@@ -35,6 +35,7 @@ pub data Stamped { time: Ticks, value: Int? }
 pub data Track {
   rate: Rate,
   declared_start: Ticks,
+  origin: Ticks,  // The time of position 0.
   stamps: List<Stamped> = [],
   next_time: Ticks,
   is_closed: Bool = false,
@@ -95,9 +96,14 @@ pub fn Model.from(self, time: Ticks) -> Model { @between(time, i128.max_value())
 pub fn Model.shift(edit self, delay: Ticks) {
   for _, edit track in @tracks {
     track.declared_start += delay
+    track.origin += delay
     track.next_time += delay
     for edit sample in track.stamps { sample.time += delay }
   }
+}
+
+pub fn Model.renumber(edit self) {
+  for _, edit track in @tracks { track.origin = track.start_time() }
 }
 
 fn Track.mismatch(self, later: Track) -> Mismatch? {
@@ -136,7 +142,8 @@ pub fn Model.mark_gaps(edit self, later: Model) {
 pub fn Track.periods_before(self, later: Track) -> Int {
   gap = later.start_time() - @next_time
   if @rate != later.rate or gap < 0 or gap % @rate.period() != 0 { return 0 }
-  if @count_due_before(later.next_time) > Int.max_value() { 0 } else { Int(gap / @rate.period()) }
+  end = (later.next_time - @origin) / @rate.period()
+  if end > Int.max_value() { 0 } else { Int(gap / @rate.period()) }
 }
 
 // The later samples keep their stamps, so a join that moved one would show.
