@@ -70,6 +70,7 @@ pub fn Bundle.declare(edit self, name: Str, take rate: Fraction, take start: Fra
     @channels.get(name) is some(added)
       and added.timing.rate == old rate
       and added.timing.start == old start
+      and added.due_from() == 0
       and added.first == 0
       and added.next_position() == 0
       and added.samples.is_empty()
@@ -296,6 +297,13 @@ pub fn Bundle.shift(edit self, delay: Fraction) {
 // Numbers each channel's positions from 0, starting with its first, held or lost, or with its next
 // if it has none. Nothing moves in time, and samples that were cut away still count as missing.
 pub fn Bundle.renumber(edit self) {
+  claim @has_names_of(old self)
+    and every name, channel in @channels { channel.is_renumbering_of((old self).channels[name]) }
+
+  claim every name, original in old @channels {
+    if original.first == 0 { identical(@channels[name], original) }
+  }
+
   for _, edit channel in @channels { channel.renumber() }
 }
 

@@ -260,6 +260,9 @@ internal fn Channel.shift(edit self, delay: Fraction) {
 
 // The layout counts from `first`, so neither it nor the samples have to change.
 internal fn Channel.renumber(edit self) {
+  claim @is_renumbering_of(old self)
+  claim if old @first == 0 { identical(self, old self) }
+
   if @first == 0 { return }
   @timing.renumber(@first)
   @first_due = @first_due.sub_int(@first)
@@ -323,7 +326,7 @@ internal fn Channel.join_across_gap(edit self, take later: Channel<Sample>) {
 fn Channel.positions_due(self, span: Span) -> (Integer, Integer) {
   claim every position: Whole {
     (result.0.value() <= position.number < result.1.value())
-      == (position.number >= @first_due.value() and @timing.is_during(position.number, span))
+      == (position.number >= @due_from() and @timing.is_during(position.number, span))
   }
 
   var from = @timing.first_position_from(span.start)
@@ -383,6 +386,9 @@ fn clamp_position(position: Integer, low: Int, high: Int) -> Int {
 
 pub spec fn Channel.next_position(self) -> Int { @first + @layout.size }
 
+// The position of the declared start, before which no sample is due.
+pub spec fn Channel.due_from(self) -> Int { @first_due.value() }
+
 pub spec fn Channel.length(self) -> Int { @next_position() - @first }
 
 // The largest position is 2^63 - 2.
@@ -411,6 +417,7 @@ pub spec fn Channel.at(self, position: Int) -> Sample? {
 // Whether all of a part's positions have the same times here, and the same samples or losses.
 pub spec fn Channel.contains(self, part: Channel<Sample>) -> Bool {
   @timing == part.timing
+    and @due_from() == part.due_from()
     and @first <= part.first
     and part.next_position() <= @next_position()
     and every position in part.first..part.next_position() {
@@ -438,6 +445,7 @@ pub spec fn Channel.is_fill_of(
   late: [Sample],
 ) -> Bool {
   @timing == original.timing
+    and @due_from() == original.due_from()
     and @first == original.first
     and @next_position() == original.next_position()
     and @is_cut_short == original.is_cut_short
@@ -452,7 +460,7 @@ pub spec fn Channel.holds_all_of(self, span: Span) -> Bool {
 }
 
 internal spec fn Channel.is_missing(self, position: Whole, span: Span) -> Bool {
-  position.number >= @first_due.value()
+  position.number >= @due_from()
     and @timing.is_during(position.number, span)
     and not @holds(position.number)
 }
@@ -523,6 +531,19 @@ pub spec fn Channel.is_slice_of(self, whole: Channel<Sample>, span: Span) -> Boo
 pub spec fn Channel.is_shift_of(self, original: Channel<Sample>, delay: Fraction) -> Bool {
   @timing.is_shift_of(original.timing, delay)
     and identical(self, Channel { ..original, timing: @timing })
+}
+
+// Whether this has just the original's samples and losses, at the same times, numbered from 0.
+pub spec fn Channel.is_renumbering_of(self, original: Channel<Sample>) -> Bool {
+  @first == 0
+    and @length() == original.length()
+    and @timing.is_renumbering_of(original.timing, original.first)
+    and @due_from() == original.due_from() - original.first
+    and @is_cut_short == original.is_cut_short
+    and identical(@samples, original.samples)
+    and every position in 0..@length() {
+      identical(@at(position), original.at(original.first + position))
+    }
 }
 
 // Whether `later` has the same rate, and begins just when this channel's next sample would be due

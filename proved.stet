@@ -225,9 +225,115 @@ spec fn is_lost_during(bundle: Bundle<Int>, name: Text, position: Int, span: Spa
     and channel.timing.is_during(position, span)
 }
 
+// Every channel begins at position 0, and a second call changes nothing.
+pub fn renumber_twice(original: Bundle<Int>) -> (Bundle<Int>, Bundle<Int>) {
+  claim every _, channel in result.0.channels { channel.first == 0 }
+  claim result.1 == result.0
+
+  var once = copy original
+  once.renumber()
+  var twice = copy once
+  twice.renumber()
+  (once, twice)
+}
+
+// No sample or hole is dropped or moved: a live bundle that was renumbered still joins the part
+// that was taken from it, and gives back the original.
+pub fn renumber_and_rejoin(original: Bundle<Int>, time: Fraction) -> Bundle<Int> {
+  claim succeeds and result == original
+
+  var (joined, live) = original.split_at(time)
+  spec after = live
+  live.renumber()
+  prove every name, channel in joined.channels {
+    channel.lines_up_with(live.channels[name], 0)
+  } by {
+    renumbering_keeps_the_start(after.channels[name], live.channels[name])
+  }
+
+  joined.join(edit live)
+  prove every name, channel in joined.channels { channel == original.channels[name] } by {
+    channel.equals_if_it_reads_alike(original.channels[name])
+  }
+
+  joined
+}
+
+proof fn renumbering_keeps_the_start(original: Channel<Int>, renumbered: Channel<Int>) {
+  require renumbered.is_renumbering_of(original)
+  claim original.timing.exact_time(original.first).equals(renumbered.timing.exact_time(0))
+
+  prove renumbered.timing.exact_time(Whole { number: 0 }.number)
+    .equals(original.timing.exact_time(original.first))
+}
+
+// Renumbering never makes a span look complete, or incomplete.
+pub fn renumber_and_ask(original: Bundle<Int>, span: Span) -> Bool {
+  claim result == every _, channel in original.channels { channel.holds_all_of(span) }
+
+  var bundle = copy original
+  bundle.renumber()
+  prove every name, channel in bundle.channels {
+    channel.holds_all_of(span) == original.channels[name].holds_all_of(span)
+  } by {
+    renumbering_keeps_completeness(original.channels[name], channel, span)
+  }
+
+  prove every name, channel in original.channels {
+    channel.holds_all_of(span) == bundle.channels[name].holds_all_of(span)
+  }
+
+  bundle.is_complete(span)
+}
+
+// The same samples are missing from any span, under their new numbers.
+proof fn renumbering_keeps_what_is_missing(
+  original: Channel<Int>,
+  renumbered: Channel<Int>,
+  position: Whole,
+  span: Span,
+) {
+  spec before = Whole { number: original.first + position.number }
+
+  require renumbered.is_renumbering_of(original)
+
+  claim renumbered.is_missing(position, span) == original.is_missing(before, span)
+
+  spec time = renumbered.timing.exact_time(position.number)
+  time.equals_compare_alike(original.timing.exact_time(before.number), span.start.value())
+  time.equals_compare_alike(original.timing.exact_time(before.number), span.end.value())
+}
+
+proof fn renumbering_keeps_completeness(
+  original: Channel<Int>,
+  renumbered: Channel<Int>,
+  span: Span,
+) {
+  require renumbered.is_renumbering_of(original)
+  claim renumbered.holds_all_of(span) == original.holds_all_of(span)
+
+  prove every position: Whole {
+    if renumbered.is_missing(position, span) { not original.holds_all_of(span) }
+  } by {
+    renumbering_keeps_what_is_missing(original, renumbered, position, span)
+  }
+
+  prove every position: Whole {
+    if original.is_missing(position, span) { not renumbered.holds_all_of(span) }
+  } by {
+    renumbering_keeps_what_is_missing(
+      original,
+      renumbered,
+      Whole { number: position.number - original.first },
+      span,
+    )
+  }
+}
+
 // Nothing about how losses were marked or filled is left behind for `==` to see.
 pub proof fn channels_that_read_alike_are_equal(one: Channel<Int>, other: Channel<Int>) {
-  require one.timing == other.timing, one.is_cut_short == other.is_cut_short
+  require one.timing == other.timing, one.due_from() == other.due_from()
+  require one.is_cut_short == other.is_cut_short
   require one.first == other.first, one.next_position() == other.next_position()
   require every position in one.first..one.next_position() {
     one.at(position) == other.at(position)

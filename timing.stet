@@ -145,7 +145,18 @@ pub spec fn Timing.is_shift_of(self, original: Timing, delay: Fraction) -> Bool 
 }
 
 // Makes `origin` position 0.
-internal fn Timing.renumber(edit self, origin: Int) { @start = @time_of(origin) }
+internal fn Timing.renumber(edit self, origin: Int) {
+  claim @is_renumbering_of(old self, origin)
+
+  @start = @time_of(origin)
+}
+
+// Whether every position has exactly the time that the one `origin` further on had in the original.
+pub spec fn Timing.is_renumbering_of(self, original: Timing, origin: Int) -> Bool {
+  @rate == original.rate and every position: Whole {
+    @exact_time(position.number).equals(original.exact_time(origin + position.number))
+  }
+}
 
 // Returns the position that divides the samples before `time` from the rest.
 internal fn Timing.first_position_from(self, time: Fraction) -> Integer {

@@ -5,6 +5,7 @@ internal proof fn Channel.equals_if_it_reads_alike(self, other: Channel<Sample>)
   require @contains(other), @length() == other.length(), @is_cut_short == other.is_cut_short
   claim identical(self, other)
 
+  @first_due.equals_by_value(other.first_due)
   @matches_up_to(other, @next_position())
   @layout.equals_if_it_agrees(other.layout)
 }
