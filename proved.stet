@@ -200,8 +200,6 @@ pub proof fn a_lost_sample_is_never_held(
   require is_lost_during(bundle, name, position, span)
   claim bundle.channels[name].get(position) is none
   claim not bundle.is_complete(span)
-
-  prove bundle.channels[name].is_missing(Whole { number: position }, span)
 }
 
 // Nor is it ever left out of what's missing.
@@ -215,7 +213,6 @@ pub fn ask_about_a_loss(
   claim result.get(name) is some(entries)
     and any entry in entries { bundle.channels[name].timing.is_during(position, entry) }
 
-  prove bundle.channels[name].is_missing(Whole { number: position }, span)
   bundle.missing(span)
 }
 
@@ -262,9 +259,6 @@ pub fn renumber_and_rejoin(original: Bundle<Int>, time: Fraction) -> Bundle<Int>
 proof fn renumbering_keeps_the_start(original: Channel<Int>, renumbered: Channel<Int>) {
   require renumbered.is_renumbering_of(original)
   claim original.timing.exact_time(original.first).equals(renumbered.timing.exact_time(0))
-
-  prove renumbered.timing.exact_time(Whole { number: 0 }.number)
-    .equals(original.timing.exact_time(original.first))
 }
 
 // Renumbering never makes a span look complete, or incomplete.
@@ -312,6 +306,7 @@ proof fn renumbering_keeps_completeness(
   require renumbered.is_renumbering_of(original)
   claim renumbered.holds_all_of(span) == original.holds_all_of(span)
 
+  // Whatever one of them lacks, the other lacks too.
   prove every position: Whole {
     if renumbered.is_missing(position, span) { not original.holds_all_of(span) }
   } by {
