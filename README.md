@@ -54,12 +54,13 @@ demo/main.stet goes further, and edits the middle out of a recording.
 | `split_at(time)` | Returns the samples before a time, and the rest. Only the second half can go on recording. |
 | `take_before(time)` | Removes and returns the first of those halves, while recording goes on. |
 | `shift(delay)` | Moves every sample by the same time, as when splicing clips. |
+| `renumber()` | Numbers each channel's positions from 0, and moves nothing in time. |
 | `join(edit later)` | Moves in the samples of a bundle whose channels have the same names and rates, and start just where these end. Otherwise it fails with `Misaligned`. |
 | `join_across_gap(edit later)` | Does the same, but also accepts a channel whose gap is a whole number of its sample periods, and marks those as lost. |
 | `mismatches(later)` | Lists the channels that would stop a plain join, each with its gap, overlap or other reason. |
 
 - A span includes its start and not its end, and a sample belongs to the span in which it was taken.
-- Samples keep their positions when they're cut out, so frame 100 is still frame 100 in a slice.
+- Samples keep their positions when they're cut out, so frame 100 is still frame 100 in a slice, until you renumber it.
 - A closed channel refuses new samples and losses with `CutShort`, and its `is_cut_short` is true. Every channel of the first half from `split_at` or `take_before` is closed, wherever the cut falls. A slice or a trim closes just those whose latest positions it cuts off, held or lost. To reopen a closed channel, join an open one that lines up, even an empty one.
 - `push` and `append` use up their samples even when they're refused. If yours can't be copied, look at the channel's `is_cut_short` and `room()` first.
 - A join that succeeds leaves `later` with no channels. One that's refused changes neither bundle, so you can mend what it reports and try again. Neither copies a sample.
@@ -99,6 +100,28 @@ Console.print("{recording.is_complete(span)}")  // true
 
 **The largest position is 2^63 - 2,** or 9,223,372,036,854,775,806, and a channel's `room()` says how many more it can take. A call that would pass it is refused, and changes nothing. `mark_lost` fails with `PastLargestPosition`. The older calls keep their types of failure, so `push` and `append` fail with `CutShort`, and a join fails with `Misaligned`, which gives that channel's gap, or a gap of 0 if it lines up.
 
+## Numbering a clip from 0
+
+For tools that count from 0, `renumber` makes each channel's first position 0, whether it's held or lost. In a channel with no positions, the next one becomes 0.
+
+```stet
+var recording = Bundle<Int>.new()
+recording.declare("gps", Fraction(1), Fraction(1, 2))
+recording.append("gps", [100, 101, 102, 103])
+
+var clip = recording.slice(Span(Fraction(2), Fraction(4)))
+clip.renumber()
+
+gps = clip.channel("gps")
+for held in gps.held() { Console.print("{held.position}: {held.sample}") }  // 0: 102, 1: 103
+Console.print("{gps.timing.time_of(0)}")  // 5/2
+```
+
+- Only the numbers change. Every sample and hole keeps its time, so use `shift` as well if you want the clip at 0 s. An open channel stays open, and a closed one stays closed.
+- Every call that takes or gives a position then uses the new numbers, and `timing.start` is the time of the new position 0. Later cuts keep those numbers, and a join numbers on from the earlier bundle.
+- Samples that were cut away still count as missing, back to the declared start. So the clip above isn't complete from 0 s to 4 s, just as it wasn't before.
+- It's never refused, copies no sample, and takes no longer for a long clip than for a short one.
+
 ## Completing a piece
 
 A sample that was marked as lost goes to whichever bundle has its position, by `fill`. Give other late samples to the bundle that's still recording, where they get their proper times. Then take the part before the same time again, and join it to the piece, which stays closed. Don't use a `slice` of the live bundle for that, since it may be open, and would reopen the piece.
@@ -118,13 +141,14 @@ Console.print("{piece.is_complete(Span(Fraction(0), Fraction(4)))}")  // true
 - Declaring adds an empty channel with the timing that you gave. Appending adds your samples to the end of that channel alone. Each is refused just when it should be, with the right kind of failure, and then changes nothing.
 - Marking adds just that many lost positions to the end of one channel. Filling puts your samples at just the positions that you gave. Each is refused just when it should be, and then changes nothing. A refused fill names the first position that isn't lost, and leaves you your samples.
 - Marking, filling and joining across a gap never move, replace or drop a held sample. No channel passes the largest position.
-- A lost position gives no sample. `holes` lists exactly the longest runs of them, in order, and each step of `held` gives the next held sample with its position. Two channels with the same timing, positions, samples and losses are equal if both are open or both closed.
+- A lost position gives no sample. `holes` lists exactly the longest runs of them, in order, and each step of `held` gives the next held sample with its position. Two channels with the same timing, declared start, positions, samples and losses are equal if both are open or both closed.
 - `missing` covers exactly the samples that are due and not held, in longest runs, earliest first. It's empty just when the span is complete.
 - A cut at any time puts every sample and lost position in exactly one half, on its own side of the cut, with the position and time that it had. Joining the halves is never refused, and restores the original.
 - A slice or a trim has just the held samples and lost positions of its span, with the positions and times that they had. One bundle's slices of neighboring spans always join, even empty ones, and give the slice of both spans.
 - The first half of a cut refuses every new sample, however it's split, sliced or trimmed again. The second half accepts a channel's next sample just when the original would have, at the same position and time.
 - After a slice or a trim, a channel is closed exactly when positions that came after it were cut away, or it was closed already. So after any series of splits, slices and trims, a new sample is either refused or gets the time that it would have had in the uncut recording.
 - `time_of(n)` is exactly `start + n / rate`, and a shift moves every sample by exactly its delay. `position_at` rounds the exact position as you ask, and answers whenever that's within an Int's range.
+- After renumbering, every channel begins at position 0, and has just the samples and holes that it had, in order and at the same times. It stays open or closed, and the same spans are complete. A channel that already began at 0 is left as it was, so renumbering again changes nothing. A second half that was renumbered still joins the first, and restores the original.
 - A span is called complete exactly when every channel holds every sample that's due in it. None is due before a channel's declared start, so a span from before the recording began is complete.
 - The nearest cut is on a boundary in every channel, and no such cut is nearer. One is found whenever one exists. A boundary is the time of a sample that a channel holds or has lost, or of its next one, so a channel that's late or empty limits the cuts.
 - A join succeeds exactly when every channel lines up and has room, and then empties the later bundle into the earlier, and moves no sample in time. Otherwise it leaves both bundles as they were, and names just the channels that stop it. The same goes for a join across a gap, where a channel may line up after a whole number of lost positions.
@@ -143,6 +167,7 @@ They're checked for bundles of Int, and cover calls that return. They don't rule
 - That a short piece doesn't keep a long recording's memory (test/memory.stet).
 - That slicing an hour of 48 kHz sound into its 3,600 seconds takes under half a second (test/slicing_time.stet).
 - That the same goes for an hour with 360,000 holes, and for 3,600 rounds of reading it, of asking about short spans, and of marking a hole of 10^15 samples and filling one of them (test/many_holes.stet).
+- That renumbering that hour takes under 100 microseconds, at the best of ten tries (test/renumbering_time.stet).
 - That `nearest_cut` takes under a second on 2,000 channels of unrelated rates (test/many_channels.stet).
 
-The tests also take generated runs of appends, losses, fills, cuts, trims, shifts and both joins in both a bundle and a plain model, at rates such as 30000/1001 and at times beyond 64 bits (tests/mixed_runs.tests). A script streams an hour of video and sound through 3,600 cuts. No test checks the other speeds that are given above.
+The tests also take generated runs of appends, losses, fills, cuts, trims, shifts, renumberings and both joins in both a bundle and a plain model, at rates such as 30000/1001 and at times beyond 64 bits (tests/mixed_runs.tests). A script streams an hour of video and sound through 3,600 cuts. No test checks the other speeds that are given above.
