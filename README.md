@@ -138,26 +138,48 @@ Console.print("{piece.is_complete(Span(Fraction(0), Fraction(4)))}")  // true
 
 ## What's proved
 
-- Declaring adds an empty channel with the timing that you gave. Appending adds your samples to the end of that channel alone. Each is refused just when it should be, with the right kind of failure, and then changes nothing.
-- Marking adds just that many lost positions to the end of one channel. Filling puts your samples at just the positions that you gave. Each is refused just when it should be, and then changes nothing. A refused fill names the first position that isn't lost, and leaves you your samples.
+**Recording**
+- Declaring adds an empty channel with the timing that you gave. It's refused just when the name is taken or the rate isn't above 0.
+- Pushing, appending and marking a loss add just your samples or lost positions to the end of that one channel. They're refused just when the channel is unknown, is closed or would pass the largest position, or the count is negative.
+- Filling puts your samples at just the positions that you gave. It's refused just when the channel is unknown, or one of those positions isn't lost. Then it names the first such position, and leaves you your samples.
+- When one of those calls is refused, it gives the right kind of failure, and leaves the bundle as it was. A refused push or append still uses up its samples.
 - Marking, filling and joining across a gap never move, replace or drop a held sample. No channel passes the largest position.
-- A lost position gives no sample. `holes` lists exactly the longest runs of them, in order, and each step of `held` gives the next held sample with its position. Two channels with the same timing, declared start, positions, samples and losses are equal if both are open or both closed.
+
+**Reading**
+- `time_of(n)` is exactly `start + n / rate`. `position_at` rounds the exact position as you ask, and answers whenever that's within an Int's range.
+- A lost position gives no sample. `holes` lists exactly the longest runs of lost positions, in order. Each step of `held` gives the next held sample with its position.
+- A span is called complete exactly when every channel holds every sample that's due in it. None is due before a channel's declared start, so a span that ends before every channel starts is complete. A join keeps the earlier bundle's declared start, so what the later one lacked before that time stops counting.
 - `missing` covers exactly the samples that are due and not held, in longest runs, earliest first. It's empty just when the span is complete.
+- How losses were marked or filled makes no difference to `==`. Two channels are equal if they have the same timing, declared start, positions, samples and losses, and are both open or both closed.
+
+**Cutting**
 - A cut at any time puts every sample and lost position in exactly one half, on its own side of the cut, with the position and time that it had. Joining the halves is never refused, and restores the original.
+- Until a join reopens it, the first half refuses every push, append and new loss, however it's split, sliced or trimmed again. The second half accepts a channel's next sample just when the original would have, at the same position and time.
 - A slice or a trim has just the held samples and lost positions of its span, with the positions and times that they had. One bundle's slices of neighboring spans always join, even empty ones, and give the slice of both spans.
-- The first half of a cut refuses every new sample, however it's split, sliced or trimmed again. The second half accepts a channel's next sample just when the original would have, at the same position and time.
-- After a slice or a trim, a channel is closed exactly when positions that came after it were cut away, or it was closed already. So after any series of splits, slices and trims, a new sample is either refused or gets the time that it would have had in the uncut recording.
-- `time_of(n)` is exactly `start + n / rate`, and a shift moves every sample by exactly its delay. `position_at` rounds the exact position as you ask, and answers whenever that's within an Int's range.
-- After renumbering, every channel begins at position 0, and has just the samples and holes that it had, in order and at the same times. It stays open or closed, and the same spans are complete. A channel that already began at 0 is left as it was, so renumbering again changes nothing. A second half that was renumbered still joins the first, and restores the original.
-- A span is called complete exactly when every channel holds every sample that's due in it. None is due before a channel's declared start, so a span from before the recording began is complete.
+- A slice or a trim closes a channel exactly when it cuts off the channel's end, and never reopens one.
+- After any series of splits, slices and trims, a piece's next sample is either refused or gets the time that it would have had in the uncut recording. But a slice is a copy, and the live bundle doesn't count what you push to it, so push only to the live bundle.
 - The nearest cut is on a boundary in every channel, and no such cut is nearer. One is found whenever one exists. A boundary is the time of a sample that a channel holds or has lost, or of its next one, so a channel that's late or empty limits the cuts.
-- A join succeeds exactly when every channel lines up and has room, and then empties the later bundle into the earlier, and moves no sample in time. Otherwise it leaves both bundles as they were, and names just the channels that stop it. The same goes for a join across a gap, where a channel may line up after a whole number of lost positions.
-- Each reported reason is true, with the two rates or the exact size of the gap or overlap. Shifting the later bundle by that size lines that channel up, though it moves the others too. A gap of 0 is only reported for a channel with too little room.
-- Adding, subtracting, multiplying, dividing and negating fractions is exact, and so is `is_below`.
+
+**Shifting and renumbering**
+- A shift moves every sample by exactly its delay.
+- After renumbering, every channel begins at position 0, and has just the samples and holes that it had, in order and at the same times. It stays open or closed, and the same spans are complete.
+- Renumbering leaves a channel that already begins at 0 as it is, so doing it again changes nothing. A second half that was renumbered still joins the first, and restores the original.
+
+**Joining**
+- A join succeeds exactly when every channel lines up and wouldn't pass the largest position. It then empties the later bundle into the earlier, and moves no sample in time. The same goes for a join across a gap, where a channel may line up after a whole number of lost positions.
+- A refused join leaves both bundles as they were, and names just the channels that stop it. Each reason is true, with the two rates or the exact size of the gap or overlap. A gap of 0 is only reported for a channel that would pass the largest position.
+- Shifting the later bundle back by a channel's gap, or forward by its overlap, lines that channel up, though it moves the others too.
+
+**Fractions**
+- Adding, subtracting, multiplying, dividing and negating are exact, and so is `is_below`.
 
 ### Where the proofs stop
 
-They're checked for bundles of Int, and cover calls that return. They don't rule out a panic, and say nothing of time or memory. They rely on the claims of Stet's big integers. Reducing a fraction uses that library's gcd, which isn't proved, so it's checked on every call to leave no remainder. `Fraction(n, 0)` panics, so use `Fraction.of` or `Fraction.parse` for numbers from outside.
+The proofs cover calls that return. They don't rule out a panic, and say nothing of time or memory. For example, `Fraction(n, 0)` panics, so use `Fraction.of` or `Fraction.parse` for numbers from outside.
+
+They're checked for the types of sample that this project uses, such as Int and u8. Your own type runs the same code, which never looks inside a sample.
+
+They rely on the claims of Stet's big integers. Reducing a fraction uses that library's gcd, which isn't proved, so it's checked on every call to leave no remainder.
 
 ### What's only tested
 
@@ -166,7 +188,7 @@ They're checked for bundles of Int, and cover calls that return. They don't rule
 - The messages of failures, and the names and numbers in them, apart from `Misaligned`'s report and `NotLost`'s position.
 - That a short piece doesn't keep a long recording's memory (test/memory.stet).
 - That slicing an hour of 48 kHz sound into its 3,600 seconds takes under half a second (test/slicing_time.stet).
-- That the same goes for an hour with 360,000 holes, and for 3,600 rounds of reading it, of asking about short spans, and of marking a hole of 10^15 samples and filling one of them (test/many_holes.stet).
+- That slicing also takes under half a second when the hour has 360,000 holes. Reading it, asking about short spans, and marking a hole of 10^15 samples and filling one of them each take under half a second for 3,600 rounds (test/many_holes.stet).
 - That renumbering that hour takes under 100 microseconds, at the best of ten tries (test/renumbering_time.stet).
 - That `nearest_cut` takes under a second on 2,000 channels of unrelated rates (test/many_channels.stet).
 
