@@ -90,6 +90,14 @@ pub fn holes_of<Sample: Owned>(bundle: Bundle<Sample>) -> List<Text> {
   bundle.channels.map((_, channel) => channel.holes().map(hole => "{hole}").join(" "))
 }
 
+// Each channel's positions, as in "0..100 closed".
+pub fn ranges_of<Sample: Owned>(bundle: Bundle<Sample>) -> List<Text> {
+  bundle.channels.map((_, channel) => {
+    state = if channel.is_cut_short { "closed" } else { "open" }
+    "{channel.first}..{channel.end()} {state}"
+  })
+}
+
 pub fn whole_seconds(from: Int, to: Int) -> Span { Span(Fraction(from), Fraction(to)) }
 
 pub fn message_of<E: Shown>(call: fn() fails E) -> Text {
