@@ -1,0 +1,68 @@
+// A recorder's channels fall behind its cuts by any amount. Whenever it completes its pieces, they
+// and the live bundle have to be just what the same cuts give of all that has arrived.
+import multirate { Bundle, Span }
+import ./helpers { Period, Plan, Start, record, seconds, span_between }
+
+// README.md's way.
+fn complete(edit live: Bundle<Int>, edit piece: Bundle<Int>, span: Span) {
+  var late = live.take_before(span.end)
+  piece.join(edit late)
+}
+
+type Few = Int where 0 <= it <= 4
+type Length = Int where 0 <= it <= 20
+type Lengths = List<Length> where it.size <= 4
+
+data Arrival { held: Few, is_next_lost: Bool }
+
+// Pieces of these lengths are taken, and then more arrives in each channel.
+data Round { lengths: Lengths, arrivals: [Arrival; 3] }
+type Rounds = List<Round> where it.size <= 8
+
+data Piece { span: Span, bundle: Bundle<Int> }
+
+// The first piece's span begins before any channel does.
+data Recorder { uncut: Bundle<Int>, live: Bundle<Int>, pieces: List<Piece> = [], cut: Int = -12 }
+
+fn Recorder.new(timings: [(Start, Period)]) -> Recorder {
+  empty = record(timings.map(((start, period)) => Plan { start, period, count: 0 }))
+  Recorder { uncut: empty, live: empty }
+}
+
+// Each sample is its own position.
+fn receive(edit bundle: Bundle<Int>, arrivals: [Arrival]) {
+  for i, arrival in arrivals {
+    for _ in 0..arrival.held { bundle.push("{i}", bundle.channel("{i}").end()) }
+    if arrival.is_next_lost { bundle.mark_lost("{i}", 1) }
+  }
+}
+
+fn Recorder.play(edit self, round: Round) {
+  for length in round.lengths {
+    span = span_between(@cut, @cut + length)
+    @cut += length
+    @pieces.push(Piece { span, bundle: @live.take_before(seconds(@cut)) })
+  }
+
+  receive(edit @live, round.arrivals)
+  receive(edit @uncut, round.arrivals)
+}
+
+test "completing the waiting pieces gives what cutting afterward would" (
+  timings: [(Start, Period); 3],
+  rounds: Rounds,
+) {
+  var recorder = Recorder(timings)
+  for round in rounds {
+    recorder.play(round)
+    var rest = copy recorder.uncut
+    for edit piece in recorder.pieces {
+      expected = rest.take_before(piece.span.end)
+      if piece.bundle.is_complete(piece.span) { continue }
+      complete(edit recorder.live, edit piece.bundle, piece.span)
+      expect piece.bundle == expected
+    }
+
+    expect recorder.live == rest
+  }
+}
