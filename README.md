@@ -53,6 +53,7 @@ demo/main.stet goes further, and edits the middle out of a recording.
 | `nearest_cut(time)` | Finds the nearest time that's on a sample boundary in every channel, among their held and lost positions. A tie goes to the earlier, and there may be none. |
 | `split_at(time)` | Returns the samples before a time, and the rest. Only the second half can go on recording. |
 | `take_before(time)` | Removes and returns the first of those halves, while recording goes on. |
+| `complete_piece(edit piece, span)` | Moves into such a piece the samples and losses that arrived after it was taken. |
 | `shift(delay)` | Moves every sample by the same time, as when splicing clips. |
 | `renumber()` | Numbers each channel's positions from 0, and moves nothing in time. |
 | `join(edit later)` | Moves in the samples of a bundle whose channels have the same names and rates, and start just where these end. Otherwise it fails with `Misaligned`. |
@@ -124,17 +125,30 @@ Console.print("{gps.timing.time_of(0)}")  // 5/2
 
 ## Completing a piece
 
-A sample that was marked as lost goes to whichever bundle has its position, by `fill`. Give other late samples to the bundle that's still recording, where they get their proper times. Then take the part before the same time again, and join it to the piece, which stays closed. Don't use a `slice` of the live bundle for that, since it may be open, and would reopen the piece.
+A sample that was marked as lost goes to whichever bundle has its position, by `fill`.
+
+Give other late samples and losses to the bundle that's still recording, where they get their proper times. Then call `complete_piece` for each piece that's waiting, oldest first. The pieces and the live bundle end up just as if all that has arrived had come before the cuts.
 
 ```stet
-// The gps takes a reading each second, and the one for 3 s hasn't arrived.
-var piece = live.take_before(Fraction(4))
+var live = Bundle<Int>.new()
+live.declare("gps", Fraction(1), Fraction(0))
+live.append("gps", [100, 101, 102])
 
-live.push("gps", late_reading)
-var late = live.take_before(Fraction(4))
-piece.join(edit late)
-Console.print("{piece.is_complete(Span(Fraction(0), Fraction(4)))}")  // true
+var first = live.take_before(Fraction(4))
+var second = live.take_before(Fraction(8))
+
+live.append("gps", [103, 104, 105, 106, 107, 108])
+live.complete_piece(edit first, Span(Fraction(0), Fraction(4)))
+live.complete_piece(edit second, Span(Fraction(4), Fraction(8)))
+Console.print("{second.channel("gps").samples}")  // [104, 105, 106, 107]
 ```
+
+- A piece's span runs from the cut before it to its own. Begin the very first one no later than your earliest channel starts.
+- Repeat this as more arrives. The pieces stay closed, and you can leave out those that are complete.
+- A piece can be complete while a slow channel still lags behind it, if none of that channel's samples is due in it. Its empty channel then stays where recording had got to, so complete it once more before you join it to its neighbors.
+- Samples are matched by time, so either bundle may have been renumbered.
+- A refusal changes neither bundle. `Misaligned` names each channel that doesn't line up, with the reason that joining the live bundle to the piece would give. `WrongSpan` names one that goes past the span's end. `SkippedPiece` names one for which the live bundle still has samples or losses from before the span. To give up on those, drop them by `take_before`.
+- Each channel that has something to give takes time in proportion to all that the live bundle has of it, as in `take_before`.
 
 ## What's proved
 

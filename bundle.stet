@@ -19,6 +19,12 @@ pub data PastLargestPosition { name: Text }
 pub data NotLost { name: Text, position: Int }
 pub data Misaligned { channels: Map<Text, Mismatch> }
 
+// The live bundle has this channel from `time` on, which is before the span that was given.
+pub data SkippedPiece { name: Text, time: Fraction }
+
+// The piece has positions of this channel after the span that was given, so it isn't its own.
+pub data WrongSpan { name: Text }
+
 // The channel is closed. `push` and `append` also fail with this if it has too little `room`, since
 // another type of failure would break the callers that list theirs.
 pub data CutShort { name: Text }
@@ -55,6 +61,16 @@ pub Misaligned is Shown {
   fn text(self) -> Text {
     @channels.map((name, mismatch) => "{name} {mismatch}").join("; ")
   }
+}
+
+pub SkippedPiece is Shown {
+  fn text(self) -> Text {
+    "the live bundle still has {@name} from {@time} s, which belongs to an earlier piece"
+  }
+}
+
+pub WrongSpan is Shown {
+  fn text(self) -> Text { "the piece's {@name} goes past the end of the span" }
 }
 
 pub fn Bundle.new() -> Bundle<Sample> { Bundle { channels: Map() } }
@@ -221,8 +237,8 @@ pub fn Bundle.split_at(take self, time: Fraction) -> (Bundle<Sample>, Bundle<Sam
 }
 
 // Removes the first half that `split_at` would give, and returns it. Recording can go on, and if a
-// sample from before `time` arrives late, it stays here with its proper time. To complete the
-// piece, take the part before `time` again, and join that to it.
+// sample from before `time` arrives late, it stays here with its proper time, until
+// `complete_piece` moves it.
 //
 // This moves the samples that remain, so use `slice` to divide a long recording into many pieces.
 pub fn Bundle.take_before(edit self, time: Fraction) -> Bundle<Sample> {
@@ -231,6 +247,55 @@ pub fn Bundle.take_before(edit self, time: Fraction) -> Bundle<Sample> {
   var before = Bundle<Sample>.new()
   for name, edit channel in @channels { before.channels[name] = channel.take_before(time) }
   before
+}
+
+// Moves into a piece the samples and losses of its span that came here after it was taken, so that
+// both bundles are as if those had come before the cut. Pieces go oldest first, and `span` runs
+// from the cut before the piece to its own. If it's refused, neither bundle changes.
+pub fn Bundle.complete_piece(edit self, edit piece: Bundle<Sample>, span: Span)
+    fails Misaligned | WrongSpan | SkippedPiece {
+  claim succeeds == (old self).can_complete(old piece, span)
+  claim if fails { identical(self, old self) and identical(piece, old piece) }
+  claim if fails Misaligned { channels } {
+    not channels.is_empty()
+      and (every name: Text {
+        channels.has(name) == piece.stops_completion(self, span, name)
+      })
+      and every name, reason in channels { piece.differs_by(self, name, reason) }
+  }
+
+  claim if fails WrongSpan { name } {
+    piece.channels.get(name) is some(channel) and channel.has_positions_from(span.end)
+  }
+
+  claim if fails SkippedPiece { name, .. } {
+    @channels.get(name) is some(live) and live.has_positions_before(span.start)
+  }
+
+  claim if succeeds {
+    @has_names_of(old self)
+      and piece.has_names_of(old piece)
+      and every name, channel in piece.channels {
+        channel.is_completion_of(
+          (old piece).channels[name],
+          (old self).channels[name],
+          @channels[name],
+          span,
+        )
+      }
+  }
+
+  mismatches = piece.mismatches_with_live(self, span)
+  if not mismatches.is_empty() { fail Misaligned { channels: mismatches } }
+  for name, channel in piece.channels {
+    if channel.has_positions_from(span.end) { fail WrongSpan { name } }
+  }
+
+  for name, live in @channels {
+    if live.has_positions_before(span.start) { fail SkippedPiece { name, time: live.start_time() } }
+  }
+
+  for name, edit channel in piece.channels { channel.complete_from(edit @channels[name], span) }
 }
 
 // Returns a copy of the samples that were taken during a span. If some of those aren't here, it has
@@ -410,6 +475,22 @@ fn Bundle.mismatches_across_gap(self, later: Bundle<Sample>) -> Map<Text, Mismat
   found
 }
 
+// Returns every channel of this piece that doesn't line up with the live bundle, with the reason
+// that joining the two would give.
+fn Bundle.mismatches_with_live(self, live: Bundle<Sample>, span: Span) -> Map<Text, Mismatch> {
+  claim every name: Text { result.has(name) == @stops_completion(live, span, name) }
+  claim every name, reason in result { @differs_by(live, name, reason) }
+
+  var found = @mismatches(live)
+  found.retain((name, _) => {
+    channel = @channels.get(name) else return true
+    next = live.channels.get(name) else return true
+    channel.seam_with(next, span) is none
+  })
+
+  found
+}
+
 pub spec fn Bundle.accepts_samples(self, name: Str, count: Int) -> Bool {
   @channels.get(name) is some(channel) and not channel.is_cut_short and channel.has_room_for(count)
 }
@@ -473,6 +554,24 @@ pub spec fn Bundle.stops_join_across_gap(self, later: Bundle<Sample>, name: Text
     not @channels[name].can_join_across_gap(later.channels[name])
   } else {
     @channels.has(name) or later.channels.has(name)
+  }
+}
+
+// Whether a piece lines up with this live bundle and has nothing after its span, and nothing here
+// is from before that span.
+pub spec fn Bundle.can_complete(self, piece: Bundle<Sample>, span: Span) -> Bool {
+  @has_names_of(piece) and every name, channel in piece.channels {
+    channel.can_complete_from(@channels[name], span)
+      and channel.is_divided_at(channel.next_position(), span.end)
+      and @channels[name].is_divided_at(@channels[name].first, span.start)
+  }
+}
+
+pub spec fn Bundle.stops_completion(self, live: Bundle<Sample>, span: Span, name: Text) -> Bool {
+  if @channels.has(name) and live.channels.has(name) {
+    not @channels[name].can_complete_from(live.channels[name], span)
+  } else {
+    @channels.has(name) or live.channels.has(name)
   }
 }
 

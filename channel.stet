@@ -1,5 +1,5 @@
 // One sequence of evenly spaced samples. Only a Bundle can make or change one.
-part held, proofs/channel
+part completing, held, proofs/channel
 
 import big { Integer }
 import ./exact { Ratio, Whole }
@@ -301,7 +301,7 @@ internal fn Channel.gap_before(self, later: Channel<Sample>) -> Int? {
 
   if not @timing.rate.sub(later.timing.rate).numerator.is_zero() { return none }
   next = later.start_time()
-  position = try @timing.position_of(next)
+  position = try @timing.position_of(next)?.to_int()
   if position < @end() or later.layout.size > Int.max_value() - position { return none }
   position - @end()
 }

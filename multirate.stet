@@ -29,5 +29,7 @@ pub type NegativeCount = bundle.NegativeCount
 pub type PastLargestPosition = bundle.PastLargestPosition
 pub type NotLost = bundle.NotLost
 pub type Misaligned = bundle.Misaligned
+pub type SkippedPiece = bundle.SkippedPiece
+pub type WrongSpan = bundle.WrongSpan
 pub type InvalidRate = timing.InvalidRate
 pub type BackwardSpan = span.BackwardSpan

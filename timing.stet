@@ -116,19 +116,21 @@ pub fn Timing.position_at(self, time: Fraction, rounding: Round) -> Int? {
   @wide_position_at(time, rounding).to_int()
 }
 
-// Returns the position that's at exactly this time, if there is one and it fits in an Int.
-internal fn Timing.position_of(self, time: Fraction) -> Int? {
-  claim every position: Int {
-    (result == position) == @exact_time(position).equals(time.value())
+// Returns the position that's at exactly this time, if there is one.
+internal fn Timing.position_of(self, time: Fraction) -> Integer? {
+  claim if result is some(found) { @exact_time(found.value()).equals(time.value()) }
+  claim every position: Whole {
+    (result?.value() == position.number) == @exact_time(position.number).equals(time.value())
   }
 
   (top, bottom) = @unrounded_position(time)
   division = top.div_rem_floor(bottom) else panic("denominators are never 0")
-  prove every position: Int {
-    @exact_time(position).equals(time.value()) == (position * bottom.value() == top.value())
+  prove every position: Whole {
+    @exact_time(position.number).equals(time.value())
+      == (position.number * bottom.value() == top.value())
   }
 
-  if division.remainder.is_zero() { division.quotient.to_int() } else { none }
+  if division.remainder.is_zero() { division.quotient } else { none }
 }
 
 internal fn Timing.shift(edit self, delay: Fraction) {

@@ -84,3 +84,25 @@ test "renumbering makes room again, however often, and forgets nothing that was 
   expect bundle.channel("gps").get(0) == 7 and bundle.channel("gps").start_time() == time
   expect bundle.missing(Span(Fraction(-5), time))["gps"] == [Span(Fraction(0), time)]
 }
+
+test "completing a piece can reach the largest position, and can't pass it" {
+  var live = silence(0, largest)
+  var piece = live.take_before(Fraction(largest + 1))
+  live.renumber()
+  live.mark_lost("gps", 5)
+
+  before = (piece, live)
+  too_long = Span(Fraction(0), Fraction(largest).add(Fraction(2)))
+  expect message_of(() => live.complete_piece(edit piece, too_long))
+    == "gps would pass the largest position"
+  expect (piece, live) == before
+
+  live.complete_piece(edit piece, whole_seconds(0, largest + 1))
+  expect piece.channel("gps").room() == 0 and live.channel("gps").first == 1
+
+  // The live bundle may get further ahead than the piece's positions can count.
+  _ = live.take_before(too_long.end)
+  completed = (piece, live)
+  live.complete_piece(edit piece, whole_seconds(0, largest + 1))
+  expect (piece, live) == completed
+}

@@ -3,12 +3,6 @@
 import multirate { Bundle, Span }
 import ./helpers { Period, Plan, Start, record, seconds, span_between }
 
-// README.md's way.
-fn complete(edit live: Bundle<Int>, edit piece: Bundle<Int>, span: Span) {
-  var late = live.take_before(span.end)
-  piece.join(edit late)
-}
-
 type Few = Int where 0 <= it <= 4
 type Length = Int where 0 <= it <= 20
 type Lengths = List<Length> where it.size <= 4
@@ -59,10 +53,19 @@ test "completing the waiting pieces gives what cutting afterward would" (
     for edit piece in recorder.pieces {
       expected = rest.take_before(piece.span.end)
       if piece.bundle.is_complete(piece.span) { continue }
-      complete(edit recorder.live, edit piece.bundle, piece.span)
+      recorder.live.complete_piece(edit piece.bundle, piece.span)
       expect piece.bundle == expected
     }
 
     expect recorder.live == rest
   }
+
+  // The pieces that were left out can still be completed, after the later ones.
+  for edit piece in recorder.pieces {
+    recorder.live.complete_piece(edit piece.bundle, piece.span)
+    expected = recorder.uncut.take_before(piece.span.end)
+    expect piece.bundle == expected
+  }
+
+  expect recorder.live == recorder.uncut
 }

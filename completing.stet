@@ -1,0 +1,104 @@
+// Giving a piece the positions that reached the live channel after it was cut off.
+part of channel
+
+// Moves the live channel's positions before the span's end to this piece, and leaves it closed.
+internal fn Channel.complete_from(edit self, edit live: Channel<Sample>, span: Span) {
+  claim @is_completion_of(old self, old live, live, span)
+
+  seam = @seam_with(live, span) else panic("a piece with no seam is a mismatch")
+  if @layout.size == 0 { @first = seam }
+  @is_cut_short = true
+
+  // Taking even nothing would move all of the live channel's samples.
+  if live.has_positions_before(span.end) { @join(live.take_before(span.end)) }
+}
+
+// Returns the position at which the live channel continues this piece, or none if it can't.
+//
+// That's the piece's end, unless it's empty. A cut leaves an empty channel wherever recording had
+// got to, so it has to move up to its span, as far as the earlier pieces have since been filled.
+internal fn Channel.seam_with(self, live: Channel<Sample>, span: Span) -> Int? {
+  claim (result is not none) == @can_complete_from(live, span)
+  claim if result is some(seam) {
+    any gap: Whole { @meets(live, span, seam, gap.number) }
+  }
+
+  if not @timing.rate.sub(live.timing.rate).numerator.is_zero() { return none }
+  next = try @timing.position_of(live.start_time())
+  if next.compare(Integer.from_int(@end())) < 0 { return none }
+
+  var seam = Integer.from_int(@end())
+  if @layout.size == 0 {
+    due = @timing.first_position_from(span.start)
+    if seam.compare(due) < 0 {
+      seam = if due.compare(next) < 0 { due } else { next }
+    }
+  }
+
+  // Any positions between the two have gone to other pieces, so none of them may be this one's.
+  end = @timing.first_position_from(span.end)
+  if seam.compare(next) < 0 and seam.compare(end) < 0 { return none }
+
+  position = try seam.to_int()
+  if live.count_before(span.end) > Int.max_value() - position { none } else { position }
+}
+
+// Whether any position, held or lost, is before `time`.
+internal fn Channel.has_positions_before(self, time: Fraction) -> Bool {
+  claim result == not @is_divided_at(@first, time)
+
+  @count_before(time) > 0
+}
+
+// Whether any position, held or lost, is at `time` or later.
+internal fn Channel.has_positions_from(self, time: Fraction) -> Bool {
+  claim result == not @is_divided_at(@next_position(), time)
+
+  @count_before(time) < @layout.size
+}
+
+pub spec fn Channel.can_complete_from(self, live: Channel<Sample>, span: Span) -> Bool {
+  any seam: Whole {
+    any gap: Whole { @meets(live, span, seam.number, gap.number) }
+  }
+}
+
+// Whether `live` begins `gap` positions after this piece ends, and none of those belongs to the
+// piece. The ones from `seam` on are after its span. Any others are before it, and it's empty. What
+// `live` has for it also fits, from `seam` on.
+pub spec fn Channel.meets(self, live: Channel<Sample>, span: Span, seam: Int, gap: Int) -> Bool {
+  end = @next_position()
+  @lines_up_with(live, gap)
+    and end <= seam <= end + gap
+    and (seam == end or (@length() == 0 and @timing.is_before(seam - 1, span.start)))
+    and (seam == end + gap or not @timing.is_before(seam, span.end))
+    and every cut in live.first..=live.next_position() {
+      if live.is_divided_at(cut, span.end) { @has_room_for(seam - end + cut - live.first) }
+    }
+}
+
+// Whether this is `piece`, closed, and followed by those of `live`'s samples and losses that are
+// before the span's end, at the times that they had. `rest` has all the others.
+pub spec fn Channel.is_completion_of(
+  self,
+  piece: Channel<Sample>,
+  live: Channel<Sample>,
+  rest: Channel<Sample>,
+  span: Span,
+) -> Bool {
+  seam = @first + piece.length()
+  identical(@samples + rest.samples, piece.samples + live.samples)
+    and live.contains(rest)
+    and live.is_divided_at(rest.first, span.end)
+    and rest.next_position() == live.next_position()
+    and rest.is_cut_short == live.is_cut_short
+    and (any gap: Whole { piece.meets(live, span, seam, gap.number) })
+    and @timing == piece.timing
+    and @due_from() == piece.due_from()
+    and (piece.length() == 0 or @contains(piece))
+    and @next_position() == seam + rest.first - live.first
+    and @is_cut_short
+    and every position in live.first..rest.first {
+      identical(@at(seam + position - live.first), live.at(position))
+    }
+}
