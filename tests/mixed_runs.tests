@@ -1,7 +1,7 @@
 // Takes generated steps in both a real bundle and the model, and compares them after each one.
 import multirate {
-  BackwardSpan, Bundle, CutShort, DuplicateChannel, Misaligned, NegativeCount, NotLost, Span,
-  UnknownChannel,
+  BackwardSpan, Bundle, CutShort, DuplicateChannel, Misaligned, NegativeCount, NotLost,
+  SkippedPiece, Span, UnknownChannel, WrongSpan,
 }
 import ./helpers { numbers }
 import ./model { Model, Rate, Ticks, Track, in_seconds, second }
@@ -37,6 +37,7 @@ type Step =
   | split_at(Near)
   | take_before(Near)
   | take_before_era(Era)
+  | complete_piece(Near, Near)
   | slice(Near, Near)
   | slice_by(Name, Offset, Offset)
   | trim(Near, Near)
@@ -198,6 +199,24 @@ fn Twin.take_before(edit self, time: Ticks) -> Twin {
   before
 }
 
+fn Twin.complete_piece(edit self, edit piece: Twin, from: Ticks, to: Ticks) {
+  span = span_of(from, to)
+  report = piece.model.mismatches_with_live(@model, from, to)
+  if not report.is_empty() {
+    expect @real.complete_piece(edit piece.real, span) fails Misaligned { channels }
+      and channels == report
+  } else if piece.model.find_track(time => time >= to) is some(too_long) {
+    expect @real.complete_piece(edit piece.real, span) fails WrongSpan { name } and name == too_long
+  } else if @model.find_track(time => time < from) is some(skipped) {
+    expect @real.complete_piece(edit piece.real, span) fails SkippedPiece { name, time }
+      and name == skipped
+      and time == in_seconds(@model.tracks[name].start_time())
+  } else {
+    @real.complete_piece(edit piece.real, span)
+    @model.complete_piece(edit piece.model, to)
+  }
+}
+
 fn Twin.shift(edit self, delay: Ticks) {
   @real.shift(in_seconds(delay))
   @model.shift(delay)
@@ -353,6 +372,10 @@ fn Run.take_step(edit self, step: Step) {
     :split_at(near) => @split_at(@current.time_of(near))
     :take_before(near) => @spare = @current.take_before(@current.time_of(near))
     :take_before_era(era) => @spare = @current.take_before(era.time)
+    :complete_piece(one, other) => {
+      (from, to) = @current.times_of(one, other)
+      @current.complete_piece(edit @spare, from, to)
+    }
     :slice(one, other) => {
       (from, to) = @current.times_of(one, other)
       @spare = Twin {
@@ -430,6 +453,31 @@ test "any run of calls on a renumbered bundle agrees with the model" (
     run.current.check()
     run.spare.check()
     run.current.check_answers(min(era.time - second, end), end)
+  }
+}
+
+// A run seldom completes a piece that's waiting, so this one takes two, and offers each of them
+// with its own span and with wrong ones, after more has arrived.
+test "completing a piece with any span agrees with the model" (
+  era: Era,
+  setups: Setups,
+  cuts: (Near, Near),
+  arrivals: [Packets; 3],
+  step: Step?,
+) {
+  var run = Run(era, setups)
+  (first_cut, second_cut) = run.current.times_of(cuts.0, cuts.1)
+  var pieces = [run.current.take_before(first_cut), run.current.take_before(second_cut)]
+  for i, packets in arrivals { run.append(Name.all[i].name, packets) }
+  if step is some(other) { run.take_step(other) }
+
+  times = [min(era.time, first_cut) - Rate.hourly.period() * 2, first_cut, second_cut]
+  for (from, to) in [(1, 2), (0, 1), (1, 2), (0, 2)] {
+    for edit piece in pieces {
+      run.current.complete_piece(edit piece, times[from], times[to])
+      run.current.check()
+      piece.check()
+    }
   }
 }
 

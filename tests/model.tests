@@ -158,6 +158,53 @@ pub fn Model.join(edit self, edit later: Model) {
   later.tracks.clear()
 }
 
+// Whether the live track has the same sample times and doesn't overlap this piece, and every time
+// between the two is another piece's.
+fn Track.lines_up_with_live(self, live: Track, from: Ticks, to: Ticks) -> Bool {
+  gap = live.start_time() - @next_time
+  if @rate != live.rate or gap < 0 or gap % @rate.period() != 0 { return false }
+  wanted_from = if @stamps.is_empty() { max(@next_time, from) } else { @next_time }
+  @count_due_before(min(live.start_time(), to)) <= @count_due_before(wanted_from)
+}
+
+pub fn Model.mismatches_with_live(
+  self,
+  live: Model,
+  from: Ticks,
+  to: Ticks,
+) -> Map<Text, Mismatch> {
+  var found = @mismatches(live)
+  for name, track in @tracks {
+    if live.tracks.get(name) is some(next) and track.lines_up_with_live(next, from, to) {
+      found.swap_remove(name)
+    }
+  }
+
+  found
+}
+
+// Returns the first track that has a sample or a loss at such a time.
+pub fn Model.find_track(self, is_wanted: fn(Ticks) -> Bool) -> Text? {
+  for name, track in @tracks {
+    if track.stamps.any(sample => is_wanted(sample.time)) { return name }
+  }
+
+  none
+}
+
+// Each of the piece's tracks ends where a cut at `to` would end it now.
+pub fn Model.complete_piece(edit self, edit piece: Model, to: Ticks) {
+  for name, edit track in piece.tracks {
+    live = @tracks[name]
+    cut = track.declared_start + track.count_due_before(to) * track.rate.period()
+    track.stamps.extend(live.stamps.filter(sample => sample.time < to))
+    track.next_time = max(track.next_time, min(cut, live.next_time))
+    track.is_closed = true
+  }
+
+  self = @from(to)
+}
+
 // Returns how many samples are due before a time, whether or not they're held.
 fn Track.count_due_before(self, time: Ticks) -> i128 {
   if time <= @declared_start { 0 } else { (time - 1 - @declared_start) / @rate.period() + 1 }
