@@ -69,6 +69,17 @@ pub fn lagging_recording() -> Bundle<Int> {
   bundle
 }
 
+// A gps at 1 a second from 0 s, with positions `0..count`. Each reading is its own position.
+pub fn gps(count: Int, lost: [Int] = []) -> Bundle<Int> {
+  var bundle = Bundle<Int>.new()
+  bundle.declare("gps", Fraction(1), Fraction(0))
+  for position in 0..count {
+    if lost.has(position) { bundle.mark_lost("gps", 1) } else { bundle.push("gps", position) }
+  }
+
+  bundle
+}
+
 // Five seconds in which video lost frames 50..53, and the gps lost readings 2..4.
 pub fn with_dropouts<Sample: Owned>(make: fn(Int) -> Sample) -> Bundle<Sample> {
   var bundle = Bundle<Sample>.new()

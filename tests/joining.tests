@@ -1,5 +1,8 @@
-import multirate { Bundle, Fraction, Misaligned, Span }
-import ./helpers { Plan, Plans, Tick, is_on_time, numbers, record, recording, samples_of, seconds }
+import multirate { Bundle, CutShort, Fraction, Misaligned, Span }
+import ./helpers {
+  Plan, Plans, Tick, gps, is_on_time, message_of, numbers, ranges_of, record, recording, samples_of,
+  seconds, whole_seconds,
+}
 
 test "pieces rejoin into the original, wherever they were cut" (plans: Plans, cuts: List<Tick>) {
   var rest = record(plans)
@@ -107,6 +110,20 @@ unique type Buffer { number: Int }
 
 test "a refused piece survives even if its samples can't be copied" {
   join_after_a_refusal(number => Buffer { number }, buffer => buffer.number)
+}
+
+test "a piece that was archived lacks all that it gave away" {
+  var live = gps(3), archive = gps(0)
+  var piece = live.take_before(Fraction(4))
+  if each(false, true) { archive.join_across_gap(edit piece) } else { archive.join(edit piece) }
+
+  span = whole_seconds(0, 4)
+  expect not archive.is_complete(span) and not piece.is_complete(span)
+  expect archive.missing(span)["gps"] == [whole_seconds(3, 4)]
+  expect piece.missing(span)["gps"] == [span]
+  expect ranges_of(piece) == ["0..0 closed"]
+  expect piece.push("gps", 3) fails CutShort { name: "gps" }
+  expect message_of(() => archive.join(edit piece)) == "gps would overlap by 3 s"
 }
 
 test "halves don't join in the wrong order" {
