@@ -68,6 +68,22 @@ spec fn samples_of<Sample: Owned>(bundle: Bundle<Sample>, name: Text) -> [Sample
   if bundle.channels.has(name) { bundle.channels[name].samples } else { [] }
 }
 
+// Giving its samples away never makes a bundle complete for a span that it wasn't complete for.
+pub fn join_and_ask(
+  take earlier: Bundle<Int>,
+  later: Bundle<Int>,
+  is_across_gap: Bool,
+  span: Span,
+) -> Bool {
+  claim if succeeds and result {
+    every _, channel in later.channels { channel.holds_all_of(span) }
+  }
+
+  var emptied = copy later
+  if is_across_gap { earlier.join_across_gap(edit emptied) } else { earlier.join(edit emptied) }
+  emptied.is_complete(span)
+}
+
 pub proof fn joining_moves_no_sample(
   earlier: Channel<Int>,
   later: Channel<Int>,
