@@ -11,7 +11,7 @@ None.
 5. The nearest cut is on a sample boundary in every channel, and no other such cut is nearer.
 6. A join never moves a sample in time. If a channel wouldn't line up, I'm told about every such channel, with the true reason and its exact size. A refused join changes neither bundle, and loses no sample.
 7. A channel of a first half, or one whose end was cut off, refuses new samples and new losses, however often it's cut again or filled, until a join continues it.
-8. A short piece of a long recording holds only the memory of its own samples and holes, however it was cut.
+8. A short piece of a long recording holds only the memory of its own samples and holes, however it was cut. A bundle that a join emptied holds none of its samples' memory.
 9. Finding the nearest cut takes time in proportion to the number of channels, however their rates are related.
 10. Slicing takes time in proportion to the slice, however long the recording is. Slicing, reading a position and asking about a short span stay quick however many holes lie elsewhere.
 11. The list of what's missing covers exactly the samples that are due and not here, so it's empty just when the span is complete.
@@ -22,6 +22,7 @@ None.
 16. After renumbering, every channel begins at position 0, and renumbering again changes nothing.
 17. Completing pieces never drops a sample, repeats one or moves one in time, and a refusal changes nothing.
 18. However late a channel runs, completing every waiting piece gives what cutting after its samples arrived would have given.
+19. Joining a bundle into another never makes the emptied one complete for a span that it wasn't complete for.
 
 ## Other rules
 - No sample is due before a channel's declared start, so a span may begin before it and be complete. Samples that were cut away do count as missing.

@@ -64,7 +64,7 @@ demo/main.stet goes further, and edits the middle out of a recording.
 - Samples keep their positions when they're cut out, so frame 100 is still frame 100 in a slice, until you renumber it.
 - A closed channel refuses new samples and losses with `CutShort`, and its `is_cut_short` is true. Every channel of the first half from `split_at` or `take_before` is closed, wherever the cut falls. A slice or a trim closes just those whose latest positions it cuts off, held or lost. To reopen a closed channel, join an open one that lines up, even an empty one.
 - `push` and `append` use up their samples even when they're refused. If yours can't be copied, look at the channel's `is_cut_short` and `room()` first.
-- A join that succeeds leaves `later` with no channels. One that's refused changes neither bundle, so you can mend what it reports and try again. Neither copies a sample.
+- A join that succeeds leaves each of `later`'s channels empty and closed, at the position where it began. They keep their timings and declared starts, so what was moved out counts as missing. A join that's refused changes neither bundle, so you can mend what it reports and try again. Neither copies a sample.
 
 Slicing takes time in proportion to the slice, and `trim` and `take_before` in proportion to the whole bundle, so use `slice` to divide a long recording into many pieces. `nearest_cut` and `is_complete` take a few microseconds per channel at most, however long the recording is and however many channels it has.
 
@@ -200,7 +200,7 @@ They rely on the claims of Stet's big integers. Reducing a fraction uses that li
 - That fractions are in lowest terms, which their `==` relies on. Their parsing, printing and `to_float`.
 - That channels keep their order, in a bundle and in what's missing.
 - The messages of failures, and the names and numbers in them, apart from `Misaligned`'s report and `NotLost`'s position.
-- That a short piece doesn't keep a long recording's memory (test/memory.stet).
+- That neither a short piece nor a bundle that a join emptied keeps a long recording's memory (test/memory.stet).
 - That slicing an hour of 48 kHz sound into its 3,600 seconds takes under half a second (test/slicing_time.stet).
 - That slicing also takes under half a second when the hour has 360,000 holes. Reading it, asking about short spans, and marking a hole of 10^15 samples and filling one of them each take under half a second for 3,600 rounds (test/many_holes.stet).
 - That renumbering that hour takes under 100 microseconds, at the best of ten tries (test/renumbering_time.stet).

@@ -373,13 +373,13 @@ pub fn Bundle.renumber(edit self) {
 }
 
 // Adds the samples of a bundle that carries on where this one ends, matching channels by name. They
-// keep their times, and are numbered on from this bundle's. They're moved, and `later` is left with
-// no channels. If any channel doesn't line up, neither bundle changes, and the failure has what
-// `mismatches` returns.
+// keep their times, and are numbered on from this bundle's. They're moved, and each of `later`'s
+// channels is left empty and closed, where it began. If any channel doesn't line up, neither bundle
+// changes, and the failure has what `mismatches` returns.
 pub fn Bundle.join(edit self, edit later: Bundle<Sample>) fails Misaligned {
   claim succeeds == (old self).can_join(old later)
   claim if fails { identical(self, old self) and identical(later, old later) }
-  claim if succeeds { later.channels.is_empty() }
+  claim if succeeds { later.is_emptied_from(old later) }
   claim if fails Misaligned { channels } { identical(channels, (old self).mismatches(old later)) }
   claim if succeeds {
     @has_names_of(old self) and every name, channel in @channels {
@@ -389,10 +389,7 @@ pub fn Bundle.join(edit self, edit later: Bundle<Sample>) fails Misaligned {
 
   mismatches = @mismatches(later)
   if not mismatches.is_empty() { fail Misaligned { channels: mismatches } }
-  var sequels = replace(edit later.channels, Map())
-  for name, edit channel in @channels {
-    channel.join(sequels.swap_remove(name) else panic("a missing channel is a mismatch"))
-  }
+  for name, edit channel in @channels { channel.join(edit later.channels[name]) }
 }
 
 // The same as `join`, but also accepts a channel whose gap is a whole number of its sample periods,
@@ -400,7 +397,7 @@ pub fn Bundle.join(edit self, edit later: Bundle<Sample>) fails Misaligned {
 pub fn Bundle.join_across_gap(edit self, edit later: Bundle<Sample>) fails Misaligned {
   claim succeeds == every name: Text { not (old self).stops_join_across_gap(old later, name) }
   claim if fails { identical(self, old self) and identical(later, old later) }
-  claim if succeeds { later.channels.is_empty() }
+  claim if succeeds { later.is_emptied_from(old later) }
   claim if fails Misaligned { channels } {
     (every name: Text { channels.has(name) == @stops_join_across_gap(later, name) })
       and every name, reason in channels { @differs_by(later, name, reason) }
@@ -414,10 +411,7 @@ pub fn Bundle.join_across_gap(edit self, edit later: Bundle<Sample>) fails Misal
 
   mismatches = @mismatches_across_gap(later)
   if not mismatches.is_empty() { fail Misaligned { channels: mismatches } }
-  var sequels = replace(edit later.channels, Map())
-  for name, edit channel in @channels {
-    channel.join_across_gap(sequels.swap_remove(name) else panic("a missing channel is a mismatch"))
-  }
+  for name, edit channel in @channels { channel.join_across_gap(edit later.channels[name]) }
 }
 
 // Returns every channel that would stop `join`, with the reason.
@@ -534,6 +528,11 @@ pub spec fn Bundle.splits_into(
 pub spec fn Bundle.is_slice_of(self, whole: Bundle<Sample>, span: Span) -> Bool {
   @has_names_of(whole)
     and every name, channel in @channels { channel.is_slice_of(whole.channels[name], span) }
+}
+
+pub spec fn Bundle.is_emptied_from(self, original: Bundle<Sample>) -> Bool {
+  @has_names_of(original)
+    and every name, channel in @channels { channel.is_emptied_from(original.channels[name]) }
 }
 
 pub spec fn Bundle.can_join(self, later: Bundle<Sample>) -> Bool {

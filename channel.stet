@@ -306,20 +306,24 @@ internal fn Channel.gap_before(self, later: Channel<Sample>) -> Int? {
   position - @end()
 }
 
-internal fn Channel.join(edit self, take later: Channel<Sample>) {
+internal fn Channel.join(edit self, edit later: Channel<Sample>) {
   proved require @has_room_for(later.length())
   claim @is_join_of(old self, old later, 0)
+  claim later.is_emptied_from(old later)
 
   @is_cut_short = later.is_cut_short
   @layout.append(later.layout)
-  @samples.append(later.samples)
+  @samples.append(later.samples.take())
+  later.layout = Layout.new()
+  later.is_cut_short = true
 }
 
-internal fn Channel.join_across_gap(edit self, take later: Channel<Sample>) {
+internal fn Channel.join_across_gap(edit self, edit later: Channel<Sample>) {
   claim @is_join_across_gap_of(old self, old later)
+  claim later.is_emptied_from(old later)
 
   @mark_lost(@gap_before(later) else panic("any other gap is a mismatch"))
-  @join(later)
+  @join(edit later)
 }
 
 // Returns the range of positions that are due during a span, however far away it is.
@@ -598,6 +602,16 @@ pub spec fn Channel.is_join_of(
     and every position in later.first..later.next_position() {
       identical(@at(position + renumbering), later.at(position))
     }
+}
+
+// Whether this is empty and closed, at the position where the original began.
+pub spec fn Channel.is_emptied_from(self, original: Channel<Sample>) -> Bool {
+  @timing == original.timing
+    and @due_from() == original.due_from()
+    and @first == original.first
+    and @length() == 0
+    and @samples.is_empty()
+    and @is_cut_short
 }
 
 // Whether this is their join, with just as many lost positions between as keep `later` on time.

@@ -10,7 +10,10 @@ internal fn Channel.complete_from(edit self, edit live: Channel<Sample>, span: S
   @is_cut_short = true
 
   // Taking even nothing would move all of the live channel's samples.
-  if live.has_positions_before(span.end) { @join(live.take_before(span.end)) }
+  if live.has_positions_before(span.end) {
+    var late = live.take_before(span.end)
+    @join(edit late)
+  }
 }
 
 // Returns the position at which the live channel continues this piece, or none if it can't.

@@ -1,6 +1,6 @@
 // Checks that a short piece of a long recording holds only its own samples' memory, however it was
 // cut. A list's spare room doesn't show in its value, so no claim or ordinary test can see this.
-import multirate { BackwardSpan, Bundle, Fraction, Span }
+import multirate { BackwardSpan, Bundle, Fraction, Misaligned, Span }
 import runtime
 import tasks
 
@@ -78,8 +78,25 @@ fn check_pieces<E>(samples_per_second: Int, record: fn() -> Bundle<u8> fails E)
   }
 }
 
+// Checks that a bundle that was joined into another keeps nothing, whether that one was empty or
+// not.
+fn check_emptied<E>(record: fn() -> Bundle<u8> fails E) fails E | Misaligned {
+  before = bytes_in_use()
+  emptied = [(0, false), (0, true), (1, false), (1, true)].map(((cut, is_across_gap)) => {
+    var (archive, later) = record().split_at(Fraction(cut))
+    if is_across_gap { archive.join_across_gap(edit later) } else { archive.join(edit later) }
+    later
+  })
+
+  held = bytes_in_use() - before
+  if held > 8_000_000 { panic("{emptied.size} emptied bundles hold {held} bytes") }
+  if sample_count(emptied) != 0 { panic("a join left samples behind") }
+}
+
 fn main() {
   check_the_measure()
   check_pieces(rate, long_recording)
   check_pieces(1000, patchy_recording)
+  check_emptied(long_recording)
+  check_emptied(patchy_recording)
 }

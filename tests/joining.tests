@@ -92,7 +92,7 @@ fn join_after_a_refusal<Sample: Owned>(make: fn(Int) -> Sample, number_of: fn(Sa
   archive.join(edit piece)
   expect numbers_in(archive, number_of) == [numbers(0, 75), [0, 1, 2]]
   expect archive.is_complete(Span(Fraction(0), Fraction(3)))
-  expect piece.channels.is_empty()
+  expect ranges_of(piece) == ["0..0 closed", "0..0 closed"]
 }
 
 fn numbers_in<Sample: Owned>(

@@ -1,5 +1,5 @@
 import multirate { Bundle, Fraction, Misaligned }
-import ./helpers { holes_of, message_of, numbers, patchy_recording, whole_seconds }
+import ./helpers { holes_of, message_of, numbers, patchy_recording, ranges_of, whole_seconds }
 
 fn second_file(video_start: Fraction, gps_start: Fraction) -> Bundle<Int> {
   var file = Bundle<Int>.new()
@@ -16,7 +16,8 @@ test "a gap of whole periods becomes a hole, though the plain join refuses it" {
 
   bundle.join_across_gap(edit file)
   expect holes_of(bundle) == ["50..53 125..150", "2..4"]
-  expect bundle.is_complete(whole_seconds(6, 7)) and file.channels.is_empty()
+  expect bundle.is_complete(whole_seconds(6, 7))
+  expect ranges_of(file) == ["0..0 closed", "0..0 closed"]
   expect bundle.channel(each("video", "gps")).held().all(held => held.sample == held.position)
 }
 

@@ -262,6 +262,9 @@ fn Twin.join(edit self, original: Twin, kind: Join) {
   }
 
   later.check()
+  if original.model.tracks.get("a") is some(track) {
+    later.check_answers(track.declared_start - second, track.next_time + second)
+  }
 }
 
 // Steps act on `current`, and leave a piece that they cut from it in `spare`. Samples are numbered

@@ -155,7 +155,11 @@ pub fn Model.join(edit self, edit later: Model) {
     track.is_closed = next.is_closed
   }
 
-  later.tracks.clear()
+  for _, edit track in later.tracks {
+    track.next_time = track.start_time()
+    track.stamps.clear()
+    track.is_closed = true
+  }
 }
 
 // Whether the live track has the same sample times and doesn't overlap this piece, and every time
