@@ -1,5 +1,5 @@
 import multirate { Bundle, Fraction }
-import ./helpers { gps, whole_seconds }
+import ./helpers { Plan, Tick, gps, is_on_time, record, seconds, whole_seconds }
 
 // README.md's way, in which a bundle takes the sample if it has its position.
 fn offer(edit bundle: Bundle<Int>, name: Str, position: Int, edit late: List<Int>) {
@@ -22,4 +22,32 @@ test "a late sample goes to its own hole, though another has the same position" 
   offer(edit piece, "gps", 6, edit late)
   offer(edit live, "gps", 6, edit late)
   expect live.channel("gps").get(2) == 6
+}
+
+data Cut { time: Tick, renumbers_piece: Bool, renumbers_live: Bool }
+type Cuts = List<Cut> where it.size <= 5
+
+test "every late sample gets its own time, however the bundles were cut and renumbered" (
+  plan: Plan,
+  cuts: Cuts,
+  is_latest_first: Bool,
+) {
+  var live = record([Plan { ..plan, count: 0 }]), bundles = List<Bundle<Int>>()
+  live.mark_lost("0", plan.count)
+  for cut in cuts {
+    var piece = live.take_before(seconds(cut.time))
+    if cut.renumbers_piece { piece.renumber() }
+    if cut.renumbers_live { live.renumber() }
+    bundles.push(piece)
+  }
+
+  bundles.push(live)
+  if is_latest_first { bundles.reverse() }
+  for position, tick in plan.samples() {
+    var late: List<Int> = [tick]
+    for edit bundle in bundles { offer(edit bundle, "0", position, edit late) }
+    expect late.is_empty()
+  }
+
+  expect bundles.all(is_on_time)
 }
