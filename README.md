@@ -123,11 +123,38 @@ Console.print("{gps.timing.time_of(0)}")  // 5/2
 - Samples that were cut away still count as missing, back to the declared start. So the clip above isn't complete from 0 s to 4 s, just as it wasn't before.
 - It's never refused, copies no sample, and takes no longer for a long clip than for a short one.
 
+## Finding a late sample's hole
+
+**A position alone doesn't say which bundle a sample belongs to.** Once a bundle has been renumbered, or joined to one that counts from elsewhere, two bundles can have the same position at different times. `fill` goes only by position, so it would accept a sample in the wrong hole. Choose the bundle and the position by the sample's time.
+
+```stet
+// Fills the position that's at exactly this time, if the bundle has it.
+fn offer(edit bundle: Bundle<Int>, name: Str, time: Fraction, edit late: List<Int>) {
+  channel = bundle.channel(name)
+  position = channel.timing.position_at(time, :floor) else return
+  if channel.timing.time_of(position) == time and channel.first <= position < channel.end() {
+    bundle.fill(name, position, edit late)
+  }
+}
+
+var live = Bundle<Int>.new()
+live.declare("gps", Fraction(1), Fraction(0))
+live.mark_lost("gps", 8)
+var piece = live.take_before(Fraction(4))
+live.renumber()  // Position 2 is now at 2 s in the piece, and at 6 s in the live bundle.
+
+var late: List<Int> = [102]
+offer(edit live, "gps", Fraction(2), edit late)
+offer(edit piece, "gps", Fraction(2), edit late)
+Console.print("{piece.channel("gps").samples} {live.channel("gps").samples}")  // [102] []
+```
+
+- If no bundle has that time, the sample is still in your list.
+- If you only know the device's number for a sample, its time is `Timing(rate, start).time_of(number)`, with the rate and start that you declared. For a bundle that you've shifted, add the delay.
+
 ## Completing a piece
 
-A sample that was marked as lost goes to whichever bundle has its position, by `fill`.
-
-Give other late samples and losses to the bundle that's still recording, where they get their proper times. Then call `complete_piece` for each piece that's waiting, oldest first. The pieces and the live bundle end up just as if all that has arrived had come before the cuts.
+A sample that was marked as lost goes into its hole, as above. Give other late samples and losses to the bundle that's still recording, where they get their proper times. Then call `complete_piece` for each piece that's waiting, oldest first. The pieces and the live bundle end up just as if all that has arrived had come before the cuts.
 
 ```stet
 var live = Bundle<Int>.new()

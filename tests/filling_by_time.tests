@@ -1,10 +1,13 @@
 import multirate { Bundle, Fraction }
 import ./helpers { Plan, Tick, gps, is_on_time, record, seconds, whole_seconds }
 
-// README.md's way, in which a bundle takes the sample if it has its position.
-fn offer(edit bundle: Bundle<Int>, name: Str, position: Int, edit late: List<Int>) {
+// README.md's way, in which a bundle takes the sample if it has a position at its time.
+fn offer(edit bundle: Bundle<Int>, name: Str, time: Fraction, edit late: List<Int>) {
   channel = bundle.channel(name)
-  if channel.first <= position < channel.end() { bundle.fill(name, position, edit late) }
+  position = channel.timing.position_at(time, :floor) else return
+  if channel.timing.time_of(position) == time and channel.first <= position < channel.end() {
+    bundle.fill(name, position, edit late)
+  }
 }
 
 test "a late sample goes to its own hole, though another has the same position" {
@@ -13,14 +16,14 @@ test "a late sample goes to its own hole, though another has the same position" 
   live.renumber()
 
   var late: List<Int> = [2]
-  offer(edit live, "gps", 2, edit late)
-  offer(edit piece, "gps", 2, edit late)
+  offer(edit live, "gps", Fraction(2), edit late)
+  offer(edit piece, "gps", Fraction(2), edit late)
   expect piece.channel("gps").get(2) == 2
   expect live.missing(whole_seconds(4, 8))["gps"] == [whole_seconds(6, 7)]
 
   late = [6]
-  offer(edit piece, "gps", 6, edit late)
-  offer(edit live, "gps", 6, edit late)
+  offer(edit piece, "gps", Fraction(6), edit late)
+  offer(edit live, "gps", Fraction(6), edit late)
   expect live.channel("gps").get(2) == 6
 }
 
@@ -43,9 +46,9 @@ test "every late sample gets its own time, however the bundles were cut and renu
 
   bundles.push(live)
   if is_latest_first { bundles.reverse() }
-  for position, tick in plan.samples() {
+  for tick in plan.samples() {
     var late: List<Int> = [tick]
-    for edit bundle in bundles { offer(edit bundle, "0", position, edit late) }
+    for edit bundle in bundles { offer(edit bundle, "0", seconds(tick), edit late) }
     expect late.is_empty()
   }
 
