@@ -1,0 +1,41 @@
+// Checks that repairing an hour of 48 kHz sound takes seconds at most. A slow way gives the same
+// answers, so no claim can see it.
+import multirate { Bundle, Fraction }
+
+const rate = 48_000
+const length = rate * 3600
+const time_limit = 10s
+
+// A prime period shows up a sample that's out of place.
+fn sample_at(position: Int) -> i16 { i16(position % 32_749) }
+
+// The lost positions are in order.
+fn hour_without(lost: [Int]) -> Bundle<i16> {
+  var hour = Bundle<i16>.new()
+  hour.declare("audio", Fraction(rate), Fraction(0))
+  for end in lost + [length] {
+    next = hour.channel("audio").end()
+    hour.append("audio", List.filled_by(end - next, i => sample_at(next + i)))
+    if end < length { hour.mark_lost("audio", 1) }
+  }
+
+  hour
+}
+
+fn check_repair(what: Str, take hour: Bundle<i16>, positions: [Int], lossless: Bundle<i16>) {
+  began = Clock.monotonic()
+  for i, position in positions {
+    var late: List<i16> = [sample_at(position)]
+    hour.fill("audio", position, edit late)
+    elapsed = Clock.monotonic() - began
+    if elapsed > time_limit { panic("repairing {what} took {elapsed} for {i + 1} samples") }
+  }
+
+  if hour != lossless { panic("repairing {what} gave the wrong recording") }
+}
+
+fn main() {
+  lossless = hour_without([])
+  lost = List.filled_by(length / 480, i => i * 480)
+  check_repair("360,000 holes", hour_without(lost), lost, lossless)
+}
