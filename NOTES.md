@@ -20,9 +20,10 @@ None.
 14. No call carries a channel past the largest position. One that would is refused, and changes nothing.
 15. Renumbering moves no sample or hole in time, and drops none. It's never refused, and takes no longer for a long clip than for a short one.
 16. After renumbering, every channel begins at position 0, and renumbering again changes nothing.
-17. Completing pieces never drops a sample, repeats one or moves one in time, and a refusal changes nothing.
+17. Completing pieces and repairing never drop a sample, repeat one or move one in time, and a refusal changes nothing.
 18. However late a channel runs, completing every waiting piece gives what cutting after its samples arrived would have given.
 19. Joining a bundle into another never makes the emptied one complete for a span that it wasn't complete for.
+20. A repair gives what filling its samples one by one gives, and takes seconds at most for an hour of sound.
 
 ## Other rules
 - No sample is due before a channel's declared start, so a span may begin before it and be complete. Samples that were cut away do count as missing.
@@ -38,7 +39,8 @@ None.
 - A join numbers the later bundle's samples on from the earlier one's, and keeps the earlier one's order of channels.
 - In a bundle with no channels, every span is complete and every time is a cut.
 - Marking 0 samples as lost is still refused on a closed or unknown channel, as appending none is. A negative count is reported before either of those.
-- Filling with no samples succeeds at any position, but the channel has to exist.
+- Filling with no samples succeeds at any position, but the channel has to exist. So it does for a repair with none.
+- In a repair, a position that isn't lost and is also given twice is reported as not lost.
 - A join across a gap marks the gap as lost even if the earlier channel is closed, the later one is empty, or the gap's samples were cut away.
 - Completing a piece keeps each bundle's numbering. So a channel that was renumbered while it was empty may begin above position 0 once it's completed.
 - A channel that was declared after a piece was taken stops its completion, as it would a join, until it's declared in the piece too.

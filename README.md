@@ -44,6 +44,7 @@ demo/main.stet goes further, and edits the middle out of a recording.
 | `push(name, sample)`, `append(name, samples)` | Add a channel's next samples. |
 | `mark_lost(name, count)` | Says that a channel's next samples were lost. |
 | `fill(name, position, edit samples)` | Moves late samples into positions that were lost. |
+| `repair(name, edit late)` | Does the same for any number of late samples, each with its position, in any order. |
 | `channel(name)` | Returns a channel, with its held `samples`, its positions `first..end()` and its `timing`. `timing.time_of` and `timing.position_at` convert between positions and times. `get(position)` reads a sample, `held()` goes through them all with their positions, and `holes()` lists the lost ones. |
 | `is_complete(span)` | Says whether every channel has all of its samples for a span. |
 | `missing(span)` | Lists the runs of samples that each channel lacks for a span. |
@@ -97,7 +98,20 @@ Console.print("{recording.is_complete(span)}")  // true
 - `missing` has an entry for each longest run of samples that are due in the span and were lost, were cut away or haven't arrived. It goes from the run's first time to the time of the position after its last. A channel that lacks nothing is left out.
 - A fill that succeeds empties your list. If any of its positions isn't lost, it fails with `NotLost`, which names the first, and you keep your samples. A closed channel can be filled, and stays closed.
 - Cuts, shifts and joins treat a lost position as they treat a sample.
-- A hole costs the same however long it is. Slicing, reading and asking about a span find their holes by binary search. A fill takes time in proportion to what follows it.
+- A hole costs the same however long it is. Slicing, reading and asking about a span find their holes by binary search.
+
+A fill takes time in proportion to what follows it, so **use `repair` to fill many holes in a long recording.** It gives what filling them one by one gives, for the cost of sorting them and one pass over what follows the earliest.
+
+```stet
+var late: List<LateSample<Int>> = [
+  LateSample { position: 3, sample: 103 },
+  LateSample { position: 2, sample: 102 },
+]
+
+recording.repair("gps", edit late)
+```
+
+If any position isn't lost or is given twice, it names the lowest, by `NotLost` or `DuplicatePosition`, and changes neither the bundle nor your list.
 
 **The largest position is 2^63 - 2,** or 9,223,372,036,854,775,806, and a channel's `room()` says how many more it can take. A call that would pass it is refused, and changes nothing. `mark_lost` fails with `PastLargestPosition`. The older calls keep their types of failure, so `push` and `append` fail with `CutShort`, and a join fails with `Misaligned`, which gives that channel's gap, or a gap of 0 if it lines up.
 

@@ -1,5 +1,5 @@
 // The operations that act on all of a recording's channels together.
-import ./channel { Channel, Mismatch }
+import ./channel { Channel, LateSample, Mismatch }
 import ./cuts { Cuts }
 import ./exact { Ratio, Whole }
 import ./fraction { Fraction }
@@ -17,6 +17,7 @@ pub data UnknownChannel { name: Text }
 pub data NegativeCount { count: Int }
 pub data PastLargestPosition { name: Text }
 pub data NotLost { name: Text, position: Int }
+pub data DuplicatePosition { name: Text, position: Int }
 pub data Misaligned { channels: Map<Text, Mismatch> }
 
 // The live bundle has this channel from `time` on, which is before the span that was given.
@@ -55,6 +56,10 @@ pub NotLost is Shown {
   fn text(self) -> Text {
     "position {@position} of {@name} isn't lost, so it can't be filled"
   }
+}
+
+pub DuplicatePosition is Shown {
+  fn text(self) -> Text { "position {@position} of {@name} is given twice" }
 }
 
 pub Misaligned is Shown {
@@ -147,6 +152,8 @@ pub fn Bundle.mark_lost(edit self, name: Str, count: Int)
 // Moves late samples into a channel from `position` on, and leaves the list empty. If any of those
 // positions isn't lost, it names the first, and changes neither the bundle nor the list. A closed
 // channel can be filled, and stays closed.
+//
+// This moves the samples that follow, so use `repair` to fill many holes in a long recording.
 pub fn Bundle.fill(edit self, name: Str, position: Int, edit samples: List<Sample>)
     fails UnknownChannel | NotLost {
   claim succeeds
@@ -174,6 +181,39 @@ pub fn Bundle.fill(edit self, name: Str, position: Int, edit samples: List<Sampl
   end = channel.skip_lost(position)
   if end - position < samples.size { fail NotLost { name, position: end } }
   channel.fill(position, samples.take())
+}
+
+// Fills each late sample's position, and leaves the list empty. They may be in any order. If any
+// position isn't lost or is given twice, it names the lowest, and changes neither the bundle nor
+// the list.
+pub fn Bundle.repair(edit self, name: Str, edit late: List<LateSample<Sample>>)
+    fails UnknownChannel | NotLost | DuplicatePosition {
+  claim succeeds
+    == ((old @channels).has(name)
+      and every entry in old late { not (old @channels)[name].refuses(old late, entry.position) })
+  claim (fails UnknownChannel) == not (old @channels).has(name)
+  claim if fails { identical(self, old self) and identical(late, old late) }
+  claim if fails NotLost { position, .. } {
+    @channels[name].refuses_first(late, position) and not @channels[name].is_lost(position)
+  }
+
+  claim if fails DuplicatePosition { position, .. } {
+    @channels[name].refuses_first(late, position) and @channels[name].is_lost(position)
+  }
+
+  claim if succeeds {
+    late.is_empty()
+      and @differs_only_in(name, old self)
+      and @channels[name].is_repair_of((old @channels)[name], old late)
+  }
+
+  edit channel = @channels.get(name) else fail UnknownChannel { name }
+  if channel.lowest_refused(late) is some(position) {
+    if channel.has_lost(position) { fail DuplicatePosition { name, position } }
+    fail NotLost { name, position }
+  }
+
+  channel.repair(late.take())
 }
 
 // Whether every channel has all of its samples for a span. If not, `missing` says what's lacking.

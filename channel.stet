@@ -1,5 +1,5 @@
 // One sequence of evenly spaced samples. Only a Bundle can make or change one.
-part completing, held, proofs/channel
+part completing, held, repairing, proofs/channel
 
 import big { Integer }
 import ./exact { Ratio, Whole }
@@ -224,6 +224,24 @@ internal fn Channel.take_before(edit self, time: Fraction) -> Channel<Sample> {
   @layout = @layout.slice(count, @layout.size)
   @first += count
   before
+}
+
+// Removes all but the first `count` positions, and returns them, in time that's in proportion to
+// those. What's left isn't closed, and keeps all of its memory.
+fn Channel.split_off(edit self, count: Int) -> Channel<Sample> {
+  proved require 0 <= count <= @layout.size
+
+  later = Channel {
+    timing: @timing,
+    first: @first + count,
+    samples: @samples.split_off(@layout.held_before(count)),
+    layout: @layout.slice(count, @layout.size),
+    first_due: @first_due,
+    is_cut_short: @is_cut_short,
+  }
+
+  @layout.truncate(count)
+  later
 }
 
 internal fn Channel.slice<Sample: Owned + Copy>(self, span: Span) -> Channel<Sample> {

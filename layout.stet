@@ -114,7 +114,7 @@ internal fn Layout.fill(edit self, from: Int, to: Int) {
 }
 
 // Adds another layout's offsets `from..to`, and visits only the losses among them.
-fn Layout.add_part(edit self, other: Layout, from: Int, to: Int) {
+internal fn Layout.add_part(edit self, other: Layout, from: Int, to: Int) {
   proved require 0 <= from <= to <= other.size
   claim @size == old @size + to - from and @agrees_with(old self, old @size)
   claim @continues_as(old @size, other, from)
@@ -140,7 +140,7 @@ fn Layout.add_part(edit self, other: Layout, from: Int, to: Int) {
   @add_held(to - offset)
 }
 
-fn Layout.truncate(edit self, size: Int) {
+internal fn Layout.truncate(edit self, size: Int) {
   proved require 0 <= size <= @size
   claim @size == size and @agrees_with(old self, size)
 

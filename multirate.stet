@@ -14,6 +14,7 @@ pub type Bundle<Sample: Owned> = bundle.Bundle<Sample>
 pub type Channel<Sample: Owned> = channel.Channel<Sample>
 pub type HeldSamples<Sample: Owned> = channel.HeldSamples<Sample>
 pub type HeldSample<Sample: Owned> = channel.HeldSample<Sample>
+pub type LateSample<Sample: Owned> = channel.LateSample<Sample>
 pub type Hole = channel.Hole
 pub type Mismatch = channel.Mismatch
 pub type Timing = timing.Timing
@@ -28,6 +29,7 @@ pub type CutShort = bundle.CutShort
 pub type NegativeCount = bundle.NegativeCount
 pub type PastLargestPosition = bundle.PastLargestPosition
 pub type NotLost = bundle.NotLost
+pub type DuplicatePosition = bundle.DuplicatePosition
 pub type Misaligned = bundle.Misaligned
 pub type SkippedPiece = bundle.SkippedPiece
 pub type WrongSpan = bundle.WrongSpan

@@ -1,6 +1,6 @@
 // Checks that repairing an hour of 48 kHz sound takes seconds at most, whatever its holes and the
 // order of the late samples. A slow way gives the same answers, so no claim can see it.
-import multirate { Bundle, Fraction }
+import multirate { Bundle, Fraction, LateSample }
 import random
 
 const rate = 48_000
@@ -35,14 +35,11 @@ fn hour_without(lost: [Int]) -> Bundle<i16> {
 }
 
 fn check_repair(what: Str, take hour: Bundle<i16>, positions: [Int], lossless: Bundle<i16>) {
+  var late = positions.map(position => LateSample { position, sample: sample_at(position) })
   began = Clock.monotonic()
-  for i, position in positions {
-    var late: List<i16> = [sample_at(position)]
-    hour.fill("audio", position, edit late)
-    elapsed = Clock.monotonic() - began
-    if elapsed > time_limit { panic("repairing {what} took {elapsed} for {i + 1} samples") }
-  }
-
+  hour.repair("audio", edit late)
+  elapsed = Clock.monotonic() - began
+  if elapsed > time_limit { panic("repairing {what} took {elapsed}") }
   if hour != lossless { panic("repairing {what} gave the wrong recording") }
 }
 

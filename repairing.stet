@@ -1,0 +1,87 @@
+// Filling any number of a channel's lost positions in one pass.
+part of channel
+
+pub data LateSample<Sample: Owned> { position: Int, sample: Sample }
+
+// Returns the lowest position that isn't lost or is given twice, if there is one.
+internal fn Channel.lowest_refused(self, late: [LateSample<Sample>]) -> Int? {
+  claim match result {
+    some(lowest) => @refuses_first(late, lowest)
+    none => every entry in late { not @refuses(late, entry.position) }
+  }
+
+  var positions = late.map(entry => entry.position)
+  positions.sort_by_int(position => position)
+  for i, position in positions {
+    if not @has_lost(position) or (i > 0 and positions[i - 1] == position) { return position }
+  }
+
+  none
+}
+
+internal fn Channel.has_lost(self, position: Int) -> Bool {
+  claim result == @is_lost(position)
+
+  @skip_lost(position) > position
+}
+
+// Takes off all that follows the earliest late sample, and puts it back with the late ones between.
+internal fn Channel.repair(edit self, take late: List<LateSample<Sample>>) {
+  proved require every entry in late { not @refuses(late, entry.position) }
+  claim @is_repair_of(old self, old late)
+
+  late.sort_by_int(entry => entry.position)
+  start = late.first()?.position else return
+  rest = @split_off(start - @first)
+  var stack = take rest.samples
+  stack.reverse()
+
+  for entry in take late {
+    @put_back(rest.layout, @end() - start, entry.position - start, edit stack)
+    @push(entry.sample)
+  }
+
+  @put_back(rest.layout, @end() - start, rest.layout.size, edit stack)
+}
+
+// Adds a layout's offsets `from..to`, and pops a sample for each one that's held.
+fn Channel.put_back(edit self, layout: Layout, from: Int, to: Int, edit stack: List<Sample>) {
+  proved require 0 <= from <= to <= layout.size, @has_room_for(to - from)
+
+  @layout.add_part(layout, from, to)
+  for _ in layout.held_before(from)..layout.held_before(to) {
+    @samples.push(stack.pop() else panic("every held position has its sample"))
+  }
+}
+
+// Whether this position is given, and either isn't lost or is given again.
+pub spec fn Channel.refuses(self, late: [LateSample<Sample>], position: Int) -> Bool {
+  any i in 0..late.size {
+    late[i].position == position
+      and (not @is_lost(position) or any other in 0..i { late[other].position == position })
+  }
+}
+
+pub spec fn Channel.refuses_first(self, late: [LateSample<Sample>], position: Int) -> Bool {
+  @refuses(late, position) and every entry in late {
+    entry.position >= position or not @refuses(late, entry.position)
+  }
+}
+
+// Whether this is the original with each late sample at its position, and no other change.
+pub spec fn Channel.is_repair_of(
+  self,
+  original: Channel<Sample>,
+  late: [LateSample<Sample>],
+) -> Bool {
+  @timing == original.timing
+    and @due_from() == original.due_from()
+    and @first == original.first
+    and @next_position() == original.next_position()
+    and @is_cut_short == original.is_cut_short
+    and (every entry in late { identical(@at(entry.position), some(entry.sample)) })
+    and every position in @first..@next_position() {
+      identical(@at(position), original.at(position))
+        or any entry in late { entry.position == position }
+    }
+}
