@@ -1,7 +1,7 @@
 // Takes generated steps in both a real bundle and the model, and compares them after each one.
 import multirate {
-  BackwardSpan, Bundle, CutShort, DuplicateChannel, Misaligned, NegativeCount, NotLost,
-  SkippedPiece, Span, UnknownChannel, WrongSpan,
+  BackwardSpan, Bundle, CutShort, DuplicateChannel, DuplicatePosition, LateSample, Misaligned,
+  NegativeCount, NotLost, SkippedPiece, Span, UnknownChannel, WrongSpan,
 }
 import ./helpers { numbers }
 import ./model { Model, Rate, Ticks, Track, in_seconds, second }
@@ -34,6 +34,7 @@ type Step =
   | append(Name, Packets)
   | mark_lost(Name, Offset)
   | fill(Name, Few, Offset, Few)
+  | repair(Name, Places)
   | split_at(Near)
   | take_before(Near)
   | take_before_era(Era)
@@ -58,6 +59,7 @@ type Steps = List<Step> where it.size <= 30
 type FewSteps = List<Step> where it.size <= 6
 
 type Few = Int where 0 <= it <= 2
+type Places = List<(Few, Few)> where it.size <= 4
 data Dropout { lost: Few, then_held: Few }
 type Dropouts = List<Dropout> where it.size <= 3
 data Setup { rate: Rate, lateness: Offset, dropouts: Dropouts = [], packets: Packets }
@@ -191,6 +193,40 @@ fn Twin.fill(edit self, name: Str, hole: Int, offset: Int, values: [Int]) {
   @real.fill(name, first, edit late)
   expect late.is_empty()
   for i, place in places.filter_map(place => place) { track.stamps[place].value = values[i] }
+}
+
+// Each place is a hole and an offset into it, as in a fill.
+fn Twin.repair(edit self, name: Str, places: Places, values: [Int]) {
+  var late = List<LateSample<Int>>()
+  edit track = @model.tracks.get(name) else {
+    expect @real.repair(name, edit late) fails UnknownChannel { .. }
+    return
+  }
+
+  period = track.rate.period()
+  times = places.map(
+    ((hole, offset)) => (track.holes().get(hole)?.0 else track.start_time()) + period * offset
+  )
+  for i, time in times {
+    late.push(LateSample { position: Int((time - track.origin) / period), sample: values[i] })
+  }
+
+  refused = track.repair(times, values) else {
+    @real.repair(name, edit late)
+    expect late.is_empty()
+    return
+  }
+
+  offered = late
+  lowest = Int((refused - track.origin) / period)
+  if track.find_lost(refused) is none {
+    expect @real.repair(name, edit late) fails NotLost { position, .. } and position == lowest
+  } else {
+    expect @real.repair(name, edit late) fails DuplicatePosition { position, .. }
+      and position == lowest
+  }
+
+  expect late == offered
 }
 
 fn Twin.take_before(edit self, time: Ticks) -> Twin {
@@ -372,6 +408,7 @@ fn Run.take_step(edit self, step: Step) {
     :append(name, packets) => @append(name.name, packets)
     :mark_lost(name, packets) => @mark_lost(name.name, packets)
     :fill(name, hole, offset, count) => @current.fill(name.name, hole, offset, @new_samples(count))
+    :repair(name, places) => @current.repair(name.name, places, @new_samples(places.size))
     :split_at(near) => @split_at(@current.time_of(near))
     :take_before(near) => @spare = @current.take_before(@current.time_of(near))
     :take_before_era(era) => @spare = @current.take_before(era.time)
@@ -439,6 +476,14 @@ test "any run of fills agrees with the model" (
     run.current.check()
     track = run.current.model.tracks["a"]
     run.current.check_answers(track.start_time(), track.next_time)
+  }
+}
+
+test "any run of repairs agrees with the model" (era: Era, setup: Setup, repairs: [Places; 4]) {
+  var run = Run(era, [setup])
+  for places in repairs {
+    run.take_step(:repair(:a, places))
+    run.current.check()
   }
 }
 

@@ -67,6 +67,18 @@ pub fn Track.find_lost(self, time: Ticks) -> Int? {
   @stamps.find_where(sample => sample.time == time and sample.value is none)
 }
 
+// Gives each time its value, or else returns the earliest that isn't lost or is given twice.
+pub fn Track.repair(edit self, times: [Ticks], values: [Int]) -> Ticks? {
+  refused =
+    times.filter(time => @find_lost(time) is none or times.count(other => other == time) > 1)
+  if not refused.is_empty() { return refused.min() }
+  for edit sample in @stamps {
+    if times.find(sample.time) is some(i) { sample.value = values[i] }
+  }
+
+  none
+}
+
 fn Track.keep(edit self, from: Ticks, to: Ticks) {
   if @stamps.first_where(sample => sample.time >= to) is some(cut_off) {
     @next_time = cut_off.time
