@@ -1,0 +1,43 @@
+// Checks that dividing an hour of 48 kHz sound by cuts takes seconds at most. A slow way gives the
+// same answers, so no claim can see it.
+import multirate { Bundle, Fraction }
+
+const rate = 48_000
+const seconds = 3600
+const length = rate * seconds
+const time_limit = 10s
+
+// A prime period shows up a sample that's out of place.
+fn sample_at(position: Int) -> i16 { i16(position % 32_749) }
+
+fn record_hour() -> Bundle<i16> {
+  var hour = Bundle<i16>.new()
+  hour.declare("audio", Fraction(rate), Fraction(0))
+  hour.append("audio", List.filled_by(length, sample_at))
+  hour
+}
+
+fn check_dividing(hour: Bundle<i16>, count: Int) {
+  times = List.filled_by(count - 1, i => Fraction((i + 1) * seconds, count))
+  var live = copy hour, parts = List<Bundle<i16>>()
+  began = Clock.monotonic()
+  for time in times {
+    parts.push(live.take_before(time))
+    elapsed = Clock.monotonic() - began
+    if elapsed > time_limit { panic("{parts.size} of {count} parts took {elapsed}") }
+  }
+
+  parts.push(live)
+  for i, part in parts {
+    audio = part.channel("audio")
+    if audio.end() != (i + 1) * length / count or audio.is_cut_short != (i < count - 1) {
+      panic("part {i} of {count} is wrong")
+    }
+  }
+
+  var joined = parts.remove(0)
+  for edit part in parts { joined.join(edit part) }
+  if joined != hour { panic("{count} parts don't join into the hour") }
+}
+
+fn main() { check_dividing(record_hour(), 3600) }
