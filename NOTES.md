@@ -20,10 +20,11 @@ None.
 14. No call carries a channel past the largest position. One that would is refused, and changes nothing.
 15. Renumbering moves no sample or hole in time, and drops none. It's never refused, and takes no longer for a long clip than for a short one.
 16. After renumbering, every channel begins at position 0, and renumbering again changes nothing.
-17. Completing pieces and repairing never drop a sample, repeat one or move one in time, and a refusal changes nothing.
+17. Completing pieces, repairing and dividing never drop a sample, repeat one or move one in time, and a refusal changes nothing.
 18. However late a channel runs, completing every waiting piece gives what cutting after its samples arrived would have given.
 19. Joining a bundle into another never makes the emptied one complete for a span that it wasn't complete for.
 20. A repair gives what filling its samples one by one gives, and takes seconds at most for an hour of sound.
+21. Dividing gives what cutting at each time in turn gives, and takes seconds at most for an hour of sound.
 
 ## Other rules
 - No sample is due before a channel's declared start, so a span may begin before it and be complete. Samples that were cut away do count as missing.
@@ -32,6 +33,7 @@ None.
 - The nearest cut stays within every channel's positions, held or lost. So a channel that starts late or lags behind limits the cuts, and an empty one allows only the time of its next sample.
 - Joining an open bundle that lines up reopens a closed channel, even if that bundle is empty. Joining a closed one closes it.
 - `take_before` may take time in proportion to what remains.
+- Dividing at no times gives no pieces. A refusal names the first two times that run backward.
 - A channel name is declared once, a rate is above 0, and a span doesn't run backward. Anything else is refused. Times may be negative.
 - Slices and halves keep every channel, even one that's left empty. An empty channel still has to line up in a join, by the time of its next sample.
 - A channel has one reason in a report. If its rates differ, any gap or overlap isn't reported.

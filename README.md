@@ -54,6 +54,7 @@ demo/main.stet goes further, and edits the middle out of a recording.
 | `nearest_cut(time)` | Finds the nearest time that's on a sample boundary in every channel, among their held and lost positions. A tie goes to the earlier, and there may be none. |
 | `split_at(time)` | Returns the samples before a time, and the rest. Only the second half can go on recording. |
 | `take_before(time)` | Removes and returns the first of those halves, while recording goes on. |
+| `take_before_each(times)` | Returns the pieces that `take_before` would give for each time in turn, and keeps the last part. Equal times give an empty piece. Times that run backward fail with `BackwardSpan`, and nothing changes. |
 | `complete_piece(edit piece, span)` | Moves into such a piece the samples and losses that arrived after it was taken. |
 | `shift(delay)` | Moves every sample by the same time, as when splicing clips. |
 | `renumber()` | Numbers each channel's positions from 0, and moves nothing in time. |
@@ -67,7 +68,11 @@ demo/main.stet goes further, and edits the middle out of a recording.
 - `push` and `append` use up their samples even when they're refused. If yours can't be copied, look at the channel's `is_cut_short` and `room()` first.
 - A join that succeeds leaves each of `later`'s channels empty and closed, at the position where it began. They keep their timings and declared starts, so what was moved out counts as missing. A join that's refused changes neither bundle, so you can mend what it reports and try again. Neither copies a sample.
 
-Slicing takes time in proportion to the slice, and `trim` and `take_before` in proportion to the whole bundle, so use `slice` to divide a long recording into many pieces. `nearest_cut` and `is_complete` take a few microseconds per channel at most, however long the recording is and however many channels it has.
+Slicing takes time in proportion to the slice, and `trim`, `split_at` and `take_before` in proportion to the whole bundle. So **divide a long recording by `take_before_each`,** which pays that only once, and copies no sample.
+
+A join takes time in proportion to the later bundle, on average, so **join pieces from first to last,** each onto the end of the same bundle. For an hour of 48 kHz sound in 3,600 pieces, that takes under a second, and last to first takes minutes.
+
+`nearest_cut` and `is_complete` take a few microseconds per channel at most, however long the recording is and however many channels it has.
 
 ## Dropouts
 
@@ -244,6 +249,7 @@ They rely on the claims of Stet's big integers. Reducing a fraction uses that li
 - That neither a short piece nor a bundle that a join emptied keeps a long recording's memory (test/memory.stet).
 - That slicing an hour of 48 kHz sound into its 3,600 seconds takes under half a second (test/slicing_time.stet).
 - That slicing also takes under half a second when the hour has 360,000 holes. Reading it, asking about short spans, and marking a hole of 10^15 samples and filling one of them each take under half a second for 3,600 rounds (test/many_holes.stet).
+- That repairing those holes takes under 10 s, in any order (test/repairing_time.stet), and so does dividing the hour into 3,600 or 90,000 parts (test/dividing_time.stet).
 - That renumbering that hour takes under 100 microseconds, at the best of ten tries (test/renumbering_time.stet).
 - That `nearest_cut` takes under a second on 2,000 channels of unrelated rates (test/many_channels.stet).
 

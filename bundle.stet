@@ -280,13 +280,33 @@ pub fn Bundle.split_at(take self, time: Fraction) -> (Bundle<Sample>, Bundle<Sam
 // sample from before `time` arrives late, it stays here with its proper time, until
 // `complete_piece` moves it.
 //
-// This moves the samples that remain, so use `slice` to divide a long recording into many pieces.
+// This moves the samples that remain, so use `take_before_each` to divide a long recording.
 pub fn Bundle.take_before(edit self, time: Fraction) -> Bundle<Sample> {
   claim (old self).splits_into(result, self, time)
 
   var before = Bundle<Sample>.new()
   for name, edit channel in @channels { before.channels[name] = channel.take_before(time) }
   before
+}
+
+// Returns the pieces that `take_before` would give for each time in turn, and keeps the rest. It
+// doesn't move the rest for each one. If a time is before the one that it follows, nothing changes.
+pub fn Bundle.take_before_each(edit self, times: [Fraction]) -> List<Bundle<Sample>>
+    fails BackwardSpan {
+  claim fails == any i in 1..times.size { times[i].value().is_below(times[i - 1].value()) }
+  claim if fails { identical(self, old self) } else { (old self).divides_into(result, self, times) }
+
+  for i in 1..times.size {
+    if times[i].is_below(times[i - 1]) { fail BackwardSpan { start: times[i - 1], end: times[i] } }
+  }
+
+  var pieces = List.filled_by(times.size, _ => Bundle<Sample>.new())
+  for name, edit channel in @channels {
+    parts = channel.take_before_each(times)
+    for i, part in take parts { pieces[i].channels[name] = part }
+  }
+
+  pieces
 }
 
 // Moves into a piece the samples and losses of its span that came here after it was taken, so that
@@ -563,6 +583,23 @@ pub spec fn Bundle.splits_into(
   @has_names_of(before) and @has_names_of(after) and every name, channel in @channels {
     channel.splits_into(before.channels[name], after.channels[name], time)
   }
+}
+
+// Whether the pieces and the rest have just this bundle's channels, each of them cut at every time.
+pub spec fn Bundle.divides_into(
+  self,
+  pieces: [Bundle<Sample>],
+  rest: Bundle<Sample>,
+  times: [Fraction],
+) -> Bool {
+  pieces.size == times.size
+    and (every i, piece in pieces { piece.is_part_of(self, times, i) })
+    and rest.is_part_of(self, times, times.size)
+}
+
+pub spec fn Bundle.is_part_of(self, whole: Bundle<Sample>, times: [Fraction], index: Int) -> Bool {
+  @has_names_of(whole)
+    and every name, channel in @channels { channel.is_part_of(whole.channels[name], times, index) }
 }
 
 pub spec fn Bundle.is_slice_of(self, whole: Bundle<Sample>, span: Span) -> Bool {

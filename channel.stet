@@ -226,6 +226,25 @@ internal fn Channel.take_before(edit self, time: Fraction) -> Channel<Sample> {
   before
 }
 
+// The pieces are cut off from last to first, so that each cut moves only its own samples.
+internal fn Channel.take_before_each(edit self, times: [Fraction]) -> List<Channel<Sample>> {
+  proved require every i in 1..times.size { not times[i].value().is_below(times[i - 1].value()) }
+  claim result.size == times.size
+    and every i, piece in result { piece.is_part_of(old self, times, i) }
+  claim @is_part_of(old self, times, times.size)
+
+  last = times.last() else return []
+  var earlier = @take_before(last), pieces = List<Channel<Sample>>()
+  for i in reverse 1..times.size {
+    pieces.push(earlier.split_off(earlier.count_before(times[i - 1])))
+  }
+
+  // All that's left is the first piece, and taking it leaves the others' memory behind.
+  pieces.push(earlier.take_before(times[0]))
+  pieces.reverse()
+  pieces
+}
+
 // Removes all but the first `count` positions, and returns them, in time that's in proportion to
 // those. What's left isn't closed, and keeps all of its memory.
 fn Channel.split_off(edit self, count: Int) -> Channel<Sample> {
@@ -533,6 +552,28 @@ pub spec fn Channel.splits_into(
     and @is_divided_at(after.first, time)
     and before.is_cut_short
     and after.is_cut_short == @is_cut_short
+}
+
+// Whether this is the part with this index when `whole` is cut at each time. It has the samples and
+// losses between its two cuts, with the positions and the times that they had. Only the last part
+// may go on recording.
+pub spec fn Channel.is_part_of(
+  self,
+  whole: Channel<Sample>,
+  times: [Fraction],
+  index: Int,
+) -> Bool {
+  begins_right = match times.get(index - 1) {
+    some(time) => whole.is_divided_at(@first, time)
+    none => @first == whole.first
+  }
+
+  ends_right = match times.get(index) {
+    some(time) => whole.is_divided_at(@next_position(), time) and @is_cut_short
+    none => @next_position() == whole.next_position() and @is_cut_short == whole.is_cut_short
+  }
+
+  whole.contains(self) and begins_right and ends_right
 }
 
 // Whether this channel has just those of `whole`'s samples and losses that are in the span, with

@@ -25,13 +25,11 @@ fn record_hour(lost: Int) -> Bundle<i16> {
 
 fn check_dividing(hour: Bundle<i16>, count: Int) {
   times = List.filled_by(count - 1, i => Fraction((i + 1) * seconds, count))
-  var live = copy hour, parts = List<Bundle<i16>>()
+  var live = copy hour
   began = Clock.monotonic()
-  for time in times {
-    parts.push(live.take_before(time))
-    elapsed = Clock.monotonic() - began
-    if elapsed > time_limit { panic("{parts.size} of {count} parts took {elapsed}") }
-  }
+  var parts = live.take_before_each(times)
+  elapsed = Clock.monotonic() - began
+  if elapsed > time_limit { panic("{count} parts took {elapsed}") }
 
   parts.push(live)
   for i, part in parts {

@@ -8,7 +8,15 @@ const rate = 48_000
 const seconds = 700  // At a byte a sample, this is 34 MB.
 const piece_count = 12
 
-type Way = take_before | first_half | second_half | slice | trim
+type Way =
+  | take_before
+  | first_half
+  | second_half
+  | slice
+  | trim
+  | first_part
+  | middle_part
+  | last_part
 
 fn long_recording() -> Bundle<u8> {
   var recording = Bundle<u8>.new()
@@ -29,12 +37,21 @@ fn patchy_recording() -> Bundle<u8> {
   recording
 }
 
+fn part_of(take recording: Bundle<u8>, cuts: [Int], index: Int) -> Bundle<u8> {
+  var parts = recording.take_before_each(cuts.map(cut => Fraction(cut)))
+  parts.push(recording)
+  parts.remove(index)
+}
+
 fn one_second_of(take recording: Bundle<u8>, way: Way) -> Bundle<u8> {
   middle = Span(Fraction(10), Fraction(11))
   match way {
     :take_before => recording.take_before(Fraction(1))
     :first_half => recording.split_at(Fraction(1)).0
     :second_half => recording.split_at(Fraction(seconds - 1)).1
+    :first_part => part_of(recording, [1, seconds], 0)
+    :middle_part => part_of(recording, [0, 1, seconds], 1)
+    :last_part => part_of(recording, [1, seconds - 1], 2)
     :slice => recording.slice(middle)
     :trim => {
       recording.trim(middle)

@@ -38,6 +38,7 @@ type Step =
   | split_at(Near)
   | take_before(Near)
   | take_before_era(Era)
+  | take_before_each([Near; 3])
   | complete_piece(Near, Near)
   | slice(Near, Near)
   | slice_by(Name, Offset, Offset)
@@ -345,6 +346,22 @@ fn Run.split_at(edit self, time: Ticks) {
   @current = Twin { real: before, model: @current.model.before(time) }
 }
 
+fn Run.take_before_each(edit self, cuts: [Ticks]) {
+  times = cuts.map(cut => in_seconds(cut))
+  if not cuts.is_sorted() {
+    expect @current.real.take_before_each(times) fails BackwardSpan { .. }
+    return
+  }
+
+  pieces = @current.real.take_before_each(times)
+  expect pieces.size == cuts.size
+  for i, cut in cuts {
+    @spare = Twin { real: pieces[i], model: @current.model.before(cut) }
+    @spare.check()
+    @current.model = @current.model.from(cut)
+  }
+}
+
 fn Run.slice_by(edit self, name: Str, from: Int, to: Int) {
   track = @current.model.tracks.get(name) else {
     expect @current.real.slice_by(name, from, to) fails UnknownChannel { .. }
@@ -412,6 +429,7 @@ fn Run.take_step(edit self, step: Step) {
     :split_at(near) => @split_at(@current.time_of(near))
     :take_before(near) => @spare = @current.take_before(@current.time_of(near))
     :take_before_era(era) => @spare = @current.take_before(era.time)
+    :take_before_each(cuts) => @take_before_each(cuts.map(near => @current.time_of(near)))
     :complete_piece(one, other) => {
       (from, to) = @current.times_of(one, other)
       @current.complete_piece(edit @spare, from, to)
