@@ -302,11 +302,47 @@ pub fn Bundle.take_before_each(edit self, times: [Fraction]) -> List<Bundle<Samp
 
   var pieces = List.filled_by(times.size, _ => Bundle<Sample>.new())
   for name, edit channel in @channels {
-    parts = channel.take_before_each(times)
-    for i, part in take parts { pieces[i].channels[name] = part }
+    invariant pieces.size == times.size
+    invariant every piece in pieces {
+      every key: Text {
+        piece.channels.has(key) == ((old @channels).has(key) and not _rest.has(key))
+      }
+    }
+
+    invariant every index, piece in pieces {
+      every key, done in piece.channels { done.is_part_of((old @channels)[key], times, index) }
+    }
+
+    invariant every key, done in @channels {
+      _rest.has(key) or done.is_part_of((old @channels)[key], times, times.size)
+    }
+
+    deal(name, channel.take_before_each(times), edit pieces)
   }
 
   pieces
+}
+
+// Gives each piece its part of a channel.
+fn deal<Sample: Owned>(
+  name: Text,
+  take parts: List<Channel<Sample>>,
+  edit pieces: [Bundle<Sample>],
+) {
+  proved require parts.size == pieces.size
+  claim every i, piece in pieces {
+    piece.differs_only_in(name, (old pieces)[i])
+      and identical(piece.channels.get(name), some((old parts)[i]))
+  }
+
+  for next, part in take parts {
+    invariant every i, piece in pieces {
+      piece.differs_only_in(name, (old pieces)[i])
+        and (i >= next or identical(piece.channels.get(name), some((old parts)[i])))
+    }
+
+    pieces[next].channels[name] = part
+  }
 }
 
 // Moves into a piece the samples and losses of its span that came here after it was taken, so that
@@ -348,14 +384,39 @@ pub fn Bundle.complete_piece(edit self, edit piece: Bundle<Sample>, span: Span)
   mismatches = piece.mismatches_with_live(self, span)
   if not mismatches.is_empty() { fail Misaligned { channels: mismatches } }
   for name, channel in piece.channels {
+    invariant every key, done in piece.channels {
+      _rest.has(key) or done.is_divided_at(done.next_position(), span.end)
+    }
+
     if channel.has_positions_from(span.end) { fail WrongSpan { name } }
   }
 
   for name, live in @channels {
+    invariant every key, done in @channels {
+      _rest.has(key) or done.is_divided_at(done.first, span.start)
+    }
+
     if live.has_positions_before(span.start) { fail SkippedPiece { name, time: live.start_time() } }
   }
 
-  for name, edit channel in piece.channels { channel.complete_from(edit @channels[name], span) }
+  for name, edit channel in piece.channels {
+    invariant @has_names_of(old self)
+    invariant every key, live in @channels {
+      if _rest.has(key) { identical(live, (old self).channels[key]) }
+    }
+
+    invariant every key, done in piece.channels {
+      _rest.has(key)
+        or done.is_completion_of(
+          (old piece).channels[key],
+          (old self).channels[key],
+          @channels[key],
+          span,
+        )
+    }
+
+    channel.complete_from(edit @channels[name], span)
+  }
 }
 
 // Returns a copy of the samples that were taken during a span. If some of those aren't here, it has
@@ -449,7 +510,22 @@ pub fn Bundle.join(edit self, edit later: Bundle<Sample>) fails Misaligned {
 
   mismatches = @mismatches(later)
   if not mismatches.is_empty() { fail Misaligned { channels: mismatches } }
-  for name, edit channel in @channels { channel.join(edit later.channels[name]) }
+  for name, edit channel in @channels {
+    invariant later.has_names_of(old later)
+    invariant every key, next in later.channels {
+      if _rest.has(key) {
+        identical(next, (old later).channels[key])
+      } else {
+        next.is_emptied_from((old later).channels[key])
+      }
+    }
+
+    invariant every key, done in @channels {
+      _rest.has(key) or done.is_join_of((old self).channels[key], (old later).channels[key], 0)
+    }
+
+    channel.join(edit later.channels[name])
+  }
 }
 
 // The same as `join`, but also accepts a channel whose gap is a whole number of its sample periods,
@@ -471,7 +547,23 @@ pub fn Bundle.join_across_gap(edit self, edit later: Bundle<Sample>) fails Misal
 
   mismatches = @mismatches_across_gap(later)
   if not mismatches.is_empty() { fail Misaligned { channels: mismatches } }
-  for name, edit channel in @channels { channel.join_across_gap(edit later.channels[name]) }
+  for name, edit channel in @channels {
+    invariant later.has_names_of(old later)
+    invariant every key, next in later.channels {
+      if _rest.has(key) {
+        identical(next, (old later).channels[key])
+      } else {
+        next.is_emptied_from((old later).channels[key])
+      }
+    }
+
+    invariant every key, done in @channels {
+      _rest.has(key)
+        or done.is_join_across_gap_of((old self).channels[key], (old later).channels[key])
+    }
+
+    channel.join_across_gap(edit later.channels[name])
+  }
 }
 
 // Returns every channel that would stop `join`, with the reason.

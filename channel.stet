@@ -236,6 +236,14 @@ internal fn Channel.take_before_each(edit self, times: [Fraction]) -> List<Chann
   last = times.last() else return []
   var earlier = @take_before(last), pieces = List<Channel<Sample>>()
   for i in reverse 1..times.size {
+    invariant (old self).contains(earlier) and earlier.first == old @first and earlier.is_cut_short
+    invariant (old self).is_divided_at(earlier.next_position(), times[i - 1])
+    invariant pieces.size == times.size - i
+    invariant every back, piece in pieces {
+      piece.is_part_of(old self, times, times.size - 1 - back)
+    }
+
+    proof @timing.later_times_follow_more_samples(times[i - 1], times[i])
     pieces.push(earlier.split_off(earlier.count_before(times[i - 1])))
   }
 
@@ -249,6 +257,10 @@ internal fn Channel.take_before_each(edit self, times: [Fraction]) -> List<Chann
 // those. What's left isn't closed, and keeps all of its memory.
 fn Channel.split_off(edit self, count: Int) -> Channel<Sample> {
   proved require 0 <= count <= @layout.size
+  claim (old self).contains(self) and (old self).contains(result)
+  claim @first == old @first and @length() == count
+  claim result.first == @next_position() and result.next_position() == old @next_position()
+  claim @is_cut_short == old @is_cut_short and result.is_cut_short == @is_cut_short
 
   later = Channel {
     timing: @timing,
@@ -336,11 +348,35 @@ internal fn Channel.gap_before(self, later: Channel<Sample>) -> Int? {
   claim if result is some(lost) { lost >= 0 and @can_join(later, lost) }
   claim (result is not none) == @can_join_across_gap(later)
 
-  if not @timing.rate.sub(later.timing.rate).numerator.is_zero() { return none }
-  next = later.start_time()
-  position = try @timing.position_of(next)?.to_int()
+  position = try @position_of_start(later)?.to_int()
   if position < @end() or later.layout.size > Int.max_value() - position { return none }
   position - @end()
+}
+
+// Returns the position, by this channel's numbers, at which `later` begins. Returns none if its
+// rate differs, or it begins between two positions.
+fn Channel.position_of_start(self, later: Channel<Sample>) -> Integer? {
+  claim if result is some(next) { @lines_up_with(later, next.value() - @next_position()) }
+  claim every gap: Whole {
+    if @lines_up_with(later, gap.number) { result?.value() == @next_position() + gap.number }
+  }
+
+  if not @timing.rate.sub(later.timing.rate).numerator.is_zero() { return none }
+  start = later.start_time()
+  found = @timing.position_of(start)
+  prove every gap: Whole {
+    if @lines_up_with(later, gap.number) { found?.value() == @next_position() + gap.number }
+  } by {
+    prove @timing.exact_time(Whole { number: @next_position() + gap.number }.number)
+      .equals(start.value())
+  }
+
+  proof if found is some(next) {
+    start.value()
+      .equals_compare_alike(later.timing.exact_time(later.first), @timing.exact_time(next.value()))
+  }
+
+  found
 }
 
 internal fn Channel.join(edit self, edit later: Channel<Sample>) {

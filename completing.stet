@@ -26,24 +26,32 @@ internal fn Channel.seam_with(self, live: Channel<Sample>, span: Span) -> Int? {
     any gap: Whole { @meets(live, span, seam, gap.number) }
   }
 
-  if not @timing.rate.sub(live.timing.rate).numerator.is_zero() { return none }
-  next = try @timing.position_of(live.start_time())
+  next = try @position_of_start(live)
   if next.compare(Integer.from_int(@end())) < 0 { return none }
 
   var seam = Integer.from_int(@end())
-  if @layout.size == 0 {
-    due = @timing.first_position_from(span.start)
-    if seam.compare(due) < 0 {
-      seam = if due.compare(next) < 0 { due } else { next }
-    }
+  due = @timing.first_position_from(span.start)
+  proof @timing.divides_all_positions(due.value(), span.start)
+  if @layout.size == 0 and seam.compare(due) < 0 {
+    seam = if due.compare(next) < 0 { due } else { next }
   }
 
   // Any positions between the two have gone to other pieces, so none of them may be this one's.
   end = @timing.first_position_from(span.end)
   if seam.compare(next) < 0 and seam.compare(end) < 0 { return none }
 
+  count = live.count_before(span.end)
+  proof {
+    @timing.divides_all_positions(end.value(), span.end)
+    @timing.later_times_follow_more_samples(span.start, span.end)
+    live.has_one_division(live.first + count, span.end)
+  }
+
   position = try seam.to_int()
-  if live.count_before(span.end) > Int.max_value() - position { none } else { position }
+  if count > Int.max_value() - position { return none }
+  spec gap = Whole { number: next.value() - @next_position() }
+  prove @meets(live, span, Whole { number: position }.number, gap.number)
+  position
 }
 
 // Whether any position, held or lost, is before `time`.

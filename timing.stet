@@ -205,3 +205,15 @@ internal proof fn Timing.times_compare_as_positions(self, time: Ratio, position:
   prove @exact_time(other).is_below(@exact_time(position)) == (other < position)
   prove @exact_time(position).is_below(@exact_time(other)) == (position < other)
 }
+
+internal proof fn Timing.later_times_follow_more_samples(self, earlier: Fraction, later: Fraction) {
+  require not later.value().is_below(earlier.value())
+  claim every position: Whole {
+    if @is_before(position.number, earlier) { @is_before(position.number, later) }
+  }
+}
+
+internal proof fn Timing.divides_all_positions(self, cut: Int, time: Fraction) {
+  require @is_before(cut - 1, time), not @is_before(cut, time)
+  claim every position: Whole { @is_before(position.number, time) == (position.number < cut) }
+}
