@@ -325,8 +325,6 @@ pub proof fn completing_moves_no_sample(
     if piece.meets(live, span, seam, gap.number) { seam == piece.next_position() + gap.number }
   } by {
     spec next = piece.next_position() + gap.number
-    piece.timing.exact_time(next)
-      .equals_compare_alike(live.timing.exact_time(live.first), span.end.value())
     piece.timing.samples_are_in_order(seam, next, span.end)
   }
 
@@ -490,8 +488,6 @@ proof fn renumbering_keeps_completeness(
   // Whatever one of them lacks, the other lacks too.
   prove every position: Whole {
     if renumbered.is_missing(position, span) { not original.holds_all_of(span) }
-  } by {
-    renumbering_keeps_what_is_missing(original, renumbered, position, span)
   }
 
   prove every position: Whole {

@@ -29,10 +29,5 @@ proof fn Channel.lost_positions_have_no_samples(self, from: Int, to: Int) {
 
 internal proof fn Channel.has_one_division(self, cut: Int, time: Fraction) {
   require @is_divided_at(cut, time)
-  claim every other in @first..=@next_position() {
-    @is_divided_at(other, time) == (other == cut)
-  } by {
-    spec lower = min(cut, other)
-    prove other == cut or @timing.is_before(lower, time) == (lower < cut)
-  }
+  claim every other in @first..=@next_position() { @is_divided_at(other, time) == (other == cut) }
 }

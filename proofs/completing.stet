@@ -59,11 +59,8 @@ proof fn the_next_piece_is_waiting(
   require is_left_after(live, whole, rest, times, next)
   claim is_waiting(piece, live, whole, spans[next])
 
-  whole.timing.later_times_follow_more_samples(spans[next].start, spans[next].end)
   later_cuts_follow_more_samples(whole.timing, spans, times, next, times.size - 1)
-  prove piece.next_position() <= rest.first by {
-    prove if rest.first < piece.next_position() { whole.timing.is_before(rest.first, times[next]) }
-  }
+  prove piece.next_position() <= rest.first
 }
 
 proof fn later_cuts_follow_more_samples(
@@ -146,7 +143,6 @@ proof fn completing_gives_all_of_the_span(
   }
 
   prove piece.meets(live, span, seam, live.first - piece.next_position())
-  prove seam == live.first or not whole.timing.is_before(live.first, span.end)
   prove seam == live.first or rest.first == live.first
 }
 
