@@ -41,7 +41,7 @@ None.
 - A join numbers the later bundle's samples on from the earlier one's, and keeps the earlier one's order of channels.
 - In a bundle with no channels, every span is complete and every time is a cut.
 - Marking 0 samples as lost is still refused on a closed or unknown channel, as appending none is. A negative count is reported before either of those.
-- Filling with no samples succeeds at any position, but the channel has to exist. So it does for a repair with none.
+- Filling with no samples succeeds at any position, but the channel has to exist. The same goes for a repair with none.
 - In a repair, a position that isn't lost and is also given twice is reported as not lost.
 - A join across a gap marks the gap as lost even if the earlier channel is closed, the later one is empty, or the gap's samples were cut away.
 - Completing a piece keeps each bundle's numbering. So a channel that was renumbered while it was empty may begin above position 0 once it's completed.

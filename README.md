@@ -194,7 +194,7 @@ Console.print("{second.channel("gps").samples}")  // [104, 105, 106, 107]
 - A piece can be complete while a slow channel still lags behind it, if none of that channel's samples is due in it. Its empty channel then stays where recording had got to, so complete it once more before you join it to its neighbors.
 - Samples are matched by time, so either bundle may have been renumbered.
 - A refusal changes neither bundle. `Misaligned` names each channel that doesn't line up, with the reason that joining the live bundle to the piece would give. `WrongSpan` names one that goes past the span's end. `SkippedPiece` names one for which the live bundle still has samples or losses from before the span. To give up on those, drop them by `take_before`.
-- Each channel that has something to give takes time in proportion to all that the live bundle has of it, as in `take_before`.
+- Each channel that has something to give takes time in proportion to all that the live bundle has of it, as in `take_before`. That adds up to minutes if an hour of sound arrives at once for 3,600 pieces. For such a backlog, divide the live bundle at the same cuts by `take_before_each`, and call `complete_piece` on each part, with its piece.
 
 ## What's proved
 
@@ -202,6 +202,7 @@ Console.print("{second.channel("gps").samples}")  // [104, 105, 106, 107]
 - Declaring adds an empty channel with the timing that you gave. It's refused just when the name is taken or the rate isn't above 0.
 - Pushing, appending and marking a loss add just your samples or lost positions to the end of that one channel. They're refused just when the channel is unknown, is closed or would pass the largest position, or the count is negative.
 - Filling puts your samples at just the positions that you gave. It's refused just when the channel is unknown, or one of those positions isn't lost. Then it names the first such position, and leaves you your samples.
+- Repairing puts each sample at its position, and changes nothing else. It's refused just when the channel is unknown, or a position isn't lost or is given twice. Then it names the lowest such position, and leaves your list as it was.
 - When one of those calls is refused, it gives the right kind of failure, and leaves the bundle as it was. A refused push or append still uses up its samples.
 - Marking, filling and joining across a gap never move, replace or drop a held sample. No channel passes the largest position.
 
@@ -215,10 +216,16 @@ Console.print("{second.channel("gps").samples}")  // [104, 105, 106, 107]
 **Cutting**
 - A cut at any time puts every sample and lost position in exactly one half, on its own side of the cut, with the position and time that it had. Joining the halves is never refused, and restores the original.
 - Until a join reopens it, the first half refuses every push, append and new loss, however it's split, sliced or trimmed again. The second half accepts a channel's next sample just when the original would have, at the same position and time.
+- Dividing gives each part just the samples and lost positions between its two cuts, with the positions and times that they had, and closes all but the last. It's refused just when the times run backward, and then changes nothing.
 - A slice or a trim has just the held samples and lost positions of its span, with the positions and times that they had. One bundle's slices of neighboring spans always join, even empty ones, and give the slice of both spans.
 - A slice or a trim closes a channel exactly when it cuts off the channel's end, and never reopens one.
 - After any series of splits, slices and trims, a piece's next sample is either refused or gets the time that it would have had in the uncut recording. But a slice is a copy, and the live bundle doesn't count what you push to it, so push only to the live bundle.
 - The nearest cut is on a boundary in every channel, and no such cut is nearer. One is found whenever one exists. A boundary is the time of a sample that a channel holds or has lost, or of its next one, so a channel that's late or empty limits the cuts.
+
+**Completing a piece**
+- It moves just the live bundle's samples and losses from before the span's end, and drops none, repeats none and moves none in time. The piece ends up closed.
+- It's refused just when a channel doesn't line up or would pass the largest position, the piece goes past the span's end, or the live bundle has something from before its start. Then it names a channel that's at fault, and neither bundle changes.
+- However many pieces wait, and whatever has arrived since they were cut, completing them all in order is never refused, and gives what cutting afterward would have. That holds round after round.
 
 **Shifting and renumbering**
 - A shift moves every sample by exactly its delay.
@@ -227,6 +234,7 @@ Console.print("{second.channel("gps").samples}")  // [104, 105, 106, 107]
 
 **Joining**
 - A join succeeds exactly when every channel lines up and wouldn't pass the largest position. It then empties the later bundle into the earlier, and moves no sample in time. The same goes for a join across a gap, where a channel may line up after a whole number of lost positions.
+- After either join, the later bundle's channels are empty and closed, where they began, with their timings and declared starts. It isn't complete for any span that it wasn't complete for.
 - A refused join leaves both bundles as they were, and names just the channels that stop it. Each reason is true, with the two rates or the exact size of the gap or overlap. A gap of 0 is only reported for a channel that would pass the largest position.
 - Shifting the later bundle back by a channel's gap, or forward by its overlap, lines that channel up, though it moves the others too.
 
@@ -245,7 +253,9 @@ They rely on the claims of Stet's big integers. Reducing a fraction uses that li
 
 - That fractions are in lowest terms, which their `==` relies on. Their parsing, printing and `to_float`.
 - That channels keep their order, in a bundle and in what's missing.
-- The messages of failures, and the names and numbers in them, apart from `Misaligned`'s report and `NotLost`'s position.
+- The messages of failures, and the names and numbers in them, apart from `Misaligned`'s report, the position in `NotLost` or `DuplicatePosition`, and the channel in `WrongSpan` or `SkippedPiece`.
+- That completing is still accepted, with the same result, when you leave out complete pieces or divide a backlog first. Also that it's accepted after renumbering.
+- The way above to find a late sample's hole by its time.
 - That neither a short piece nor a bundle that a join emptied keeps a long recording's memory (test/memory.stet).
 - That slicing an hour of 48 kHz sound into its 3,600 seconds takes under half a second (test/slicing_time.stet).
 - That slicing also takes under half a second when the hour has 360,000 holes. Reading it, asking about short spans, and marking a hole of 10^15 samples and filling one of them each take under half a second for 3,600 rounds (test/many_holes.stet).

@@ -69,3 +69,21 @@ test "completing the waiting pieces gives what cutting afterward would" (
 
   expect recorder.live == recorder.uncut
 }
+
+// README.md's way for a long backlog.
+test "each piece can be completed from its own part of the live bundle" (
+  timings: [(Start, Period); 3],
+  rounds: Rounds,
+) {
+  var recorder = Recorder(timings)
+  for round in rounds {
+    recorder.play(round)
+    cuts = recorder.pieces.map(piece => piece.span.end)
+    var late = recorder.live.take_before_each(cuts)
+    for i, edit piece in recorder.pieces { late[i].complete_piece(edit piece.bundle, piece.span) }
+
+    var rest = copy recorder.uncut
+    expected = rest.take_before_each(cuts)
+    expect recorder.pieces.map(piece => piece.bundle) == expected and recorder.live == rest
+  }
+}
