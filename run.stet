@@ -1,0 +1,119 @@
+// Runs of positions. They use big integers, since renumbering can put the pieces of one recording
+// further apart than an Int can count.
+import big { Integer }
+import ./exact { Whole }
+
+// The positions `from..to`, of which there may be none.
+internal data Run { from: Integer, to: Integer }
+
+internal fn Run.is_empty(self) -> Bool {
+  claim result == (@to.value() <= @from.value())
+
+  @to.compare(@from) <= 0
+}
+
+// Returns the start of the first run that begins before an earlier one ends, if there is one.
+internal fn first_out_of_order(runs: [Run]) -> Integer? {
+  claim (result is none) == are_in_order(runs)
+
+  var previous: Int? = none
+  for i, run in runs {
+    invariant are_in_order(runs[..i])
+    invariant if previous is some(last) { 0 <= last < i and runs[last].length() > 0 }
+    invariant every done in runs[..i] {
+      done.length() <= 0 or (previous is some(last) and done.to.value() <= runs[last].to.value())
+    }
+
+    if run.is_empty() { continue }
+    if previous is some(last) and run.from.compare(runs[last].to) < 0 { return run.from }
+    previous = i
+  }
+
+  none
+}
+
+// Returns the first position in `runs` that isn't in `cover`, in one pass over both.
+internal fn first_outside(runs: [Run], cover: [Run]) -> Integer? {
+  proved require are_in_order(runs), are_in_order(cover)
+  claim match result {
+    some(found) => have(runs, found.value()) and not have(cover, found.value())
+    none => are_within(runs, cover)
+  }
+
+  var next = 0
+  for i, run in runs {
+    invariant 0 <= next <= cover.size
+    invariant every done in runs[..i] {
+      every earlier in done.from.value()..done.to.value() { have(cover, earlier) }
+    }
+
+    invariant every passed in cover[..next] {
+      every later in runs[i..] {
+        passed.length() <= 0 or later.length() <= 0 or passed.to.value() <= later.from.value()
+      }
+    }
+
+    var position = run.from
+    while position.compare(run.to) < 0 {
+      invariant 0 <= next <= cover.size and run.from.value() <= position.value()
+      invariant every earlier in run.from.value()..position.value() { have(cover, earlier) }
+      invariant every passed in cover[..next] {
+        passed.length() <= 0 or run.length() <= 0 or passed.to.value() <= position.value()
+      }
+
+      invariant every passed in cover[..next] {
+        every later in runs[i + 1..] {
+          passed.length() <= 0 or later.length() <= 0 or passed.to.value() <= later.from.value()
+        }
+      }
+
+      other = cover.get(next) else return position
+      if other.is_empty() or other.to.compare(position) <= 0 {
+        next += 1
+      } else if other.from.compare(position) <= 0 {
+        position = other.to
+      } else {
+        return position
+      }
+    }
+  }
+
+  none
+}
+
+internal fn lower(one: Integer, other: Integer) -> Integer {
+  claim result.value() == min(one.value(), other.value())
+
+  if one.compare(other) < 0 { one } else { other }
+}
+
+internal fn higher(one: Integer, other: Integer) -> Integer {
+  claim result.value() == max(one.value(), other.value())
+
+  if one.compare(other) < 0 { other } else { one }
+}
+
+internal spec fn Run.length(self) -> Int { @to.value() - @from.value() }
+
+internal spec fn Run.has(self, position: Int) -> Bool { @from.value() <= position < @to.value() }
+
+internal spec fn have(runs: [Run], position: Int) -> Bool {
+  any run in runs { run.has(position) }
+}
+
+internal spec fn are_within(runs: [Run], cover: [Run]) -> Bool {
+  every position: Whole {
+    if have(runs, position.number) { have(cover, position.number) }
+  }
+}
+
+// Empty runs may be anywhere.
+internal spec fn are_in_order(runs: [Run]) -> Bool {
+  every later in 0..runs.size {
+    every earlier in 0..later {
+      runs[earlier].length() <= 0
+        or runs[later].length() <= 0
+        or runs[earlier].to.value() <= runs[later].from.value()
+    }
+  }
+}
