@@ -21,7 +21,7 @@ None.
 15. Renumbering moves no sample or hole in time, and drops none. It's never refused, and takes no longer for a long clip than for a short one.
 16. After renumbering, every channel begins at position 0, and renumbering again changes nothing.
 17. Completing pieces, repairing and dividing never drop a sample, repeat one or move one in time, and a refusal changes nothing.
-18. However late a channel runs, completing every waiting piece gives what cutting after its samples arrived would have given.
+18. In whatever order samples arrive and I cut and complete, completing every waiting piece gives what cutting after the samples arrived would have given. A long backlog takes seconds at most.
 19. Joining a bundle into another never makes the emptied one complete for a span that it wasn't complete for.
 20. A repair gives what filling its samples one by one gives, and takes seconds at most for an hour of sound.
 21. Dividing gives what cutting at each time in turn gives, and takes seconds at most for an hour of sound.
@@ -37,7 +37,7 @@ None.
 - A channel name is declared once, a rate is above 0, and a span doesn't run backward. Anything else is refused. Times may be negative.
 - Slices and halves keep every channel, even one that's left empty. An empty channel still has to line up in a join, by the time of its next sample.
 - A channel has one reason in a report. If its rates differ, any gap or overlap isn't reported.
-- A sample that arrives after `take_before` has passed its time stays in the remaining bundle, with its proper time, until its piece is completed.
+- A sample that arrives after `take_before` has passed its time stays in the remaining bundle, with its proper time, until its piece is completed or the next cut takes it.
 - A join numbers the later bundle's samples on from the earlier one's, and keeps the earlier one's order of channels.
 - In a bundle with no channels, every span is complete and every time is a cut.
 - Marking 0 samples as lost is still refused on a closed or unknown channel, as appending none is. A negative count is reported before either of those.
@@ -46,4 +46,6 @@ None.
 - A join across a gap marks the gap as lost even if the earlier channel is closed, the later one is empty, or the gap's samples were cut away.
 - Completing a piece keeps each bundle's numbering. So a channel that was renumbered while it was empty may begin above position 0 once it's completed.
 - A channel that was declared after a piece was taken stops its completion, as it would a join, until it's declared in the piece too.
-- A piece that's being completed may have samples from before its span. If it has several faults, `Misaligned` comes first, then `WrongSpan` and then `SkippedPiece`.
+- For `complete_piece`, the piece may have samples from before its span. If it has several faults, `Misaligned` comes first, then `WrongSpan` and then `SkippedPiece`.
+- For `complete_pieces`, such samples need their own piece, even if it's the oldest that has them. A channel has one obstacle in a report, and one that's in a single piece comes first, oldest first.
+- Leaving a piece out of `complete_pieces` is accepted if the others need nothing from it, and have nothing for it. What the live bundle has from after the last span that's given stays there. Completing no pieces changes nothing.

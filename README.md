@@ -55,7 +55,8 @@ demo/main.stet goes further, and edits the middle out of a recording.
 | `split_at(time)` | Returns the samples before a time, and the rest. Only the second half can go on recording. |
 | `take_before(time)` | Removes and returns the first of those halves, while recording goes on. |
 | `take_before_each(times)` | Returns the pieces that `take_before` would give for each time in turn, and keeps the last part. Equal times give an empty piece. Times that run backward fail with `BackwardSpan`, and nothing changes. |
-| `complete_piece(edit piece, span)` | Moves into such a piece the samples and losses that arrived after it was taken. |
+| `complete_pieces(edit pieces)` | Moves into such pieces the samples and losses that arrived after they were taken. |
+| `complete_piece(edit piece, span)` | Does that for one piece, but only with what's still in the live bundle. |
 | `shift(delay)` | Moves every sample by the same time, as when splicing clips. |
 | `renumber()` | Numbers each channel's positions from 0, and moves nothing in time. |
 | `join(edit later)` | Moves in the samples of a bundle whose channels have the same names and rates, and start just where these end. Otherwise it fails with `Misaligned`. |
@@ -171,30 +172,47 @@ Console.print("{piece.channel("gps").samples} {live.channel("gps").samples}")  /
 - If no bundle has that time, the sample is still in your list.
 - If you only know the device's number for a sample, its time is `Timing(rate, start).time_of(number)`, with the rate and start that you declared. For a bundle that you've shifted, add the delay.
 
-## Completing a piece
+## Completing pieces
 
-A sample that was marked as lost goes into its hole, as above. Give other late samples and losses to the bundle that's still recording, where they get their proper times. Then call `complete_piece` for each piece that's waiting, oldest first. The pieces and the live bundle end up just as if all that has arrived had come before the cuts.
+A sample that was marked as lost goes into its hole, as above. Give other late samples and losses to the bundle that's still recording, where they get their proper times. A cut takes everything before its time, so they may go on into a later piece. Keep each piece with its span, and call `complete_pieces` with **all that are waiting, oldest first.** The pieces and the live bundle end up just as if all that has arrived had come before the cuts.
 
 ```stet
-var live = Bundle<Int>.new()
+var live = Bundle<Int>.new(), waiting = List<Piece<Int>>()
 live.declare("gps", Fraction(1), Fraction(0))
+
 live.append("gps", [100, 101, 102])
+waiting.push(Piece { bundle: live.take_before(Fraction(4)), span: Span(Fraction(0), Fraction(4)) })
+live.append("gps", [103, 104, 105, 106])
+waiting.push(Piece { bundle: live.take_before(Fraction(8)), span: Span(Fraction(4), Fraction(8)) })
 
-var first = live.take_before(Fraction(4))
-var second = live.take_before(Fraction(8))
-
-live.append("gps", [103, 104, 105, 106, 107, 108])
-live.complete_piece(edit first, Span(Fraction(0), Fraction(4)))
-live.complete_piece(edit second, Span(Fraction(4), Fraction(8)))
-Console.print("{second.channel("gps").samples}")  // [104, 105, 106, 107]
+live.complete_pieces(edit waiting)
+for piece in waiting { Console.print("{piece.bundle.channel("gps").samples}") }
+// [100, 101, 102, 103]
+// [104, 105, 106]
 ```
 
 - A piece's span runs from the cut before it to its own. Begin the very first one no later than your earliest channel starts.
-- Repeat this as more arrives. The pieces stay closed, and you can leave out those that are complete.
+- Repeat this as more arrives, in any order with your cuts. The pieces stay closed, and you can leave out those that are complete.
 - A piece can be complete while a slow channel still lags behind it, if none of that channel's samples is due in it. Its empty channel then stays where recording had got to, so complete it once more before you join it to its neighbors.
-- Samples are matched by time, so either bundle may have been renumbered.
+- Samples are matched by time, so any of the bundles may have been renumbered. None is copied.
+- It takes a few microseconds for each channel of each piece, and one pass over the samples of each channel that has something to give. An hour of sound that arrives at once for 3,600 pieces takes under a second.
+
+A refusal changes nothing. `OutOfOrder` names the first piece whose span begins before the previous one ends. `CantComplete` names each channel that's at fault, with an `Obstacle`:
+
+| Obstacle | What's wrong |
+|-|-|
+| `:misaligned(index, mismatch)` | That piece doesn't line up with the live bundle, for the reason that joining the two would give. |
+| `:wrong_span(index)` | That piece goes past the end of its span. |
+| `:gap(time)` | A piece needs the position at that time. It has arrived, but you left out the piece that has it, or cut it away. |
+| `:skipped_piece(time)` | One of the bundles has the position at that time, and you left out the piece that it belongs to. To give up on it, drop it by `take_before`. |
+| `:overlap(time)` | Two pieces have the position at that time, or the pieces aren't in the order in which they were taken. |
+
+### Completing one piece
+
+`live.complete_piece(edit piece, span)` moves into one piece what the live bundle has for it. It can't reach a late sample that another cut has taken, so it only does the whole job if you call it for each waiting piece, oldest first, between every arrival and the next cut.
+
 - A refusal changes neither bundle. `Misaligned` names each channel that doesn't line up, with the reason that joining the live bundle to the piece would give. `WrongSpan` names one that goes past the span's end. `SkippedPiece` names one for which the live bundle still has samples or losses from before the span. To give up on those, drop them by `take_before`.
-- Each channel that has something to give takes time in proportion to all that the live bundle has of it, as in `take_before`. That adds up to minutes if an hour of sound arrives at once for 3,600 pieces. For such a backlog, divide the live bundle at the same cuts by `take_before_each`, and call `complete_piece` on each part, with its piece.
+- Each channel that has something to give takes time in proportion to all that the live bundle has of it, as in `take_before`. That adds up to minutes if an hour of sound arrives at once for 3,600 pieces.
 
 ## What's proved
 
@@ -222,10 +240,10 @@ Console.print("{second.channel("gps").samples}")  // [104, 105, 106, 107]
 - After any series of splits, slices and trims, a piece's next sample is either refused or gets the time that it would have had in the uncut recording. But a slice is a copy, and the live bundle doesn't count what you push to it, so push only to the live bundle.
 - The nearest cut is on a boundary in every channel, and no such cut is nearer. One is found whenever one exists. A boundary is the time of a sample that a channel holds or has lost, or of its next one, so a channel that's late or empty limits the cuts.
 
-**Completing a piece**
+**Completing one piece**
 - It moves just the live bundle's samples and losses from before the span's end, and drops none, repeats none and moves none in time. The piece ends up closed.
 - It's refused just when a channel doesn't line up or would pass the largest position, the piece goes past the span's end, or the live bundle has something from before its start. Then it names a channel that's at fault, and neither bundle changes.
-- However many pieces wait, and whatever has arrived since they were cut, completing them all in order is never refused, and gives what cutting afterward would have. That holds round after round.
+- If no piece has samples or losses from before its span, and all that have arrived since the pieces were cut are still in the live bundle, then completing each in order is never refused, and gives what cutting afterward would have.
 
 **Shifting and renumbering**
 - A shift moves every sample by exactly its delay.
@@ -254,7 +272,8 @@ They rely on the claims of Stet's big integers. Reducing a fraction uses that li
 - That fractions are in lowest terms, which their `==` relies on. Their parsing, printing and `to_float`.
 - That channels keep their order, in a bundle and in what's missing.
 - The messages of failures, and the names and numbers in them, apart from `Misaligned`'s report, the position in `NotLost` or `DuplicatePosition`, and the channel in `WrongSpan` or `SkippedPiece`.
-- That completing is still accepted, with the same result, when you leave out complete pieces or divide a backlog first. Also that it's accepted after renumbering.
+- All of `complete_pieces`.
+- That `complete_piece` is still accepted, with the same result, when you leave out complete pieces or divide a backlog first. Also that it's accepted after renumbering.
 - The way above to find a late sample's hole by its time.
 - That neither a short piece nor a bundle that a join emptied keeps a long recording's memory (test/memory.stet).
 - That slicing an hour of 48 kHz sound into its 3,600 seconds takes under half a second (test/slicing_time.stet).

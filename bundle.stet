@@ -1,5 +1,7 @@
 // The operations that act on all of a recording's channels together.
-import ./channel { Channel, LateSample, Mismatch }
+part pieces
+
+import ./channel { Channel, LateSample, Mismatch, Obstacle, Share }
 import ./cuts { Cuts }
 import ./exact { Ratio, Whole }
 import ./fraction { Fraction }
@@ -277,8 +279,8 @@ pub fn Bundle.split_at(take self, time: Fraction) -> (Bundle<Sample>, Bundle<Sam
 }
 
 // Removes the first half that `split_at` would give, and returns it. Recording can go on, and if a
-// sample from before `time` arrives late, it stays here with its proper time, until
-// `complete_piece` moves it.
+// sample from before `time` arrives late, it stays here with its proper time, until the next cut or
+// `complete_pieces` moves it.
 //
 // This moves the samples that remain, so use `take_before_each` to divide a long recording.
 pub fn Bundle.take_before(edit self, time: Fraction) -> Bundle<Sample> {
@@ -348,6 +350,8 @@ fn deal<Sample: Owned>(
 // Moves into a piece the samples and losses of its span that came here after it was taken, so that
 // both bundles are as if those had come before the cut. Pieces go oldest first, and `span` runs
 // from the cut before the piece to its own. If it's refused, neither bundle changes.
+//
+// This can't reach late samples that another cut has since taken, and `complete_pieces` can.
 pub fn Bundle.complete_piece(edit self, edit piece: Bundle<Sample>, span: Span)
     fails Misaligned | WrongSpan | SkippedPiece {
   claim succeeds == (old self).can_complete(old piece, span)

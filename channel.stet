@@ -1,10 +1,11 @@
 // One sequence of evenly spaced samples. Only a Bundle can make or change one.
-part completing, held, repairing, proofs/channel
+part completing, held, repairing, waiting, proofs/channel
 
 import big { Integer }
 import ./exact { Ratio, Whole }
 import ./fraction { Fraction }
 import ./layout { Layout }
+import ./run { Run, first_out_of_order, first_outside, higher, lower }
 import ./span { Span }
 import ./timing { Timing }
 

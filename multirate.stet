@@ -11,12 +11,14 @@ import ./span
 import ./timing
 
 pub type Bundle<Sample: Owned> = bundle.Bundle<Sample>
+pub type Piece<Sample: Owned> = bundle.Piece<Sample>
 pub type Channel<Sample: Owned> = channel.Channel<Sample>
 pub type HeldSamples<Sample: Owned> = channel.HeldSamples<Sample>
 pub type HeldSample<Sample: Owned> = channel.HeldSample<Sample>
 pub type LateSample<Sample: Owned> = channel.LateSample<Sample>
 pub type Hole = channel.Hole
 pub type Mismatch = channel.Mismatch
+pub type Obstacle = channel.Obstacle
 pub type Timing = timing.Timing
 pub type Span = span.Span
 pub type Fraction = fraction.Fraction
@@ -33,5 +35,7 @@ pub type DuplicatePosition = bundle.DuplicatePosition
 pub type Misaligned = bundle.Misaligned
 pub type SkippedPiece = bundle.SkippedPiece
 pub type WrongSpan = bundle.WrongSpan
+pub type OutOfOrder = bundle.OutOfOrder
+pub type CantComplete = bundle.CantComplete
 pub type InvalidRate = timing.InvalidRate
 pub type BackwardSpan = span.BackwardSpan

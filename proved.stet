@@ -187,10 +187,9 @@ pub fn cut_and_push(original: Bundle<Int>, cuts: [Cut], name: Str, sample: Int) 
   piece
 }
 
-// However many pieces wait and however late a channel runs, completing them is never refused, and
-// gives what cutting afterward would have. They were cut from `earlier`, which left `rest`. The
-// same samples and losses then made `earlier` into `whole`, and `rest` into `live`. The claim is
-// what the next round requires, so this holds for any number of rounds.
+// If there's been no cut since the late samples arrived, completing the pieces one by one is never
+// refused, and gives what cutting afterward would have. They were cut from `earlier`, which left
+// `rest`. The same samples and losses then made `earlier` into `whole`, and `rest` into `live`.
 pub fn complete_every_piece(
   edit pieces: [Bundle<Int>],
   edit live: Bundle<Int>,

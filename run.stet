@@ -12,6 +12,12 @@ internal fn Run.is_empty(self) -> Bool {
   @to.compare(@from) <= 0
 }
 
+internal fn Run.contains(self, position: Integer) -> Bool {
+  claim result == @has(position.value())
+
+  @from.compare(position) <= 0 and position.compare(@to) < 0
+}
+
 // Returns the start of the first run that begins before an earlier one ends, if there is one.
 internal fn first_out_of_order(runs: [Run]) -> Integer? {
   claim (result is none) == are_in_order(runs)

@@ -1,6 +1,6 @@
 // A recorder receives, cuts and completes in any order. After each completion, its pieces and its
 // live bundle have to be just what the same cuts give of all that has arrived.
-import multirate { Bundle, Span }
+import multirate { Bundle, Piece, Span }
 import ./helpers { Period, Plan, Start, record, seconds, span_between }
 
 type Few = Int where 0 <= it <= 4
@@ -10,10 +10,13 @@ data Arrival { held: Few, is_next_lost: Bool }
 type Step = receive([Arrival; 3]) | cut(Length) | complete
 type Steps = List<Step> where it.size <= 30
 
-data Piece { bundle: Bundle<Int>, span: Span }
-
 // The first piece's span begins before any channel does.
-data Recorder { uncut: Bundle<Int>, live: Bundle<Int>, waiting: List<Piece> = [], cut: Int = -12 }
+data Recorder {
+  uncut: Bundle<Int>,
+  live: Bundle<Int>,
+  waiting: List<Piece<Int>> = [],
+  cut: Int = -12,
+}
 
 fn Recorder.new(timings: [(Start, Period)]) -> Recorder {
   empty = record(timings.map(((start, period)) => Plan { start, period, count: 0 }))
@@ -44,7 +47,7 @@ fn Recorder.take_step(edit self, step: Step) {
       @waiting.push(Piece { bundle: @live.take_before(span.end), span })
     }
     :complete => {
-      for edit piece in @waiting { @live.complete_piece(edit piece.bundle, piece.span) }
+      @live.complete_pieces(edit @waiting)
       for piece in @waiting { expect piece.bundle == @cut_afterward(piece.span) }
       expect @live == @uncut.split_at(seconds(@cut)).1
     }

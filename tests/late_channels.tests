@@ -1,5 +1,6 @@
-// A recorder's channels fall behind its cuts by any amount. Whenever it completes its pieces, they
-// and the live bundle have to be just what the same cuts give of all that has arrived.
+// A recorder's channels fall behind its cuts by any amount. If it completes its pieces one by one
+// before it cuts again, they and the live bundle have to be just what the same cuts give of all
+// that has arrived.
 import multirate { Bundle, Span }
 import ./helpers { Period, Plan, Start, record, seconds, span_between }
 
@@ -70,7 +71,6 @@ test "completing the waiting pieces gives what cutting afterward would" (
   expect recorder.live == recorder.uncut
 }
 
-// README.md's way for a long backlog.
 test "each piece can be completed from its own part of the live bundle" (
   timings: [(Start, Period); 3],
   rounds: Rounds,
