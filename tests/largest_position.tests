@@ -1,4 +1,4 @@
-import multirate { Bundle, CutShort, Fraction, Misaligned, PastLargestPosition, Span }
+import multirate { Bundle, CutShort, Fraction, Misaligned, PastLargestPosition, Piece, Span }
 import ./helpers { message_of, whole_seconds }
 
 const largest = 9_223_372_036_854_775_806
@@ -105,4 +105,38 @@ test "completing a piece can reach the largest position, and can't pass it" {
   completed = (piece, live)
   live.complete_piece(edit piece, whole_seconds(0, largest + 1))
   expect (piece, live) == completed
+}
+
+test "completing pieces together can reach the largest position, and can't pass it" {
+  var live = silence(0, largest)
+  end = Fraction(largest).add(Fraction(2))
+  var pieces = [Piece { bundle: live.take_before(end), span: Span(Fraction(0), end) }]
+  live.renumber()
+  live.mark_lost("gps", 1)
+  live.complete_pieces(edit pieces)
+  expect pieces[0].bundle.channel("gps").room() == 0
+
+  live.mark_lost("gps", 1)
+  before = (pieces, live)
+  expect message_of(() => live.complete_pieces(edit pieces))
+    .starts_with("gps would pass the largest position")
+  expect (pieces, live) == before
+}
+
+test "the waiting pieces may have more positions between them than an Int can count" {
+  var live = silence(0, 0), pieces = List<Piece<Int>>()
+  for i in 0..3 {
+    span = Span(Fraction(largest).mul(Fraction(i)), Fraction(largest).mul(Fraction(i + 1)))
+    if i > 0 { live.push("gps", i) }
+    live.mark_lost("gps", largest - 1)
+    pieces.push(Piece { bundle: live.take_before(span.end), span })
+    live.renumber()
+  }
+
+  live.push("gps", 3)
+  live.complete_pieces(edit pieces)
+  for i, piece in pieces {
+    gps = piece.bundle.channel("gps")
+    expect gps.get(gps.end() - 1) == i + 1 and gps.end_time() == piece.span.end
+  }
 }

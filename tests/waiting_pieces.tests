@@ -1,4 +1,4 @@
-import multirate { Bundle, CantComplete, Fraction, OutOfOrder, Piece }
+import multirate { Bundle, CantComplete, Fraction, Obstacle, Piece }
 import ./helpers { gps, holes_of, message_of, numbers, ranges_of, whole_seconds }
 
 fn video_and_gps<Sample: Owned>() -> Bundle<Sample> {
@@ -48,4 +48,160 @@ test "a piece is completed though its late sample went into the next" {
   joined.join(edit live)
   receive(edit uncut, 10, 10)
   expect joined == uncut
+}
+
+test "losses are moved too, and past any number of pieces" {
+  var live = gps(1), pieces = List<Piece<Int>>()
+  pieces.push(take_piece(edit live, 4))
+  live.push("gps", 1)
+  pieces.push(take_piece(edit live, 8))
+  live.mark_lost("gps", 1)
+  pieces.push(take_piece(edit live, 12))
+  live.append("gps", numbers(3, 10))
+
+  live.complete_pieces(edit pieces)
+  expect pieces.flat_map(piece => ranges_of(piece.bundle))
+    == ["0..4 closed", "4..8 closed", "8..10 closed"]
+  expect pieces.flat_map(piece => holes_of(piece.bundle)) == ["2..3", "", ""]
+  expect pieces.map(piece => piece.bundle.channel("gps").samples)
+    == [[0, 1, 3], [4, 5, 6, 7], [8, 9]]
+  expect ranges_of(live) == ["10..10 open"]
+}
+
+unique type Buffer { number: Int }
+
+fn buffers(from: Int, to: Int) -> List<Buffer> {
+  numbers(from, to).map(number => Buffer { number })
+}
+
+// Each channel's numbers, once they're known to be at the times that they were recorded for.
+fn numbers_in(bundle: Bundle<Buffer>) -> List<List<Int>> {
+  bundle.channels.map((_, channel) => channel.held().map(held => {
+    expect channel.timing.time_of(held.position).mul(channel.timing.rate)
+      == Fraction(held.sample.number)
+    held.sample.number
+  }))
+}
+
+test "samples that can't be copied are matched by time, after renumbering" {
+  var live = video_and_gps<Buffer>(), pieces = List<Piece<Buffer>>()
+  for end in [4, 8] {
+    live.append("video", buffers(25 * (end - 4), 25 * end))
+    live.append("gps", buffers(max(0, end - 5), end - 1))
+    pieces.push(take_piece(edit live, end))
+    live.renumber()
+  }
+
+  live.append("video", buffers(200, 250))
+  live.append("gps", buffers(7, 10))
+  live.complete_pieces(edit pieces)
+  expect numbers_in(pieces[0].bundle) == [numbers(0, 100), numbers(0, 4)]
+  expect numbers_in(pieces[1].bundle) == [numbers(100, 200), numbers(4, 8)]
+  expect numbers_in(live) == [numbers(200, 250), numbers(8, 10)]
+
+  var joined = pieces.remove(0)
+  joined.bundle.join(edit pieces[0].bundle)
+  joined.bundle.join(edit live)
+  expect ranges_of(joined.bundle) == ["0..250 open", "0..10 open"]
+  expect joined.bundle.channels.all((_, channel) => channel.timing.start == Fraction(0))
+  expect numbers_in(joined.bundle) == [numbers(0, 250), numbers(0, 10)]
+}
+
+// Returns the message of a refusal, which has to leave every bundle as it was.
+fn refusal(live: Bundle<Int>, pieces: [Piece<Int>]) -> Text {
+  var tried = copy live, offered = copy pieces
+  message = message_of(() => tried.complete_pieces(edit offered))
+  expect tried == live and offered == pieces
+  message
+}
+
+test "a piece that was shifted is refused until it's shifted back" {
+  var (pieces, live) = recorder()
+  receive(edit live, 10, 10)
+  var expected = copy pieces, rest = copy live
+  rest.complete_pieces(edit expected)
+
+  pieces[1].bundle.shift(Fraction(1, 2))
+  overlap = Obstacle.misaligned(1, :overlap(Fraction(1, 2)))
+  expect refusal(live, pieces).starts_with(
+    "video would overlap by 1/2 s, if the live bundle were joined to piece 1; gps would"
+  )
+  expect live.complete_pieces(edit pieces) fails CantComplete { channels }
+    and channels == Map.of_pairs([("video", overlap), ("gps", overlap)])
+
+  pieces[1].bundle.shift(Fraction(-1, 2))
+  live.complete_pieces(edit pieces)
+  expect pieces == expected and live == rest
+}
+
+test "a piece that was shifted by whole samples is refused too" {
+  var (pieces, live) = recorder()
+  pieces[1].bundle.shift(Fraction(-1))
+  expect refusal(live, pieces)
+    == "video is repeated or out of order at 3 s; gps is repeated or out of order at 2 s"
+}
+
+test "leaving out a piece that's needed is refused" {
+  var (pieces, live) = recorder()
+  receive(edit live, 12, 11)
+  pieces.push(take_piece(edit live, 12))
+  expect refusal(live, pieces[..2])
+    == "gps would have a gap at 7 s, so a piece that's needed was left out"
+  expect refusal(live, pieces[1..]) == "gps has a position at 3 s, whose piece was left out"
+  expect refusal(live, [pieces[0], pieces[2]])
+    == "gps has a position at 7 s, whose piece was left out"
+
+  // Widening a span to cover the piece that's left out doesn't hide it.
+  pieces[2].span = whole_seconds(4, 12)
+  expect refusal(live, [pieces[0], pieces[2]]).starts_with("video would have a gap at 4 s")
+}
+
+test "pieces in the wrong order, or with the wrong spans, are refused" {
+  var (pieces, live) = recorder()
+  expect refusal(live, pieces.reversed())
+    == "the span of piece 1 begins before the previous one ends"
+  pieces[0].span = whole_seconds(0, 3)
+  expect refusal(live, pieces)
+    == "video goes past the end of its span in piece 0; "
+      + "gps has a position at 3 s, whose piece was left out"
+
+  // All of these readings belong to the first piece, so only their order shows the mistake.
+  var slow = gps(0), taken = List<Piece<Int>>()
+  for reading in 0..3 {
+    slow.push("gps", reading)
+    taken.push(take_piece(edit slow, 4 * reading + 4))
+  }
+
+  taken.edit_two(1, 2, (one, other) => swap(edit one.bundle, edit other.bundle))
+  expect refusal(slow, taken) == "gps is repeated or out of order at 1 s"
+}
+
+test "every piece has to have the live bundle's channels, at the same rates" {
+  var (pieces, live) = recorder()
+  pieces[1].bundle.declare("light", Fraction(2), Fraction(1))
+  expect refusal(live, pieces).starts_with("light is only in the earlier bundle")
+  live.declare("light", Fraction(2), Fraction(1))
+  live.append("light", numbers(0, 9))
+  expect refusal(live, pieces).starts_with("light is only in the later bundle")
+
+  var faster = copy pieces
+  faster[0].bundle.declare("light", Fraction(4), Fraction(1))
+  expect refusal(live, faster).starts_with("light would change its rate from 4 to 2")
+
+  pieces[0].bundle.declare("light", Fraction(2), Fraction(1))
+  live.complete_pieces(edit pieces)
+  expect pieces.map(piece => ranges_of(piece.bundle)[2]) == ["0..6 closed", "6..9 closed"]
+}
+
+test "a piece that was completed on its own can still be completed with the others" {
+  var live = gps(3), pieces = List<Piece<Int>>()
+  for end in [4, 8] { pieces.push(take_piece(edit live, end)) }
+  live.push("gps", 3)
+  pieces.push(take_piece(edit live, 12))
+  live.append("gps", numbers(4, 7))
+
+  // This puts readings 4..7 in a piece that's older than the one with reading 3.
+  live.complete_piece(edit pieces[1].bundle, whole_seconds(4, 8))
+  live.complete_pieces(edit pieces)
+  expect pieces.map(piece => piece.bundle) == gps(7).take_before_each(pieces.map(p => p.span.end))
 }
