@@ -205,3 +205,21 @@ test "a piece that was completed on its own can still be completed with the othe
   live.complete_pieces(edit pieces)
   expect pieces.map(piece => piece.bundle) == gps(7).take_before_each(pieces.map(p => p.span.end))
 }
+
+test "a complete piece isn't handed on while it has another's reading" {
+  var live = gps(3), pieces = List<Piece<Int>>()
+  pieces.push(take_piece(edit live, 4))
+  live.append("gps", numbers(3, 9))
+  pieces.push(take_piece(edit live, 8))
+  expect ranges_of(pieces[1].bundle) == ["3..8 closed"]
+  expect pieces[1].bundle.is_complete(pieces[1].span) and not can_hand_on(pieces[1])
+  expect refusal(live, pieces[..1])
+    == "gps would have a gap at 3 s, so a piece that's needed was left out"
+
+  live.complete_pieces(edit pieces)
+  expect pieces.flat_map(piece => ranges_of(piece.bundle)) == ["0..4 closed", "4..8 closed"]
+  expect ranges_of(live) == ["8..9 open"] and pieces.all(piece => can_hand_on(piece))
+}
+
+// README.md's rule.
+fn can_hand_on(piece: Piece<Int>) -> Bool { piece.bundle.is_complete(piece.span) }
