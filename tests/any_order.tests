@@ -1,13 +1,17 @@
-// A recorder receives, cuts and completes in any order. After each completion, its pieces and its
-// live bundle have to be just what the same cuts give of all that has arrived.
+// A recorder receives, cuts, completes and hands pieces on in any order. After each completion, its
+// pieces and its live bundle have to be just what the same cuts give of all that has arrived.
 import multirate { Bundle, Piece, Span }
 import ./helpers { Period, Plan, Start, record, seconds, span_between }
 
 type Few = Int where 0 <= it <= 4
 type Length = Int where 0 <= it <= 20
+type Lead = Int where -20 <= it <= 20
 
-data Arrival { held: Few, is_next_lost: Bool }
-type Step = receive([Arrival; 3]) | cut(Length) | complete
+// A channel gets all of its samples up to this far from the latest cut, and may lose the next.
+data Arrival { lead: Lead, is_next_lost: Bool }
+
+// `hand_on` keeps that many of the oldest pieces, and hands on any other that it may.
+type Step = receive([Arrival; 3]) | cut(Length) | complete | hand_on(Few)
 type Steps = List<Step> where it.size <= 30
 
 // The first piece's span begins before any channel does.
@@ -24,9 +28,12 @@ fn Recorder.new(timings: [(Start, Period)]) -> Recorder {
 }
 
 // Each sample is its own position.
-fn receive(edit bundle: Bundle<Int>, arrivals: [Arrival]) {
+fn receive(edit bundle: Bundle<Int>, arrivals: [Arrival], cut: Int) {
   for i, arrival in arrivals {
-    for _ in 0..arrival.held { bundle.push("{i}", bundle.channel("{i}").end()) }
+    while bundle.channel("{i}").end_time().is_below(seconds(cut + arrival.lead)) {
+      bundle.push("{i}", bundle.channel("{i}").end())
+    }
+
     if arrival.is_next_lost { bundle.mark_lost("{i}", 1) }
   }
 }
@@ -35,11 +42,14 @@ fn Recorder.cut_afterward(self, span: Span) -> Bundle<Int> {
   @uncut.split_at(span.start).1.split_at(span.end).0
 }
 
+// README.md's rule.
+fn can_hand_on(piece: Piece<Int>) -> Bool { piece.bundle.is_complete(piece.span) }
+
 fn Recorder.take_step(edit self, step: Step) {
   match step {
     :receive(arrivals) => {
-      receive(edit @live, arrivals)
-      receive(edit @uncut, arrivals)
+      receive(edit @live, arrivals, @cut)
+      receive(edit @uncut, arrivals, @cut)
     }
     :cut(length) => {
       span = span_between(@cut, @cut + length)
@@ -50,6 +60,11 @@ fn Recorder.take_step(edit self, step: Step) {
       @live.complete_pieces(edit @waiting)
       for piece in @waiting { expect piece.bundle == @cut_afterward(piece.span) }
       expect @live == @uncut.split_at(seconds(@cut)).1
+    }
+    :hand_on(kept) => for index in reverse kept..@waiting.size {
+      if not can_hand_on(@waiting[index]) { continue }
+      piece = @waiting.remove(index)
+      expect piece.bundle == piece.bundle.slice(piece.span)
     }
   }
 }
