@@ -25,6 +25,7 @@ None.
 19. Joining a bundle into another never makes the emptied one complete for a span that it wasn't complete for.
 20. A repair gives what filling its samples one by one gives, and takes seconds at most for an hour of sound.
 21. Dividing gives what cutting at each time in turn gives, and takes seconds at most for an hour of sound.
+22. Handing on a piece when README.md says that I may never takes away a sample or a loss that belongs to another.
 
 ## Other rules
 - No sample is due before a channel's declared start, so a span may begin before it and be complete. Samples that were cut away do count as missing.

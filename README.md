@@ -186,14 +186,15 @@ live.append("gps", [103, 104, 105, 106])
 waiting.push(Piece { bundle: live.take_before(Fraction(8)), span: Span(Fraction(4), Fraction(8)) })
 
 live.complete_pieces(edit waiting)
-for piece in waiting { Console.print("{piece.bundle.channel("gps").samples}") }
-// [100, 101, 102, 103]
-// [104, 105, 106]
+while waiting.first()?.can_hand_on() == true {
+  done = waiting.remove(0)
+  Console.print("{done.bundle.channel("gps").samples}")  // [100, 101, 102, 103]
+}
 ```
 
 - A piece's span runs from the cut before it to its own. Begin the very first one no later than your earliest channel starts.
-- Repeat this as more arrives, in any order with your cuts. The pieces stay closed, and you can leave out those that are complete.
-- A piece can be complete while a slow channel still lags behind it, if none of that channel's samples is due in it. Its empty channel then stays where recording had got to, so complete it once more before you join it to its neighbors.
+- Repeat this as more arrives, in any order with your cuts. The pieces stay closed.
+- A piece can be complete while a slow channel still lags behind it, if none of that channel's samples is due in it. Its empty channel then stays where recording had got to, so complete it once more before you join it to its neighbors. `can_hand_on` waits for that.
 - Samples are matched by time, so any of the bundles may have been renumbered. None is copied.
 - It takes a few microseconds for each channel of each piece, and one pass over the samples of each channel that has something to give. An hour of sound that arrives at once for 3,600 pieces takes under a second.
 
@@ -206,6 +207,14 @@ A refusal changes nothing. `OutOfOrder` names the first piece whose span begins 
 | `:gap(time)` | A piece needs the position at that time. It has arrived, but you left out the piece that has it, or cut it away. |
 | `:skipped_piece(time)` | One of the bundles has the position at that time, and you left out the piece that it belongs to. To give up on it, drop it by `take_before`. |
 | `:overlap(time)` | Two pieces have the position at that time, or the pieces aren't in the order in which they were taken. |
+
+### Handing a piece on
+
+**You can hand a piece on, and leave it out from then on, just when `piece.can_hand_on()` is true.** That's when every one of its channels has reached the end of its span, and has no sample or loss from outside the span. No later completion would change it. You can ask at any time, and needn't hand on the oldest first.
+
+- Being complete isn't enough, since a complete piece may still have an earlier piece's late sample.
+- It isn't needed either, since a lost position counts as reached. Keep a piece that has a hole only if you hope to fill it.
+- A channel that has stopped keeps every later piece waiting, until you mark its samples as lost. When the recording is over, complete the pieces once more, and then none has anything of another's.
 
 ### Completing one piece
 
@@ -272,7 +281,7 @@ They rely on the claims of Stet's big integers. Reducing a fraction uses that li
 - That fractions are in lowest terms, which their `==` relies on. Their parsing, printing and `to_float`.
 - That channels keep their order, in a bundle and in what's missing.
 - The messages of failures, and the names and numbers in them, apart from `Misaligned`'s report, the position in `NotLost` or `DuplicatePosition`, and the channel in `WrongSpan` or `SkippedPiece`.
-- All of `complete_pieces`.
+- All of `complete_pieces` and `can_hand_on`.
 - That `complete_piece` is still accepted, with the same result, when you leave out complete pieces or divide a backlog first. Also that it's accepted after renumbering.
 - The way above to find a late sample's hole by its time.
 - That neither a short piece nor a bundle that a join emptied keeps a long recording's memory (test/memory.stet).

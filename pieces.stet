@@ -21,6 +21,12 @@ pub CantComplete is Shown {
   }
 }
 
+// Whether the piece has nothing of another's, and no more to get, so that it can be left out from
+// now on. Being complete isn't enough, and isn't needed if the piece has a hole.
+pub fn Piece.can_hand_on(self) -> Bool {
+  @bundle.channels.all((_, channel) => channel.is_finished(@span))
+}
+
 // Moves each late sample and loss into its own piece, from here or from a later piece, so that all
 // the bundles are as if those had come before the cuts. Give it every piece that's waiting, oldest
 // first. If it's refused, no bundle changes.

@@ -33,6 +33,13 @@ fn Share.surplus(self) -> Run { Run { from: @has.from, to: lower(@has.to, @gets.
 // What later bundles have of its span.
 fn Share.shortfall(self) -> Run { Run { from: higher(@has.to, @gets.from), to: @gets.to } }
 
+// Whether it has reached the span's end, and has no position outside the span.
+internal fn Channel.is_finished(self, span: Span) -> Bool {
+  not @end_time().is_below(span.end)
+    and not @has_positions_before(span.start)
+    and not @has_positions_from(span.end)
+}
+
 // Returns the share of the piece that follows those with the `earlier` shares.
 internal fn Channel.share_for(self, piece: Channel<Sample>, span: Span, earlier: [Share]) -> Share
     fails Obstacle {

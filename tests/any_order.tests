@@ -42,9 +42,6 @@ fn Recorder.cut_afterward(self, span: Span) -> Bundle<Int> {
   @uncut.split_at(span.start).1.split_at(span.end).0
 }
 
-// README.md's rule.
-fn can_hand_on(piece: Piece<Int>) -> Bool { piece.bundle.is_complete(piece.span) }
-
 fn Recorder.take_step(edit self, step: Step) {
   match step {
     :receive(arrivals) => {
@@ -62,7 +59,7 @@ fn Recorder.take_step(edit self, step: Step) {
       expect @live == @uncut.split_at(seconds(@cut)).1
     }
     :hand_on(kept) => for index in reverse kept..@waiting.size {
-      if not can_hand_on(@waiting[index]) { continue }
+      if not @waiting[index].can_hand_on() { continue }
       piece = @waiting.remove(index)
       expect piece.bundle == piece.bundle.slice(piece.span)
     }
@@ -76,4 +73,16 @@ test "in any order of steps, completing gives what cutting afterward would" (
   var recorder = Recorder(timings)
   for step in steps { recorder.take_step(step) }
   recorder.take_step(:complete)
+}
+
+test "a piece can be handed on just when it's what it will be once everything has arrived" (
+  timings: [(Start, Period); 3],
+  steps: Steps,
+) {
+  var recorder = Recorder(timings)
+  for step in steps { recorder.take_step(step) }
+  recorder.take_step(:receive([Arrival { lead: 0, is_next_lost: false }; 3]))
+  for piece in recorder.waiting {
+    expect piece.can_hand_on() == (piece.bundle == recorder.cut_afterward(piece.span))
+  }
 }

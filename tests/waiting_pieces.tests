@@ -1,5 +1,5 @@
 import multirate { Bundle, CantComplete, Fraction, Obstacle, Piece }
-import ./helpers { gps, holes_of, message_of, numbers, ranges_of, whole_seconds }
+import ./helpers { gps, holes_of, message_of, numbers, ranges_of, samples_of, whole_seconds }
 
 fn video_and_gps<Sample: Owned>() -> Bundle<Sample> {
   var bundle = Bundle<Sample>.new()
@@ -212,14 +212,52 @@ test "a complete piece isn't handed on while it has another's reading" {
   live.append("gps", numbers(3, 9))
   pieces.push(take_piece(edit live, 8))
   expect ranges_of(pieces[1].bundle) == ["3..8 closed"]
-  expect pieces[1].bundle.is_complete(pieces[1].span) and not can_hand_on(pieces[1])
+  expect pieces[1].bundle.is_complete(pieces[1].span) and not pieces[1].can_hand_on()
   expect refusal(live, pieces[..1])
     == "gps would have a gap at 3 s, so a piece that's needed was left out"
 
   live.complete_pieces(edit pieces)
   expect pieces.flat_map(piece => ranges_of(piece.bundle)) == ["0..4 closed", "4..8 closed"]
-  expect ranges_of(live) == ["8..9 open"] and pieces.all(piece => can_hand_on(piece))
+  expect ranges_of(live) == ["8..9 open"] and pieces.all(piece => piece.can_hand_on())
 }
 
-// README.md's rule.
-fn can_hand_on(piece: Piece<Int>) -> Bool { piece.bundle.is_complete(piece.span) }
+test "completing goes on without a piece that was handed on" {
+  var (pieces, live) = recorder()
+  live.complete_pieces(edit pieces)
+  expect pieces.map(piece => ranges_of(piece.bundle)[1]) == ["0..4 closed", "4..7 closed"]
+  expect pieces.map(piece => piece.can_hand_on()) == [true, false]
+  pieces.remove(0)
+  missing = pieces[0].bundle.missing(pieces[0].span)
+  expect missing.keys() == ["gps"] and missing["gps"] == [whole_seconds(7, 8)]
+
+  receive(edit live, 10, 10)
+  live.complete_pieces(edit pieces)
+  expect ranges_of(pieces[0].bundle)[1] == "4..8 closed" and ranges_of(live)[1] == "8..10 open"
+}
+
+test "a piece with a hole of its own can be handed on, and one with another's can't" {
+  var live = gps(3), pieces = List<Piece<Int>>()
+  pieces.push(take_piece(edit live, 4))
+  live.mark_lost("gps", 5)
+  pieces.push(take_piece(edit live, 8))
+  expect not pieces.any(piece => piece.can_hand_on())
+  live.complete_pieces(edit pieces)
+  expect pieces.all(piece => piece.can_hand_on() and not piece.bundle.is_complete(piece.span))
+}
+
+test "for an hour, only the newest piece waits after each round" {
+  var live = video_and_gps<Int>(), waiting = List<Piece<Int>>()
+  for round in 0..900 {
+    end = 4 * round + 4
+    receive(edit live, end, end - 1)
+    waiting.push(take_piece(edit live, end))
+    live.complete_pieces(edit waiting)
+    if round > 0 {
+      expect samples_of(waiting[0].bundle)
+        == [numbers(100 * round - 100, 100 * round), numbers(4 * round - 4, 4 * round)]
+    }
+
+    waiting.retain(piece => not piece.can_hand_on())
+    expect waiting.map(piece => piece.span) == [whole_seconds(end - 4, end)]
+  }
+}
