@@ -1,10 +1,11 @@
 // Takes generated steps in both a real bundle and the model, and compares them after each one.
 import multirate {
-  BackwardSpan, Bundle, CutShort, DuplicateChannel, DuplicatePosition, LateSample, Misaligned,
-  NegativeCount, NotLost, SkippedPiece, Span, UnknownChannel, WrongSpan,
+  BackwardSpan, Bundle, CantComplete, CutShort, DuplicateChannel, DuplicatePosition, LateSample,
+  Misaligned, NegativeCount, NotLost, OutOfOrder, Piece, SkippedPiece, Span, UnknownChannel,
+  WrongSpan,
 }
 import ./helpers { numbers }
-import ./model { Model, Rate, Ticks, Track, in_seconds, second }
+import ./model { Model, Rate, Ticks, Track, Waiting, in_seconds, second }
 
 // With only a few names, steps often use the same one.
 type Name = a | b | c
@@ -40,6 +41,7 @@ type Step =
   | take_before_era(Era)
   | take_before_each([Near; 3])
   | complete_piece(Near, Near)
+  | complete_pieces(Near, Near)
   | slice(Near, Near)
   | slice_by(Name, Offset, Offset)
   | trim(Near, Near)
@@ -254,6 +256,31 @@ fn Twin.complete_piece(edit self, edit piece: Twin, from: Ticks, to: Ticks) {
   }
 }
 
+data TwinPiece { twin: Twin, from: Ticks, to: Ticks }
+
+fn Twin.complete_pieces(edit self, edit pieces: [TwinPiece]) {
+  var real =
+    pieces.map(piece => Piece { bundle: piece.twin.real, span: span_of(piece.from, piece.to) })
+  var model =
+    pieces.map(piece => Waiting { model: piece.twin.model, from: piece.from, to: piece.to })
+  expect real.map(piece => piece.can_hand_on()) == model.map(piece => piece.can_hand_on())
+
+  refused = @model.tracks_that_cant_complete(model)
+  if any i in 1..pieces.size { pieces[i].from < pieces[i - 1].to } {
+    expect @real.complete_pieces(edit real) fails OutOfOrder { .. }
+  } else if not refused.is_empty() {
+    expect @real.complete_pieces(edit real) fails CantComplete { channels }
+      and Set.of(channels.keys()) == refused
+  } else {
+    @real.complete_pieces(edit real)
+    @model.complete_pieces(edit model)
+  }
+
+  for i, edit piece in pieces {
+    piece.twin = Twin { real: real[i].bundle, model: model[i].model }
+  }
+}
+
 fn Twin.shift(edit self, delay: Ticks) {
   @real.shift(in_seconds(delay))
   @model.shift(delay)
@@ -434,6 +461,12 @@ fn Run.take_step(edit self, step: Step) {
       (from, to) = @current.times_of(one, other)
       @current.complete_piece(edit @spare, from, to)
     }
+    :complete_pieces(one, other) => {
+      (from, to) = @current.times_of(one, other)
+      var pieces = [TwinPiece { twin: @spare, from, to }]
+      @current.complete_pieces(edit pieces)
+      @spare = pieces[0].twin
+    }
     :slice(one, other) => {
       (from, to) = @current.times_of(one, other)
       @spare = Twin {
@@ -544,6 +577,44 @@ test "completing a piece with any span agrees with the model" (
       run.current.check()
       piece.check()
     }
+  }
+}
+
+type Index = Int where 0 <= it <= 3
+data Round { arrivals: [Few; 3], length: Few, renumbers: Bool }
+
+// This takes three pieces as samples arrive, and may disturb one of them or the live bundle. It
+// then offers any of them in any order, and at last all of them.
+test "completing any pieces together agrees with the model" (
+  era: Era,
+  setups: Setups,
+  rounds: [Round; 3],
+  disturbance: (Index, Step)?,
+  offered: [Index; 3],
+) {
+  var run = Run(era, setups), pieces = List<TwinPiece>()
+  var from = era.time - Rate.hourly.period() * 2, to = run.current.model.tracks["a"].next_time
+  for round in rounds {
+    to += length_of(setups[0].rate, round.length, :exact)
+    pieces.push(TwinPiece { twin: run.current.take_before(to), from, to })
+    from = to
+    if round.renumbers { run.current.renumber() }
+    for i, packets in round.arrivals { run.append(Name.all[i].name, packets) }
+  }
+
+  if disturbance is some((index, step)) {
+    if index < 3 { swap(edit run.current, edit pieces[index].twin) }
+    run.take_step(step)
+    if index < 3 { swap(edit run.current, edit pieces[index].twin) }
+  }
+
+  for indexes in [offered, [0, 1, 2]] {
+    chosen = indexes.filter(index => index < 3)
+    var given = chosen.map(index => pieces[index])
+    run.current.complete_pieces(edit given)
+    for i, index in chosen { pieces[index] = given[i] }
+    run.current.check()
+    for piece in pieces { piece.twin.check() }
   }
 }
 

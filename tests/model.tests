@@ -221,6 +221,73 @@ pub fn Model.complete_piece(edit self, edit piece: Model, to: Ticks) {
   self = @from(to)
 }
 
+pub data Waiting { model: Model, from: Ticks, to: Ticks }
+
+pub fn Waiting.can_hand_on(self) -> Bool {
+  @model.tracks.all((_, track) => {
+    track.next_time >= @to and track.stamps.all(sample => @from <= sample.time < @to)
+  })
+}
+
+// Returns the time of the first sample from `time` on, among those since `oldest` that this live
+// track has been given, or else of the next that it expects.
+fn Track.cut_at(self, time: Ticks, oldest: Ticks) -> Ticks {
+  @next_time - max(0, @next_time - max(time, oldest)) / @rate.period() * @rate.period()
+}
+
+// Whether this live track and the pieces have each sample that's due in the spans just once, and no
+// other from before the last cut. A piece has none from after its span, and late ones are in order.
+fn Track.can_complete(self, name: Text, pieces: [Waiting]) -> Bool {
+  var own = List<Ticks>(), late = List<Ticks>(), due = List<(Ticks, Ticks)>()
+  for piece in pieces {
+    track = piece.model.tracks.get(name) else return false
+    gap = @start_time() - track.next_time
+    if @rate != track.rate or gap < 0 or gap % @rate.period() != 0 { return false }
+    oldest = pieces[0].model.tracks[name].start_time()
+    (from, to) = (@cut_at(piece.from, oldest), @cut_at(piece.to, oldest))
+    if track.start_time() > from or (to - track.origin) / @rate.period() > Int.max_value() {
+      return false
+    }
+
+    due.push((from, to))
+    for sample in track.stamps {
+      if sample.time >= piece.to { return false }
+      if sample.time < piece.from { late.push(sample.time) } else { own.push(sample.time) }
+    }
+  }
+
+  last = pieces.last() else return true
+  late += @stamps.map(sample => sample.time).filter(time => time < last.to)
+  times = own + late
+  late.is_sorted()
+    and Set.of(times).size == times.size
+    and times.all(time => due.any(((from, to)) => from <= time < to))
+    and due.sum(((from, to)) => (to - from) / @rate.period()) == times.size
+}
+
+pub fn Model.tracks_that_cant_complete(self, pieces: [Waiting]) -> Set<Text> {
+  names = @tracks.keys() + pieces.flat_map(piece => piece.model.tracks.keys())
+  Set.of(names.filter(name => @tracks.get(name)?.can_complete(name, pieces) != true))
+}
+
+// Pools all the stamps, and gives each piece those of its span.
+pub fn Model.complete_pieces(edit self, edit pieces: [Waiting]) {
+  last_cut = pieces.last()?.to else return
+  for name, live in @tracks {
+    oldest = pieces[0].model.tracks[name].start_time()
+    var pool = pieces.flat_map(piece => piece.model.tracks[name].stamps) + live.stamps
+    pool.sort_by(sample => sample.time)
+    for edit piece in pieces {
+      edit track = piece.model.tracks[name]
+      track.stamps = pool.filter(sample => piece.from <= sample.time < piece.to)
+      track.next_time = live.cut_at(piece.to, oldest)
+      track.is_closed = true
+    }
+  }
+
+  self = @from(last_cut)
+}
+
 // Returns how many samples are due before a time, whether or not they're held.
 fn Track.count_due_before(self, time: Ticks) -> i128 {
   if time <= @declared_start { 0 } else { (time - 1 - @declared_start) / @rate.period() + 1 }
