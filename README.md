@@ -192,7 +192,7 @@ while waiting.first()?.can_hand_on() == true {
 }
 ```
 
-- A piece's span runs from the cut before it to its own. Begin the very first one no later than your earliest channel starts.
+- A piece's span runs from the cut before it to its own. Begin the very first one no later than your earliest channel starts. A cut that's earlier than a previous one counts as being at that one's time.
 - Repeat this as more arrives, in any order with your cuts. The pieces stay closed.
 - A piece can be complete while a slow channel still lags behind it, if none of that channel's samples is due in it. Its empty channel then stays where recording had got to, so complete it once more before you join it to its neighbors. `can_hand_on` waits for that.
 - Samples are matched by time, so any of the bundles may have been renumbered. None is copied.

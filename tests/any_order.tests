@@ -1,7 +1,7 @@
 // A recorder receives, cuts, completes and hands pieces on in any order. After each completion, its
 // pieces and its live bundle have to be just what the same cuts give of all that has arrived.
-import multirate { Bundle, Piece, Span }
-import ./helpers { Period, Plan, Start, record, seconds, span_between }
+import multirate { Bundle, CantComplete, Fraction, Piece, Span }
+import ./helpers { Period, Plan, Start, seconds, span_between }
 
 type Few = Int where 0 <= it <= 4
 type Length = Int where 0 <= it <= 20
@@ -16,29 +16,33 @@ type Steps = List<Step> where it.size <= 30
 
 // The first piece's span begins before any channel does.
 data Recorder {
-  uncut: Bundle<Int>,
-  live: Bundle<Int>,
-  waiting: List<Piece<Int>> = [],
+  uncut: Bundle<Fraction>,
+  live: Bundle<Fraction>,
+  waiting: List<Piece<Fraction>> = [],
   cut: Int = -12,
 }
 
 fn Recorder.new(timings: [(Start, Period)]) -> Recorder {
-  empty = record(timings.map(((start, period)) => Plan { start, period, count: 0 }))
+  var empty = Bundle<Fraction>.new()
+  for i, (start, period) in timings {
+    empty.declare("{i}", Plan { start, period, count: 0 }.rate(), seconds(start))
+  }
+
   Recorder { uncut: empty, live: empty }
 }
 
-// Each sample is its own position.
-fn receive(edit bundle: Bundle<Int>, arrivals: [Arrival], cut: Int) {
+// Each sample is its own time, which renumbering doesn't change.
+fn receive(edit bundle: Bundle<Fraction>, arrivals: [Arrival], cut: Int) {
   for i, arrival in arrivals {
     while bundle.channel("{i}").end_time().is_below(seconds(cut + arrival.lead)) {
-      bundle.push("{i}", bundle.channel("{i}").end())
+      bundle.push("{i}", bundle.channel("{i}").end_time())
     }
 
     if arrival.is_next_lost { bundle.mark_lost("{i}", 1) }
   }
 }
 
-fn Recorder.cut_afterward(self, span: Span) -> Bundle<Int> {
+fn Recorder.cut_afterward(self, span: Span) -> Bundle<Fraction> {
   @uncut.split_at(span.start).1.split_at(span.end).0
 }
 
@@ -85,4 +89,45 @@ test "a piece can be handed on just when it's what it will be once everything ha
   for piece in recorder.waiting {
     expect piece.can_hand_on() == (piece.bundle == recorder.cut_afterward(piece.span))
   }
+}
+
+type Detour = step(Step) | renumber(Few) | complete_one(Few) | complete_some(Few, Few)
+type Detours = List<Detour> where it.size <= 30
+
+// Completing only some of the pieces may be refused. Either way, it mustn't spoil the rest.
+fn Recorder.take_detour(edit self, detour: Detour) {
+  match detour {
+    :step(:complete) => @live.complete_pieces(edit @waiting)
+    :step(step) => @take_step(step)
+    :renumber(index) => if edit @waiting.get(index) is some(piece) {
+      piece.bundle.renumber()
+    } else {
+      @live.renumber()
+    }
+    :complete_one(index) => if edit @waiting.get(index) is some(piece) {
+      @live.complete_piece(edit piece.bundle, piece.span) catch _ {}
+    }
+    :complete_some(from, to) => if from <= to <= @waiting.size {
+      @live.complete_pieces(edit @waiting[from..to]) catch CantComplete(_) {}
+    }
+  }
+}
+
+fn renumbered(take bundle: Bundle<Fraction>) -> Bundle<Fraction> {
+  bundle.renumber()
+  bundle
+}
+
+test "completing all the pieces works after renumbering, and after completing only some" (
+  timings: [(Start, Period); 3],
+  detours: Detours,
+) {
+  var recorder = Recorder(timings)
+  for detour in detours { recorder.take_detour(detour) }
+  recorder.live.complete_pieces(edit recorder.waiting)
+  for piece in recorder.waiting {
+    expect renumbered(piece.bundle) == renumbered(recorder.cut_afterward(piece.span))
+  }
+
+  expect renumbered(recorder.live) == renumbered(recorder.uncut.split_at(seconds(recorder.cut)).1)
 }

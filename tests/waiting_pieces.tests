@@ -206,6 +206,20 @@ test "a piece that was completed on its own can still be completed with the othe
   expect pieces.map(piece => piece.bundle) == gps(7).take_before_each(pieces.map(p => p.span.end))
 }
 
+test "a cut that goes back in time counts as being at the latest one" {
+  var live = gps(3), pieces = List<Piece<Int>>()
+  pieces.push(take_piece(edit live, 4))
+  live.append("gps", numbers(3, 9))
+  pieces.push(Piece { bundle: live.take_before(Fraction(7, 2)), span: whole_seconds(4, 4) })
+  pieces.push(take_piece(edit live, 8))
+  live.complete_pieces(edit pieces)
+
+  var rest = gps(9)
+  cuts = [Fraction(4), Fraction(7, 2), Fraction(8)]
+  expect pieces.map(piece => piece.bundle) == cuts.map(cut => rest.take_before(cut))
+  expect live == rest
+}
+
 test "a complete piece isn't handed on while it has another's reading" {
   var live = gps(3), pieces = List<Piece<Int>>()
   pieces.push(take_piece(edit live, 4))
