@@ -288,6 +288,7 @@ They rely on the claims of Stet's big integers. Reducing a fraction uses that li
 - That slicing an hour of 48 kHz sound into its 3,600 seconds takes under half a second (test/slicing_time.stet).
 - That slicing also takes under half a second when the hour has 360,000 holes. Reading it, asking about short spans, and marking a hole of 10^15 samples and filling one of them each take under half a second for 3,600 rounds (test/many_holes.stet).
 - That repairing those holes takes under 10 s, in any order (test/repairing_time.stet), and so does dividing the hour into 3,600 or 90,000 parts (test/dividing_time.stet).
+- That completing the hour's 3,600 pieces takes under 10 s, wherever their late samples are (test/completing_time.stet).
 - That renumbering that hour takes under 100 microseconds, at the best of ten tries (test/renumbering_time.stet).
 - That `nearest_cut` takes under a second on 2,000 channels of unrelated rates (test/many_channels.stet).
 

@@ -1,6 +1,6 @@
 // Checks that a short piece of a long recording holds only its own samples' memory, however it was
 // cut. A list's spare room doesn't show in its value, so no claim or ordinary test can see this.
-import multirate { BackwardSpan, Bundle, Fraction, Misaligned, Span }
+import multirate { BackwardSpan, Bundle, Fraction, Misaligned, Piece, Span }
 import runtime
 import tasks
 
@@ -17,6 +17,8 @@ type Way =
   | first_part
   | middle_part
   | last_part
+  | first_completed
+  | last_completed
 
 fn long_recording() -> Bundle<u8> {
   var recording = Bundle<u8>.new()
@@ -43,6 +45,17 @@ fn part_of(take recording: Bundle<u8>, cuts: [Int], index: Int) -> Bundle<u8> {
   parts.remove(index)
 }
 
+// The whole recording arrives after the first two cuts, and goes into the third piece.
+fn completed_piece(take recording: Bundle<u8>, index: Int) -> Bundle<u8> {
+  var pieces = [(0, 1), (1, seconds - 1), (seconds - 1, seconds)].map(((from, to)) => Piece {
+    bundle: recording.take_before(Fraction(if to == seconds { to } else { 0 })),
+    span: Span(Fraction(from), Fraction(to)),
+  })
+
+  recording.complete_pieces(edit pieces) catch e { panic("{e}") }
+  pieces.remove(index).bundle
+}
+
 fn one_second_of(take recording: Bundle<u8>, way: Way) -> Bundle<u8> {
   middle = Span(Fraction(10), Fraction(11))
   match way {
@@ -52,6 +65,8 @@ fn one_second_of(take recording: Bundle<u8>, way: Way) -> Bundle<u8> {
     :first_part => part_of(recording, [1, seconds], 0)
     :middle_part => part_of(recording, [0, 1, seconds], 1)
     :last_part => part_of(recording, [1, seconds - 1], 2)
+    :first_completed => completed_piece(recording, 0)
+    :last_completed => completed_piece(recording, 2)
     :slice => recording.slice(middle)
     :trim => {
       recording.trim(middle)
