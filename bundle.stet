@@ -1,7 +1,10 @@
 // The operations that act on all of a recording's channels together.
 part pieces
 
-import ./channel { Channel, LateSample, Mismatch, Obstacle, Share }
+import ./channel {
+  Backlog, Channel, LateSample, Mismatch, Obstacle, Share, are_balanced, are_planned,
+  follow_each_other,
+}
 import ./cuts { Cuts }
 import ./exact { Ratio, Whole }
 import ./fraction { Fraction }

@@ -1,11 +1,13 @@
 // One sequence of evenly spaced samples. Only a Bundle can make or change one.
-part completing, held, repairing, waiting, proofs/channel
+part backlog, completing, held, repairing, waiting, proofs/channel, proofs/waiting
 
 import big { Integer }
 import ./exact { Ratio, Whole }
 import ./fraction { Fraction }
 import ./layout { Layout }
-import ./run { Run, first_out_of_order, first_outside, higher, lower }
+import ./run {
+  Run, are_in_order, are_rising, are_within, first_out_of_order, first_outside, have, higher, lower,
+}
 import ./span { Span }
 import ./timing { Timing }
 

@@ -101,7 +101,19 @@ internal fn higher(one: Integer, other: Integer) -> Integer {
 
 internal spec fn Run.length(self) -> Int { @to.value() - @from.value() }
 
+internal spec fn Run.is_from(self, from: Int, to: Int) -> Bool {
+  @from.value() == from and @to.value() == to
+}
+
 internal spec fn Run.has(self, position: Int) -> Bool { @from.value() <= position < @to.value() }
+
+internal spec fn Run.count_before(self, position: Int) -> Int {
+  max(0, min(position, @to.value()) - @from.value())
+}
+
+internal spec fn Run.count_in(self, other: Run) -> Int {
+  @count_before(other.to.value()) - @count_before(other.from.value())
+}
 
 internal spec fn have(runs: [Run], position: Int) -> Bool {
   any run in runs { run.has(position) }
@@ -121,5 +133,12 @@ internal spec fn are_in_order(runs: [Run]) -> Bool {
         or runs[later].length() <= 0
         or runs[earlier].to.value() <= runs[later].from.value()
     }
+  }
+}
+
+// Whether even the empty runs are in order.
+internal spec fn are_rising(runs: [Run]) -> Bool {
+  (every run in runs { run.length() >= 0 }) and every later in 0..runs.size {
+    every earlier in 0..later { runs[earlier].to.value() <= runs[later].from.value() }
   }
 }

@@ -191,6 +191,26 @@ internal spec fn Timing.exact_position(self, time: Ratio) -> Ratio {
   time.minus(@start.value()).times(@rate.value())
 }
 
+// The first position that isn't before `time`.
+pub spec fn Timing.position_from(self, time: Fraction) -> Int {
+  opaque
+
+  claim @is_before(result - 1, time) and not @is_before(result, time)
+
+  exact = @exact_position(time.value())
+  exact.top.ceil_div(exact.bottom)
+}
+
+// The number that another timing gives to this one's position 0, if they keep step.
+pub spec fn Timing.origin_in(self, other: Timing) -> Int { other.position_from(@start) }
+
+// Whether the two have the same sample times, and differ only in how they number them.
+pub spec fn Timing.keeps_step_with(self, other: Timing) -> Bool {
+  opaque
+  @rate.value().equals(other.rate.value())
+    and other.exact_time(@origin_in(other)).equals(@start.value())
+}
+
 internal proof fn Timing.samples_are_in_order(self, earlier: Int, later: Int, time: Fraction) {
   about @is_before(earlier, time), @is_before(later, time)
 
@@ -216,4 +236,52 @@ internal proof fn Timing.later_times_follow_more_samples(self, earlier: Fraction
 internal proof fn Timing.divides_all_positions(self, cut: Int, time: Fraction) {
   require @is_before(cut - 1, time), not @is_before(cut, time)
   claim every position: Whole { @is_before(position.number, time) == (position.number < cut) }
+}
+
+internal proof fn Timing.positions_before(self, position: Int, time: Fraction) {
+  about @is_before(position, time), @position_from(time)
+
+  claim @is_before(position, time) == (position < @position_from(time))
+
+  @samples_are_in_order(position, @position_from(time) - 1, time)
+  @samples_are_in_order(@position_from(time), position, time)
+}
+
+internal proof fn Timing.later_times_have_later_positions(
+  self,
+  earlier: Fraction,
+  later: Fraction,
+) {
+  require not later.value().is_below(earlier.value())
+  claim @position_from(earlier) <= @position_from(later)
+
+  @later_times_follow_more_samples(earlier, later)
+  prove @is_before(Whole { number: @position_from(earlier) - 1 }.number, later)
+}
+
+internal proof fn Timing.has_the_times_of(self, other: Timing, position: Int) {
+  require @keeps_step_with(other)
+  claim @rate.value().equals(other.rate.value())
+  claim other.exact_time(position + @origin_in(other)).equals(@exact_time(position))
+}
+
+internal proof fn Timing.compares_as(self, other: Timing, position: Int, time: Fraction) {
+  require @keeps_step_with(other)
+  claim @is_before(position, time) == (position + @origin_in(other) < other.position_from(time))
+
+  @has_the_times_of(other, position)
+  other.exact_time(position + @origin_in(other))
+    .equals_compare_alike(@exact_time(position), time.value())
+  other.positions_before(position + @origin_in(other), time)
+}
+
+internal proof fn Timing.keeps_step_from(self, other: Timing, position: Int, same: Int) {
+  require @rate.value().equals(other.rate.value()),
+    other.exact_time(same).equals(@exact_time(position))
+  claim @keeps_step_with(other) and @origin_in(other) == same - position
+
+  prove other.exact_time(same - position).equals(@start.value())
+
+  other.times_compare_as_positions(@start.value(), same - position, @origin_in(other))
+  other.times_compare_as_positions(@start.value(), same - position, @origin_in(other) - 1)
 }
