@@ -1,9 +1,9 @@
 // Rules that span several calls. This file is only here for its proofs.
-part proofs/completing
+part proofs/backlog, proofs/completing
 
 import ./bundle { Bundle, CutShort, Misaligned }
-import ./channel { Channel }
-import ./exact { Whole }
+import ./channel { Backlog, Channel, follow_each_other }
+import ./exact { Ratio, Whole }
 import ./fraction { Fraction }
 import ./span { Span }
 import ./timing { Timing }

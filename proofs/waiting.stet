@@ -130,7 +130,7 @@ internal spec fn Backlog.has_plan(self, shares: [Share]) -> Bool {
   @has_shares(shares) and are_balanced(shares) and every i, share in shares { @part(i).fits(share) }
 }
 
-internal proof fn spans_follow(timing: Timing, spans: [Span], earlier: Int, later: Int) {
+proof fn spans_follow(timing: Timing, spans: [Span], earlier: Int, later: Int) {
   require follow_each_other(spans), 0 <= earlier < later < spans.size
   claim timing.position_from(spans[earlier].end) <= timing.position_from(spans[later].start)
   decreases later
@@ -140,22 +140,27 @@ internal proof fn spans_follow(timing: Timing, spans: [Span], earlier: Int, late
   if earlier < later - 1 { spans_follow(timing, spans, earlier, later - 1) }
 }
 
-internal proof fn Backlog.is_balanced_as(self, shares: [Share]) {
-  require @has_shares(shares), follow_each_other(@spans), every share in shares { share.is_sound() }
-  require every i, piece in @pieces { @live.can_share_with(piece, @spans[i], @start(0)) }
-  claim are_planned(shares) and @can_complete() == are_balanced(shares)
-  claim @has_plan(shares) == are_balanced(shares)
-
-  prove every later in 0..shares.size {
+internal proof fn Backlog.spans_are_in_order(self) {
+  require follow_each_other(@spans)
+  claim every later in 0..=@spans.size {
     every earlier in 0..later { @due_end(earlier) <= @due_start(later) }
   } by {
     if later < @spans.size {
       spans_follow(@live.timing, @spans, earlier, later)
     } else if earlier < later - 1 {
       spans_follow(@live.timing, @spans, earlier, later - 1)
+      @live.timing.later_times_have_later_positions(@spans[later - 1].start, @spans[later - 1].end)
     }
   }
+}
 
+internal proof fn Backlog.is_balanced_as(self, shares: [Share]) {
+  require @has_shares(shares), follow_each_other(@spans), every share in shares { share.is_sound() }
+  require every i, piece in @pieces { @live.can_share_with(piece, @spans[i], @start(0)) }
+  claim are_planned(shares) and @can_complete() == are_balanced(shares)
+  claim @has_plan(shares) == are_balanced(shares)
+
+  @spans_are_in_order()
   prove every i, share in shares {
     every position: Whole {
       share.gives(position.number) == @gives(i, position.number)
