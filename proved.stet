@@ -1,7 +1,7 @@
 // Rules that span several calls. This file is only here for its proofs.
-part proofs/backlog, proofs/completing
+part proofs/any_order, proofs/backlog, proofs/completing
 
-import ./bundle { Bundle, CutShort, Misaligned }
+import ./bundle { Bundle, CutShort, Misaligned, Piece, backlog_of, spans_of }
 import ./channel { Backlog, Channel, follow_each_other }
 import ./exact { Ratio, Whole }
 import ./fraction { Fraction }
