@@ -319,7 +319,6 @@ pub proof fn completing_moves_no_sample(
   claim done.timing.exact_time(renumbered).equals(live.timing.exact_time(position))
 
   spec seam = done.first + piece.length()
-  prove live.timing.is_before(live.first, span.end)
   prove every gap: Whole {
     if piece.meets(live, span, seam, gap.number) { seam == piece.next_position() + gap.number }
   } by {

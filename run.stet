@@ -24,8 +24,6 @@ internal fn first_out_of_order(runs: [Run]) -> Integer? {
 
   var previous: Int? = none
   for i, run in runs {
-    invariant are_in_order(runs[..i])
-    invariant if previous is some(last) { 0 <= last < i and runs[last].length() > 0 }
     invariant every done in runs[..i] {
       done.length() <= 0 or (previous is some(last) and done.to.value() <= runs[last].to.value())
     }
@@ -48,11 +46,6 @@ internal fn first_outside(runs: [Run], cover: [Run]) -> Integer? {
 
   var next = 0
   for i, run in runs {
-    invariant 0 <= next <= cover.size
-    invariant every done in runs[..i] {
-      every earlier in done.from.value()..done.to.value() { have(cover, earlier) }
-    }
-
     invariant every passed in cover[..next] {
       every later in runs[i..] {
         passed.length() <= 0 or later.length() <= 0 or passed.to.value() <= later.from.value()
@@ -65,12 +58,6 @@ internal fn first_outside(runs: [Run], cover: [Run]) -> Integer? {
       invariant every earlier in run.from.value()..position.value() { have(cover, earlier) }
       invariant every passed in cover[..next] {
         passed.length() <= 0 or run.length() <= 0 or passed.to.value() <= position.value()
-      }
-
-      invariant every passed in cover[..next] {
-        every later in runs[i + 1..] {
-          passed.length() <= 0 or later.length() <= 0 or passed.to.value() <= later.from.value()
-        }
       }
 
       other = cover.get(next) else return position

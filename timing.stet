@@ -242,9 +242,6 @@ internal proof fn Timing.positions_before(self, position: Int, time: Fraction) {
   about @is_before(position, time), @position_from(time)
 
   claim @is_before(position, time) == (position < @position_from(time))
-
-  @samples_are_in_order(position, @position_from(time) - 1, time)
-  @samples_are_in_order(@position_from(time), position, time)
 }
 
 internal proof fn Timing.later_times_have_later_positions(
@@ -256,7 +253,6 @@ internal proof fn Timing.later_times_have_later_positions(
   claim @position_from(earlier) <= @position_from(later)
 
   @later_times_follow_more_samples(earlier, later)
-  prove @is_before(Whole { number: @position_from(earlier) - 1 }.number, later)
 }
 
 internal proof fn Timing.has_the_times_of(self, other: Timing, position: Int) {

@@ -183,13 +183,6 @@ internal proof fn Backlog.is_completed_by(self, original: Backlog<Sample>, share
   claim @is_completion_of(original)
 
   prove @part(@pieces.size).is_share_of(original.part(@pieces.size), shares[@pieces.size])
-  prove @live.timing == original.live.timing
-  prove every i, piece in @pieces { piece.is_share_of(original.pieces[i], shares[i]) } by {
-    prove @part(i).is_share_of(original.part(i), shares[i])
-  }
 
-  prove every i in 0..shares.size { shares[i].gets.is_from(@start(i), @end(i)) } by {
-    prove original.has_share(i, shares[i])
-    cases i < @pieces.size
-  }
+  prove every i in 0..shares.size { shares[i].gets.is_from(@start(i), @end(i)) }
 }
