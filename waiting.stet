@@ -14,9 +14,9 @@ pub type Obstacle =
 pub Obstacle is Shown {
   fn text(self) -> Text {
     match self {
-      :misaligned(index, mismatch) => "{mismatch}, if the live bundle were joined to piece {index}"
+      :misaligned(index, mismatch) => "{mismatch}, comparing piece {index} with the live bundle"
       :wrong_span(index) => "goes past the end of its span in piece {index}"
-      :gap(time) => "would have a gap at {time} s, so a piece that's needed was left out"
+      :gap(time) => "would have a gap at {time} s, which was left out or cut away"
       :overlap(time) => "is repeated or out of order at {time} s"
       :skipped_piece(time) => "has a position at {time} s, whose piece was left out"
     }
@@ -210,6 +210,8 @@ fn Channel.take_surplus(edit self, share: Share) -> Channel<Sample> {
   surplus
 }
 
+// Gives the pieces all that they lack. Each of the late channels has one run of `surpluses`, and
+// since those are in order, what it has for a piece always follows on from that piece's end.
 fn hand_back_all<Sample: Owned>(
   take late: List<Channel<Sample>>,
   surpluses: [Run],
@@ -250,7 +252,6 @@ fn hand_back_all<Sample: Owned>(
     }
 
     spec run = surpluses[next]
-    spec before = pieces
     prove every lacked in shortfalls {
       run.length() == 0 or lacked.count_before(reached) == lacked.count_before(run.from.value())
     } by {

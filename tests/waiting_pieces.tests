@@ -123,9 +123,8 @@ test "a piece that was shifted is refused until it's shifted back" {
 
   pieces[1].bundle.shift(Fraction(1, 2))
   overlap = Obstacle.misaligned(1, :overlap(Fraction(1, 2)))
-  expect refusal(live, pieces).starts_with(
-    "video would overlap by 1/2 s, if the live bundle were joined to piece 1; gps would"
-  )
+  expect refusal(live, pieces)
+    .starts_with("video would overlap by 1/2 s, comparing piece 1 with the live bundle; gps would")
   expect live.complete_pieces(edit pieces) fails CantComplete { channels }
     and channels == Map.of_pairs([("video", overlap), ("gps", overlap)])
 
@@ -145,8 +144,7 @@ test "leaving out a piece that's needed is refused" {
   var (pieces, live) = recorder()
   receive(edit live, 12, 11)
   pieces.push(take_piece(edit live, 12))
-  expect refusal(live, pieces[..2])
-    == "gps would have a gap at 7 s, so a piece that's needed was left out"
+  expect refusal(live, pieces[..2]) == "gps would have a gap at 7 s, which was left out or cut away"
   expect refusal(live, pieces[1..]) == "gps has a position at 3 s, whose piece was left out"
   expect refusal(live, [pieces[0], pieces[2]])
     == "gps has a position at 7 s, whose piece was left out"
@@ -227,8 +225,7 @@ test "a complete piece isn't handed on while it has another's reading" {
   pieces.push(take_piece(edit live, 8))
   expect ranges_of(pieces[1].bundle) == ["3..8 closed"]
   expect pieces[1].bundle.is_complete(pieces[1].span) and not pieces[1].can_hand_on()
-  expect refusal(live, pieces[..1])
-    == "gps would have a gap at 3 s, so a piece that's needed was left out"
+  expect refusal(live, pieces[..1]) == "gps would have a gap at 3 s, which was left out or cut away"
 
   live.complete_pieces(edit pieces)
   expect pieces.flat_map(piece => ranges_of(piece.bundle)) == ["0..4 closed", "4..8 closed"]
