@@ -48,5 +48,5 @@ None.
 - Completing a piece keeps each bundle's numbering. So a channel that was renumbered while it was empty may begin above position 0 once it's completed.
 - A channel that was declared after a piece was taken stops its completion, as it would a join, until it's declared in the piece too.
 - For `complete_piece`, the piece may have samples from before its span. If it has several faults, `Misaligned` comes first, then `WrongSpan` and then `SkippedPiece`.
-- For `complete_pieces`, such samples need their own piece, even if it's the oldest that has them. A channel has one obstacle in a report, and one that's in a single piece comes first, oldest first.
-- Leaving a piece out of `complete_pieces` is accepted if the others need nothing from it, and have nothing for it. What the live bundle has from after the last span that's given stays there. Completing no pieces changes nothing.
+- For `complete_pieces`, a sample from before the oldest piece's span is refused, even in that piece, since its own piece was left out. A channel has one obstacle in a report, and a fault in a single piece comes before one between pieces.
+- Leaving a piece out of `complete_pieces` is accepted if the others need nothing from it, and no bundle has anything for it from before the last span's end. Completing no pieces changes nothing.

@@ -195,6 +195,7 @@ while waiting.first()?.can_hand_on() == true {
 - A piece's span runs from the cut before it to its own. Begin the very first one no later than your earliest channel starts. A cut that's earlier than a previous one counts as being at that one's time.
 - Repeat this as more arrives, in any order with your cuts. The pieces stay closed.
 - A piece can be complete while a slow channel still lags behind it, if none of that channel's samples is due in it. Its empty channel then stays where recording had got to, so complete it once more before you join it to its neighbors. `can_hand_on` waits for that.
+- The call only knows the cuts that you give it. If you leave out the newest piece, and the others need nothing from it, it's accepted, and that piece's late samples stay in the live bundle for the next call.
 - Samples are matched by time, so any of the bundles may have been renumbered. None is copied.
 - It takes a few microseconds for each channel of each piece, and one pass over the samples of each channel that has something to give. An hour of sound that arrives at once for 3,600 pieces takes under a second.
 
@@ -210,7 +211,7 @@ A refusal changes nothing. `OutOfOrder` names the first piece whose span begins 
 
 ### Handing a piece on
 
-**You can hand a piece on, and leave it out from then on, just when `piece.can_hand_on()` is true.** That's when every one of its channels has reached the end of its span, and has no sample or loss from outside the span. No later completion would change it. You can ask at any time, and needn't hand on the oldest first.
+**You can hand a piece on, and leave it out from then on, just when `piece.can_hand_on()` is true.** That's when every one of its channels has reached the end of its span, and has no sample or loss from outside the span. No later completion would give it anything, or take anything from it. You can ask at any time, and needn't hand on the oldest first.
 
 - Being complete isn't enough, since a complete piece may still have an earlier piece's late sample.
 - It isn't needed either, since a lost position counts as reached. Keep a piece that has a hole only if you hope to fill it.
@@ -218,10 +219,10 @@ A refusal changes nothing. `OutOfOrder` names the first piece whose span begins 
 
 ### Completing one piece
 
-`live.complete_piece(edit piece, span)` moves into one piece what the live bundle has for it. It can't reach a late sample that another cut has taken, so it only does the whole job if you call it for each waiting piece, oldest first, between every arrival and the next cut.
+`live.complete_piece(edit piece, span)` moves into one piece what the live bundle has for it. It can't reach a late sample that another cut has taken, so it's only sure to do the whole job if you call it for each waiting piece, oldest first, between every arrival and the next cut.
 
 - A refusal changes neither bundle. `Misaligned` names each channel that doesn't line up, with the reason that joining the live bundle to the piece would give. `WrongSpan` names one that goes past the span's end. `SkippedPiece` names one for which the live bundle still has samples or losses from before the span. To give up on those, drop them by `take_before`.
-- Each channel that has something to give takes time in proportion to all that the live bundle has of it, as in `take_before`. That adds up to minutes if an hour of sound arrives at once for 3,600 pieces.
+- Each channel that has something to give takes time in proportion to all that the live bundle has of it, as in `take_before`. That adds up to minutes if an hour of sound arrives at once for 3,600 pieces. For such a backlog, use `complete_pieces`, or divide the live bundle at the same cuts by `take_before_each`, and call `complete_piece` on each part, with its piece.
 
 ## What's proved
 
@@ -249,10 +250,16 @@ A refusal changes nothing. `OutOfOrder` names the first piece whose span begins 
 - After any series of splits, slices and trims, a piece's next sample is either refused or gets the time that it would have had in the uncut recording. But a slice is a copy, and the live bundle doesn't count what you push to it, so push only to the live bundle.
 - The nearest cut is on a boundary in every channel, and no such cut is nearer. One is found whenever one exists. A boundary is the time of a sample that a channel holds or has lost, or of its next one, so a channel that's late or empty limits the cuts.
 
+**Completing pieces**
+- After any series of appends, losses, cuts, completions and handing on, `complete_pieces` with all the waiting pieces is never refused, and leaves them and the live bundle as cutting afterward would have. That's for spans as described above. The proof leaves out a series that also renumbers, fills holes or completes only some of the pieces.
+- `can_hand_on` is true just when every channel has reached the span's end and has nothing from outside it. In such a series, a piece that's handed on is then just what cutting afterward would give, whatever arrives later, so it has nothing of another's.
+- Whatever pieces it accepts, renumbered or not, it drops no sample or loss, adds none, repeats none and moves none in time. Each bundle keeps its numbering, and the pieces end up closed.
+- It's refused just when the spans are out of order or a channel has an obstacle. `CantComplete` names just the channels that have one, and no refusal changes any bundle.
+
 **Completing one piece**
 - It moves just the live bundle's samples and losses from before the span's end, and drops none, repeats none and moves none in time. The piece ends up closed.
 - It's refused just when a channel doesn't line up or would pass the largest position, the piece goes past the span's end, or the live bundle has something from before its start. Then it names a channel that's at fault, and neither bundle changes.
-- If no piece has samples or losses from before its span, and all that have arrived since the pieces were cut are still in the live bundle, then completing each in order is never refused, and gives what cutting afterward would have.
+- If the pieces were all cut from the recording as it was at one moment, and all that has arrived since is still in the live bundle, then completing each in order is never refused, and gives what cutting afterward would have.
 
 **Shifting and renumbering**
 - A shift moves every sample by exactly its delay.
@@ -281,7 +288,8 @@ They rely on the claims of Stet's big integers. Reducing a fraction uses that li
 - That fractions are in lowest terms, which their `==` relies on. Their parsing, printing and `to_float`.
 - That channels keep their order, in a bundle and in what's missing.
 - The messages of failures, and the names and numbers in them, apart from `Misaligned`'s report, the position in `NotLost` or `DuplicatePosition`, and the channel in `WrongSpan` or `SkippedPiece`.
-- All of `complete_pieces` and `can_hand_on`.
+- Which `Obstacle` is given for a channel, and the index in `OutOfOrder`.
+- That `complete_pieces` is still accepted, with the same samples at the same times, after renumbering or after completing only some of the pieces (tests/any_order.tests). Also that `can_hand_on` is false only for a piece that still has something to get or give.
 - That `complete_piece` is still accepted, with the same result, when you leave out complete pieces or divide a backlog first. Also that it's accepted after renumbering.
 - The way above to find a late sample's hole by its time.
 - That neither a short piece nor a bundle that a join emptied keeps a long recording's memory (test/memory.stet).
@@ -292,4 +300,4 @@ They rely on the claims of Stet's big integers. Reducing a fraction uses that li
 - That renumbering that hour takes under 100 microseconds, at the best of ten tries (test/renumbering_time.stet).
 - That `nearest_cut` takes under a second on 2,000 channels of unrelated rates (test/many_channels.stet).
 
-The tests also take generated runs of appends, losses, fills, cuts, trims, shifts, renumberings and both joins in both a bundle and a plain model, at rates such as 30000/1001 and at times beyond 64 bits (tests/mixed_runs.tests). A script streams an hour of video and sound through 3,600 cuts. No test checks the other speeds that are given above.
+The tests also take generated runs of appends, losses, fills, cuts, trims, shifts, renumberings, completions and both joins in both a bundle and a plain model, at rates such as 30000/1001 and at times beyond 64 bits (tests/mixed_runs.tests). A script streams an hour of video and sound through 3,600 cuts. No test checks the other speeds that are given above.
