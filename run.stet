@@ -54,6 +54,7 @@ internal fn first_outside(runs: [Run], cover: [Run]) -> Integer? {
 
     var position = run.from
     while position.compare(run.to) < 0 {
+      decreases (cover.size - next, run.to.value() - position.value())
       invariant 0 <= next <= cover.size and run.from.value() <= position.value()
       invariant every earlier in run.from.value()..position.value() { have(cover, earlier) }
       invariant every passed in cover[..next] {

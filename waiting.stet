@@ -281,6 +281,7 @@ fn Channel.hand_back(take self, run: Run, edit pieces: [Channel<Sample>], shortf
 
   var index = shortfalls.partition_point(lacked => lacked.from.compare(run.to) < 0)
   while @layout.size > 0 {
+    decreases index
     invariant 0 <= index <= pieces.size and (old self).contains(self) and @first == old @first
     invariant @length()
       == if index == pieces.size {
