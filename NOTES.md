@@ -4,28 +4,23 @@
 None.
 
 ## Rules that must always hold
-1. Wherever I cut, every sample and every lost position is in exactly one half: the first if its time is before the cut, and otherwise the second.
-2. After a cut in two, only the second half can accept a channel's next sample, and rejoining the halves gives me back the original, even if the cut was inside a hole.
+1. Wherever I cut, every sample and every lost position is in exactly one half: the first if its time is before the cut, and otherwise the second. Rejoining the halves gives me back the original, even if the cut was inside a hole.
+2. After a cut in two, only the second half can accept a channel's next sample. A channel of a first half, or one whose end was cut off, refuses new samples and new losses, however often it's cut again or filled, until a join continues it.
 3. Sample n is at exactly start + n / rate, however long the recording is and however often it has been sliced, trimmed, joined or renumbered. `start` is the time of position 0.
-4. A span is called complete only when every channel has all of its samples for it. A lost sample never counts as held.
-5. The nearest cut is on a sample boundary in every channel, and no other such cut is nearer.
-6. A join never moves a sample in time. If a channel wouldn't line up, I'm told about every such channel, with the true reason and its exact size. A refused join changes neither bundle, and loses no sample.
-7. A channel of a first half, or one whose end was cut off, refuses new samples and new losses, however often it's cut again or filled, until a join continues it.
-8. A short piece of a long recording holds only the memory of its own samples and holes, however it was cut. A bundle that a join emptied holds none of its samples' memory.
-9. Finding the nearest cut takes time in proportion to the number of channels, however their rates are related.
-10. Slicing takes time in proportion to the slice, however long the recording is. Slicing, reading a position and asking about a short span stay quick however many holes lie elsewhere.
-11. The list of what's missing covers exactly the samples that are due and not here, so it's empty just when the span is complete.
-12. Marking, filling and joining across a gap never move, replace or drop a held sample. A refused fill changes nothing, and leaves me my samples.
-13. A hole is a longest run of lost positions, and costs the same time and memory however long it is. Bundles that differ only in how their losses were marked or filled are equal.
-14. No call carries a channel past the largest position. One that would is refused, and changes nothing.
-15. Renumbering moves no sample or hole in time, and drops none. It's never refused, and takes no longer for a long clip than for a short one.
-16. After renumbering, every channel begins at position 0, and renumbering again changes nothing.
-17. Completing pieces, repairing and dividing never drop a sample, repeat one or move one in time, and a refusal changes nothing.
-18. In whatever order samples arrive and I cut and complete, completing every waiting piece gives what cutting after the samples arrived would have given. A long backlog takes seconds at most.
-19. Joining a bundle into another never makes the emptied one complete for a span that it wasn't complete for.
-20. A repair gives what filling its samples one by one gives, and takes seconds at most for an hour of sound.
-21. Dividing gives what cutting at each time in turn gives, and takes seconds at most for an hour of sound.
-22. Handing on a piece when README.md says that I may never takes away a sample or a loss that belongs to another.
+4. A span is called complete only when every channel has all of its samples for it, and a lost sample never counts as held. The list of what's missing covers exactly the samples that are due and not here, so it's empty just when the span is complete.
+5. The nearest cut is on a sample boundary in every channel, and no other such cut is nearer. Finding it takes time in proportion to the number of channels, however their rates are related.
+6. A join never moves a sample in time, and never makes the emptied bundle complete for a span that it wasn't complete for. If a channel wouldn't line up, I'm told about every such channel, with the true reason and its exact size. A refused join changes neither bundle, and loses no sample.
+7. Marking, filling and joining across a gap never move, replace or drop a held sample. A refused fill changes nothing, and leaves me my samples.
+8. A hole is a longest run of lost positions, and costs the same time and memory however long it is. Bundles that differ only in how their losses were marked or filled are equal.
+9. No call carries a channel past the largest position. One that would is refused, and changes nothing.
+10. Renumbering makes every channel begin at position 0, so doing it again changes nothing. It moves no sample or hole in time, drops none, is never refused, and takes no longer for a long clip than for a short one.
+11. Repairing, dividing and completing pieces never drop a sample, repeat one or move one in time, and a refusal changes nothing. Each takes seconds at most for an hour of sound or a long backlog, and gives what the plain way would:
+    - A repair gives what filling its samples one by one gives.
+    - Dividing gives what cutting at each time in turn gives.
+    - Completing every waiting piece gives what cutting after the samples arrived would have given, in whatever order they arrive and I cut and complete.
+12. Handing on a piece when `can_hand_on` says that I may never takes away a sample or a loss that belongs to another.
+13. A short piece of a long recording holds only the memory of its own samples and holes, however it was cut. A bundle that a join emptied holds none of its samples' memory.
+14. Slicing takes time in proportion to the slice, however long the recording is. Slicing, reading a position and asking about a short span stay quick however many holes lie elsewhere.
 
 ## Other rules
 - No sample is due before a channel's declared start, so a span may begin before it and be complete. Samples that were cut away do count as missing.
