@@ -37,3 +37,22 @@ test "a gap after a closed channel merges with the holes on both sides" {
   before.join_across_gap(edit after)
   expect before == patchy_recording()
 }
+
+test "both joins report in the earlier bundle's order, and differ only in a gap of whole periods" {
+  var earlier = Bundle<Int>.new(), later = Bundle<Int>.new()
+  for name in ["a", "b", "c"] {
+    earlier.declare(name, Fraction(1), Fraction(0))
+    earlier.append(name, [0, 1])
+  }
+
+  later.declare("z", Fraction(1), Fraction(2))
+  later.declare("c", Fraction(2), Fraction(2))
+  later.declare("b", Fraction(1), Fraction(4))
+  later.declare("a", Fraction(1), Fraction(5, 2))
+  expect message_of(() => earlier.join(edit later))
+    == "a would have a gap of 1/2 s; b would have a gap of 2 s; "
+      + "c would change its rate from 1 to 2; z is only in the later bundle"
+  expect message_of(() => earlier.join_across_gap(edit later))
+    == "a would have a gap of 1/2 s; "
+      + "c would change its rate from 1 to 2; z is only in the later bundle"
+}

@@ -1,4 +1,4 @@
-import multirate { Bundle, CantComplete, Fraction, Obstacle, Piece }
+import multirate { Bundle, CantComplete, CutShort, Fraction, Obstacle, Piece, Span }
 import ./helpers { gps, holes_of, message_of, numbers, ranges_of, samples_of, whole_seconds }
 
 fn video_and_gps<Sample: Owned>() -> Bundle<Sample> {
@@ -271,4 +271,91 @@ test "for an hour, only the newest piece waits after each round" {
     waiting.retain(piece => not piece.can_hand_on())
     expect waiting.map(piece => piece.span) == [whole_seconds(end - 4, end)]
   }
+}
+
+test "a complete piece waits for a slow channel that still lags behind it" {
+  var live = Bundle<Int>.new()
+  live.declare("sensor", Fraction(1, 10), Fraction(0))
+  var pieces = [take_piece(edit live, 4), take_piece(edit live, 8)]
+  expect pieces[1].bundle.is_complete(whole_seconds(4, 8)) and not pieces[1].can_hand_on()
+
+  live.append("sensor", numbers(0, 2))
+  live.complete_pieces(edit pieces)
+  expect pieces.flat_map(piece => ranges_of(piece.bundle)) == ["0..1 closed", "1..1 closed"]
+  expect pieces.all(piece => piece.can_hand_on())
+
+  var joined = copy pieces[0].bundle
+  joined.join(edit pieces[1].bundle)
+  joined.join(edit live)
+  expect ranges_of(joined) == ["0..2 open"] and samples_of(joined) == [[0, 1]]
+}
+
+// Both pieces were taken after three readings, and the live bundle has since got six more.
+fn two_waiting_pieces() -> (List<Piece<Int>>, Bundle<Int>) {
+  var live = gps(3), pieces = List<Piece<Int>>()
+  for end in [4, 8] { pieces.push(take_piece(edit live, end)) }
+  live.append("gps", numbers(3, 9))
+  (pieces, live)
+}
+
+test "the newest piece may be left out, and completed later" {
+  var (pieces, live) = two_waiting_pieces()
+  live.complete_pieces(edit pieces[..1])
+  expect ranges_of(pieces[0].bundle) == ["0..4 closed"] and ranges_of(live) == ["4..9 open"]
+  live.complete_pieces(edit pieces[1..])
+  expect ranges_of(pieces[1].bundle) == ["4..8 closed"] and ranges_of(live) == ["8..9 open"]
+}
+
+test "the oldest piece may be left out once its late reading is thrown away" {
+  var (pieces, live) = two_waiting_pieces()
+  expect refusal(live, pieces[1..]) == "gps has a position at 3 s, whose piece was left out"
+  _ = live.take_before(Fraction(4))
+  live.complete_pieces(edit pieces[1..])
+  expect ranges_of(pieces[1].bundle) == ["4..8 closed"] and ranges_of(live) == ["8..9 open"]
+}
+
+test "only complete_piece accepts a piece that has readings from before its span" {
+  var live = gps(6)
+  var piece = take_piece(edit live, 8)
+  live.append("gps", numbers(6, 9))
+  expect refusal(live, [piece]) == "gps has a position at 0 s, whose piece was left out"
+  live.complete_piece(edit piece.bundle, piece.span)
+  expect ranges_of(piece.bundle) == ["0..8 closed"] and ranges_of(live) == ["8..9 open"]
+}
+
+test "a live bundle that a trim closed completes a piece, and stays closed" {
+  var live = gps(3)
+  var pieces = [take_piece(edit live, 4)]
+  live.append("gps", numbers(3, 9))
+  live.trim(whole_seconds(0, 7))
+  live.complete_pieces(edit pieces)
+  expect ranges_of(pieces[0].bundle) == ["0..4 closed"] and ranges_of(live) == ["4..7 closed"]
+  expect live.push("gps", 7) fails CutShort { name: "gps" }
+}
+
+test "a late hole is shared between two pieces, at NTSC times on both sides of 0 s" {
+  var live = Bundle<Int>.new()
+  live.declare("video", Fraction(30_000, 1001), Fraction(-1, 2))
+  var pieces = [whole_seconds(-1, 0), whole_seconds(0, 1)].map(span => Piece {
+    bundle: live.take_before(span.end),
+    span,
+  })
+
+  live.append("video", numbers(0, 14))
+  live.mark_lost("video", 2)
+  live.append("video", numbers(16, 50))
+  live.complete_pieces(edit pieces)
+  expect pieces.flat_map(piece => ranges_of(piece.bundle)) == ["0..15 closed", "15..45 closed"]
+  expect pieces.flat_map(piece => holes_of(piece.bundle)) == ["14..15", "15..16"]
+  expect ranges_of(live) == ["45..50 open"] and pieces.all(piece => piece.can_hand_on())
+  expect pieces[0].bundle.missing(pieces[0].span)["video"]
+    == [Span(Fraction(-493, 15_000), Fraction(1, 2000))]
+}
+
+test "a bundle with no channels can be cut anywhere, and its pieces need nothing" {
+  var live = Bundle<Int>.new()
+  expect live.nearest_cut(Fraction(7, 3)) == Fraction(7, 3)
+  var pieces = [take_piece(edit live, 4)]
+  expect pieces[0].bundle.is_complete(whole_seconds(0, 4)) and pieces[0].can_hand_on()
+  expect live.complete_pieces(edit pieces) succeeds
 }
