@@ -1,7 +1,7 @@
 // A recorder receives, cuts, completes and hands pieces on in any order. After each completion, its
 // pieces and its live bundle have to be just what the same cuts give of all that has arrived.
 import multirate { Bundle, CantComplete, Fraction, Piece, Span }
-import ./helpers { Period, Plan, Start, seconds, span_between }
+import ./helpers { Period, Plan, Start, renumbered, seconds, span_between }
 
 type Few = Int where 0 <= it <= 4
 type Length = Int where 0 <= it <= 20
@@ -111,11 +111,6 @@ fn Recorder.take_detour(edit self, detour: Detour) {
       @live.complete_pieces(edit @waiting[from..to]) catch CantComplete(_) {}
     }
   }
-}
-
-fn renumbered(take bundle: Bundle<Fraction>) -> Bundle<Fraction> {
-  bundle.renumber()
-  bundle
 }
 
 test "completing all the pieces works after renumbering, and after completing only some" (

@@ -1,15 +1,10 @@
 import multirate { Bundle, Fraction, Misaligned, SkippedPiece, WrongSpan }
-import ./helpers { holes_of, message_of, numbers, with_dropouts, ranges_of, whole_seconds }
+import ./helpers {
+  buffers, holes_of, message_of, numbers, patchy_buffers, ranges_of, video_and_gps, whole_seconds,
+}
 
 // Ten seconds of video, and this many gps readings.
-fn uncut(readings: Int) -> Bundle<Int> {
-  var bundle = Bundle<Int>.new()
-  bundle.declare("video", Fraction(25), Fraction(0))
-  bundle.declare("gps", Fraction(1), Fraction(0))
-  bundle.append("video", numbers(0, 250))
-  bundle.append("gps", numbers(0, readings))
-  bundle
-}
+fn uncut(readings: Int) -> Bundle<Int> { video_and_gps(numbers(0, 250), numbers(0, readings)) }
 
 // The parts before 4 s and 8 s, which were taken after three readings, and the live bundle, which
 // has since got the rest.
@@ -130,12 +125,10 @@ test "samples are matched by time, whichever bundle was renumbered" {
   expect first == uncut(10)
 }
 
-unique type Buffer { number: Int }
-
 test "a piece is completed even if its samples can't be copied" {
-  var live = with_dropouts(number => Buffer { number })
+  var live = patchy_buffers()
   var first = live.take_before(Fraction(6)), second = live.take_before(Fraction(8))
-  live.append("gps", numbers(5, 9).map(number => Buffer { number }))
+  live.append("gps", buffers(5, 9))
   expect live.complete_piece(edit second, whole_seconds(6, 8)) fails SkippedPiece { .. }
   live.complete_piece(edit first, whole_seconds(0, 6))
   live.complete_piece(edit second, whole_seconds(6, 8))

@@ -1,5 +1,5 @@
 import multirate { BackwardSpan, Fraction }
-import ./helpers { Plans, Tick, gps, holes_of, ranges_of, record, seconds, with_dropouts }
+import ./helpers { Plans, Tick, gps, holes_of, patchy_buffers, ranges_of, record, seconds }
 
 test "equal times give an empty piece, and only what remains is open" {
   var live = gps(8)
@@ -36,10 +36,8 @@ test "dividing gives what cutting at each time in turn gives" (plans: Plans, cut
   expect pieces == expected and divided == cut_in_turn
 }
 
-unique type Buffer { number: Int }
-
 test "a recording survives a refusal and is divided, even if its samples can't be copied" {
-  var live = with_dropouts(number => Buffer { number })
+  var live = patchy_buffers()
   expect live.take_before_each([Fraction(3), Fraction(51, 25)]) fails BackwardSpan { .. }
 
   var parts = live.take_before_each([Fraction(51, 25), Fraction(3)])

@@ -1,5 +1,7 @@
 import multirate { Bundle, CutShort, Fraction, NotLost, UnknownChannel }
-import ./helpers { holes_of, lagging_recording, message_of, patchy_recording, with_dropouts }
+import ./helpers {
+  Buffer, holes_of, lagging_recording, message_of, patchy_buffers, patchy_recording,
+}
 
 // Each sample is its own position.
 fn fill_one(edit bundle: Bundle<Int>, name: Str, position: Int) {
@@ -18,10 +20,8 @@ test "a fill that reaches past a hole is refused, and changes nothing" {
   expect bundle == patchy_recording() and late == [52, 53]
 }
 
-unique type Buffer { number: Int }
-
 test "refused samples can be offered again, even if they can't be copied" {
-  var bundle = with_dropouts(number => Buffer { number })
+  var bundle = patchy_buffers()
   var late: List<Buffer> = [Buffer { number: 51 }, Buffer { number: 52 }]
   expect bundle.fill("video", 52, edit late) fails NotLost { name: "video", position: 53 }
   expect late.map(buffer => buffer.number) == [51, 52]

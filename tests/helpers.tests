@@ -59,15 +59,23 @@ pub fn is_on_time(bundle: Bundle<Int>) -> Bool {
 
 pub fn span_between(a: Int, b: Int) -> Span { Span(seconds(min(a, b)), seconds(max(a, b))) }
 
-// Five seconds of video, and a gps that has fallen two readings behind.
-pub fn lagging_recording() -> Bundle<Int> {
-  var bundle = Bundle<Int>.new()
-  bundle.declare("video", Fraction(25), Fraction(0))
-  bundle.declare("gps", Fraction(1), Fraction(0))
-  bundle.append("video", numbers(0, 125))
-  bundle.append("gps", numbers(0, 3))
+// Video at 25 a second, and a gps at 1 a second.
+pub fn video_and_gps<Sample: Owned>(
+  take frames: List<Sample>,
+  take readings: List<Sample>,
+  video_start: Fraction = Fraction(0),
+  gps_start: Fraction = Fraction(0),
+) -> Bundle<Sample> {
+  var bundle = Bundle<Sample>.new()
+  bundle.declare("video", Fraction(25), video_start)
+  bundle.declare("gps", Fraction(1), gps_start)
+  bundle.append("video", frames)
+  bundle.append("gps", readings)
   bundle
 }
+
+// Five seconds of video, and a gps that has fallen two readings behind.
+pub fn lagging_recording() -> Bundle<Int> { video_and_gps(numbers(0, 125), numbers(0, 3)) }
 
 // A gps at 1 a second from 0 s, with positions `0..count`. Each reading is its own position.
 pub fn gps(count: Int, lost: [Int] = []) -> Bundle<Int> {
@@ -81,20 +89,45 @@ pub fn gps(count: Int, lost: [Int] = []) -> Bundle<Int> {
 }
 
 // Five seconds in which video lost frames 50..53, and the gps lost readings 2..4.
-pub fn with_dropouts<Sample: Owned>(make: fn(Int) -> Sample) -> Bundle<Sample> {
-  var bundle = Bundle<Sample>.new()
-  bundle.declare("video", Fraction(25), Fraction(0))
-  bundle.declare("gps", Fraction(1), Fraction(0))
-  bundle.append("video", numbers(0, 50).map(number => make(number)))
+fn with_dropouts<Sample: Owned>(make: fn(Int) -> Sample) -> Bundle<Sample> {
+  var bundle = video_and_gps(numbers(0, 50).map(number => make(number)), [make(0), make(1)])
   bundle.mark_lost("video", 3)
   bundle.append("video", numbers(53, 125).map(number => make(number)))
-  bundle.append("gps", [make(0), make(1)])
   bundle.mark_lost("gps", 2)
   bundle.push("gps", make(4))
   bundle
 }
 
 pub fn patchy_recording() -> Bundle<Int> { with_dropouts(number => number) }
+
+// A sample that can't be copied, so a call that gives the right answer for these has moved them.
+pub unique type Buffer { pub number: Int }
+
+pub fn buffers(from: Int, to: Int) -> List<Buffer> {
+  numbers(from, to).map(number => Buffer { number })
+}
+
+pub fn patchy_buffers() -> Bundle<Buffer> { with_dropouts(number => Buffer { number }) }
+
+// Each channel's numbers, once each is known to be at its number of sample periods from 0 s.
+pub fn numbers_in<Sample: Owned>(
+  bundle: Bundle<Sample>,
+  number_of: fn(Sample) -> Int,
+) -> List<List<Int>> {
+  bundle.channels.map((_, channel) => {
+    found = channel.samples.map(sample => number_of(sample))
+    expect channel.held().map(held => number_of(held.sample)) == found
+    expect channel.held()
+        .map(held => channel.timing.time_of(held.position).mul(channel.timing.rate))
+      == found.map(number => Fraction(number))
+    found
+  })
+}
+
+pub fn renumbered<Sample: Owned>(take bundle: Bundle<Sample>) -> Bundle<Sample> {
+  bundle.renumber()
+  bundle
+}
 
 // Each channel's holes, as in "50..51 52..53".
 pub fn holes_of<Sample: Owned>(bundle: Bundle<Sample>) -> List<Text> {

@@ -1,7 +1,7 @@
 import multirate { Bundle, CutShort, Fraction, Misaligned, Span }
 import ./helpers {
-  Plan, Plans, Tick, gps, is_on_time, message_of, numbers, ranges_of, record, recording, samples_of,
-  seconds, whole_seconds,
+  Buffer, Plan, Plans, Tick, gps, is_on_time, message_of, numbers, numbers_in, ranges_of, record,
+  recording, samples_of, seconds, video_and_gps, whole_seconds,
 }
 
 test "pieces rejoin into the original, wherever they were cut" (plans: Plans, cuts: List<Tick>) {
@@ -67,12 +67,12 @@ fn clip<Sample: Owned>(
   readings: [Int],
   make: fn(Int) -> Sample,
 ) -> Bundle<Sample> {
-  var bundle = Bundle<Sample>.new()
-  bundle.declare("video", Fraction(25), Fraction(start))
-  bundle.declare("gps", Fraction(1), Fraction(start))
-  bundle.append("video", frames.map(number => make(number)))
-  bundle.append("gps", readings.map(number => make(number)))
-  bundle
+  video_and_gps(
+    frames.map(number => make(number)),
+    readings.map(number => make(number)),
+    Fraction(start),
+    Fraction(start),
+  )
 }
 
 // Nothing here may copy a Sample, so the compiler can't save the piece by copying it.
@@ -95,18 +95,9 @@ fn join_after_a_refusal<Sample: Owned>(make: fn(Int) -> Sample, number_of: fn(Sa
   expect ranges_of(piece) == ["0..0 closed", "0..0 closed"]
 }
 
-fn numbers_in<Sample: Owned>(
-  bundle: Bundle<Sample>,
-  number_of: fn(Sample) -> Int,
-) -> List<List<Int>> {
-  bundle.channels.map((_, channel) => channel.samples.map(sample => number_of(sample)))
-}
-
 test "a piece that was refused can be joined once the gap is filled" {
   join_after_a_refusal(number => number, sample => sample)
 }
-
-unique type Buffer { number: Int }
 
 test "a refused piece survives even if its samples can't be copied" {
   join_after_a_refusal(number => Buffer { number }, buffer => buffer.number)

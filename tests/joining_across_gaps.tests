@@ -1,13 +1,10 @@
 import multirate { Bundle, Fraction, Misaligned }
-import ./helpers { holes_of, message_of, numbers, patchy_recording, ranges_of, whole_seconds }
+import ./helpers {
+  holes_of, message_of, numbers, patchy_recording, ranges_of, video_and_gps, whole_seconds,
+}
 
 fn second_file(video_start: Fraction, gps_start: Fraction) -> Bundle<Int> {
-  var file = Bundle<Int>.new()
-  file.declare("video", Fraction(25), video_start)
-  file.declare("gps", Fraction(1), gps_start)
-  file.append("video", numbers(150, 175))
-  file.append("gps", [5, 6])
-  file
+  video_and_gps(numbers(150, 175), [5, 6], video_start, gps_start)
 }
 
 test "a gap of whole periods becomes a hole, though the plain join refuses it" {

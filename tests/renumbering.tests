@@ -1,29 +1,18 @@
 import multirate { Bundle, CutShort, Fraction, NotLost, Span }
-import ./helpers { holes_of, numbers, samples_of, whole_seconds, with_dropouts }
+import ./helpers {
+  holes_of, numbers, patchy_buffers, ranges_of, renumbered, samples_of, video_and_gps,
+  whole_seconds,
+}
 
 // Ten seconds in which video lost frames 110..113. Each sample is its position here.
-fn recording() -> Bundle<Int> {
-  var bundle = Bundle<Int>.new()
-  bundle.declare("video", Fraction(25), Fraction(0))
-  bundle.declare("gps", Fraction(1), Fraction(1, 2))
-  bundle.append("video", numbers(0, 110))
+fn ten_seconds() -> Bundle<Int> {
+  var bundle = video_and_gps(numbers(0, 110), numbers(0, 10), gps_start: Fraction(1, 2))
   bundle.mark_lost("video", 3)
   bundle.append("video", numbers(113, 250))
-  bundle.append("gps", numbers(0, 10))
   bundle
 }
 
-fn renumbered(take bundle: Bundle<Int>) -> Bundle<Int> {
-  bundle.renumber()
-  bundle
-}
-
-fn clip() -> Bundle<Int> { renumbered(recording().slice(whole_seconds(4, 6))) }
-
-// Each channel's positions, as in "0..50".
-fn positions_of(bundle: Bundle<Int>) -> List<Text> {
-  bundle.channels.map((_, channel) => "{channel.first}..{channel.end()}")
-}
+fn clip() -> Bundle<Int> { renumbered(ten_seconds().slice(whole_seconds(4, 6))) }
 
 fn time_of(bundle: Bundle<Int>, name: Str, position: Int) -> Fraction {
   bundle.channel(name).timing.time_of(position)
@@ -31,7 +20,7 @@ fn time_of(bundle: Bundle<Int>, name: Str, position: Int) -> Fraction {
 
 test "a clip is read by its new positions, which keep their times" {
   bundle = clip()
-  expect positions_of(bundle) == ["0..50", "0..2"] and holes_of(bundle) == ["10..13", ""]
+  expect ranges_of(bundle) == ["0..50 closed", "0..2 closed"] and holes_of(bundle) == ["10..13", ""]
 
   video = bundle.channel("video")
   expect video.get(0) == 100 and time_of(bundle, "video", 0) == Fraction(4)
@@ -58,42 +47,42 @@ test "a clip is filled by its new positions" {
 test "a later cut keeps the new positions" {
   part = clip().slice_by("video", 25, 50)
   expect samples_of(part) == [numbers(125, 150), [5]]
-  expect positions_of(part) == ["25..50", "1..2"]
-  expect positions_of(renumbered(part)) == ["0..25", "0..1"]
+  expect ranges_of(part) == ["25..50 closed", "1..2 closed"]
+  expect ranges_of(renumbered(part)) == ["0..25 closed", "0..1 closed"]
 }
 
 test "a closed channel stays closed, and an open one goes on recording" {
   var closed = clip()
   expect closed.push("video", 150) fails CutShort { name: "video" }
 
-  var live = recording()
+  var live = ten_seconds()
   var taken = live.take_before(Fraction(4))
   live.renumber()
-  expect positions_of(live) == ["0..150", "0..6"]
+  expect ranges_of(live) == ["0..150 open", "0..6 open"]
 
   live.push("video", 250)
   expect live.channel("video").get(150) == 250 and time_of(live, "video", 150) == Fraction(10)
 
-  var whole = recording()
+  var whole = ten_seconds()
   whole.push("video", 250)
   taken.join(edit live)
   expect taken == whole
 }
 
 test "a join numbers on from the clip" {
-  var joined = clip(), later = recording().slice(whole_seconds(6, 8))
+  var joined = clip(), later = ten_seconds().slice(whole_seconds(6, 8))
   joined.join(edit later)
-  expect positions_of(joined) == ["0..100", "0..4"]
-  expect joined == renumbered(recording().slice(whole_seconds(4, 8)))
+  expect ranges_of(joined) == ["0..100 closed", "0..4 closed"]
+  expect joined == renumbered(ten_seconds().slice(whole_seconds(4, 8)))
 }
 
 test "a bundle that already begins at 0 is left as it is" {
-  for bundle in [recording(), clip(), Bundle<Int>.new()] { expect renumbered(bundle) == bundle }
+  for bundle in [ten_seconds(), clip(), Bundle<Int>.new()] { expect renumbered(bundle) == bundle }
 }
 
 test "an empty channel's next position becomes 0" {
-  bundle = renumbered(recording().slice(Span(Fraction(4), Fraction(17, 4))))
-  expect positions_of(bundle) == ["0..7", "0..0"]
+  bundle = renumbered(ten_seconds().slice(Span(Fraction(4), Fraction(17, 4))))
+  expect ranges_of(bundle) == ["0..7 closed", "0..0 closed"]
   expect time_of(bundle, "gps", 0) == Fraction(9, 2)
 }
 
@@ -105,13 +94,13 @@ test "channels that begin at different times keep those times" {
   whole.append("sound", numbers(0, 480_000))
 
   bundle = renumbered(whole.slice_by("video", 101, 203))
-  expect positions_of(bundle) == ["0..102", "0..163363"]
+  expect ranges_of(bundle) == ["0..102 closed", "0..163363 closed"]
   expect time_of(bundle, "video", 0) == Fraction(101_101, 30_000)
   expect time_of(bundle, "sound", 0) == Fraction(80_881, 24_000)
 }
 
 test "a clip that begins in a hole has it at position 0" {
-  bundle = renumbered(recording().slice_by("video", 111, 120))
+  bundle = renumbered(ten_seconds().slice_by("video", 111, 120))
   expect holes_of(bundle) == ["0..2", ""] and bundle.channel("video").get(2) == 113
 }
 
@@ -125,10 +114,8 @@ test "what was cut away before position 0 is still missing, back to the declared
   expect bundle.missing(whole_seconds(-9, 0))["video"] == [whole_seconds(-4, 0)]
 }
 
-unique type Buffer { number: Int }
-
 test "samples that can't be copied are renumbered" {
-  var bundle = with_dropouts(number => Buffer { number })
+  var bundle = patchy_buffers()
   bundle.trim(whole_seconds(1, 5))
   bundle.renumber()
   expect holes_of(bundle) == ["25..28", "1..3"]

@@ -1,5 +1,5 @@
 import multirate { DuplicatePosition, Fraction, LateSample, NotLost, UnknownChannel }
-import ./helpers { gps, holes_of, message_of, numbers, with_dropouts }
+import ./helpers { Buffer, gps, holes_of, message_of, numbers, patchy_buffers }
 
 // Each sample is its own position.
 fn late_for(positions: [Int]) -> List<LateSample<Int>> {
@@ -38,10 +38,8 @@ test "a repair with no samples changes nothing, but the channel has to exist" {
   expect bundle == gps(8, lost: [2])
 }
 
-unique type Buffer { number: Int }
-
 test "a refused repair can be mended, even if its samples can't be copied" {
-  var bundle = with_dropouts(number => Buffer { number })
+  var bundle = patchy_buffers()
   var late =
     [52, 50, 52, 49].map(number => LateSample { position: number, sample: Buffer { number } })
   expect bundle.repair("video", edit late) fails NotLost { name: "video", position: 49 }

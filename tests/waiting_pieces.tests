@@ -1,11 +1,7 @@
 import multirate { Bundle, CantComplete, CutShort, Fraction, Obstacle, Piece, Span }
-import ./helpers { gps, holes_of, message_of, numbers, ranges_of, samples_of, whole_seconds }
-
-fn video_and_gps<Sample: Owned>() -> Bundle<Sample> {
-  var bundle = Bundle<Sample>.new()
-  bundle.declare("video", Fraction(25), Fraction(0))
-  bundle.declare("gps", Fraction(1), Fraction(0))
-  bundle
+import ./helpers {
+  Buffer, buffers, gps, holes_of, message_of, numbers, numbers_in, ranges_of, samples_of,
+  video_and_gps, whole_seconds,
 }
 
 // Brings the video up to this second, and the gps up to this reading.
@@ -21,7 +17,7 @@ fn take_piece<Sample: Owned>(edit live: Bundle<Sample>, end: Int) -> Piece<Sampl
 
 // The gps is a second behind at each of two cuts.
 fn recorder() -> (List<Piece<Int>>, Bundle<Int>) {
-  var live = video_and_gps<Int>(), pieces = List<Piece<Int>>()
+  var live = video_and_gps<Int>([], []), pieces = List<Piece<Int>>()
   for end in [4, 8] {
     receive(edit live, end, end - 1)
     pieces.push(take_piece(edit live, end))
@@ -43,7 +39,7 @@ test "a piece is completed though its late sample went into the next" {
   live.complete_pieces(edit pieces)
   expect (pieces, live) == completed
 
-  var joined = pieces.remove(0).bundle, uncut = video_and_gps<Int>()
+  var joined = pieces.remove(0).bundle, uncut = video_and_gps<Int>([], [])
   joined.join(edit pieces[0].bundle)
   joined.join(edit live)
   receive(edit uncut, 10, 10)
@@ -68,23 +64,8 @@ test "losses are moved too, and past any number of pieces" {
   expect ranges_of(live) == ["10..10 open"]
 }
 
-unique type Buffer { number: Int }
-
-fn buffers(from: Int, to: Int) -> List<Buffer> {
-  numbers(from, to).map(number => Buffer { number })
-}
-
-// Each channel's numbers, once they're known to be at the times that they were recorded for.
-fn numbers_in(bundle: Bundle<Buffer>) -> List<List<Int>> {
-  bundle.channels.map((_, channel) => channel.held().map(held => {
-    expect channel.timing.time_of(held.position).mul(channel.timing.rate)
-      == Fraction(held.sample.number)
-    held.sample.number
-  }))
-}
-
 test "samples that can't be copied are matched by time, after renumbering" {
-  var live = video_and_gps<Buffer>(), pieces = List<Piece<Buffer>>()
+  var live = video_and_gps<Buffer>([], []), pieces = List<Piece<Buffer>>()
   for end in [4, 8] {
     live.append("video", buffers(25 * (end - 4), 25 * end))
     live.append("gps", buffers(max(0, end - 5), end - 1))
@@ -95,16 +76,16 @@ test "samples that can't be copied are matched by time, after renumbering" {
   live.append("video", buffers(200, 250))
   live.append("gps", buffers(7, 10))
   live.complete_pieces(edit pieces)
-  expect numbers_in(pieces[0].bundle) == [numbers(0, 100), numbers(0, 4)]
-  expect numbers_in(pieces[1].bundle) == [numbers(100, 200), numbers(4, 8)]
-  expect numbers_in(live) == [numbers(200, 250), numbers(8, 10)]
+  expect numbers_in(pieces[0].bundle, buffer => buffer.number) == [numbers(0, 100), numbers(0, 4)]
+  expect numbers_in(pieces[1].bundle, buffer => buffer.number) == [numbers(100, 200), numbers(4, 8)]
+  expect numbers_in(live, buffer => buffer.number) == [numbers(200, 250), numbers(8, 10)]
 
   var joined = pieces.remove(0)
   joined.bundle.join(edit pieces[0].bundle)
   joined.bundle.join(edit live)
   expect ranges_of(joined.bundle) == ["0..250 open", "0..10 open"]
   expect joined.bundle.channels.all((_, channel) => channel.timing.start == Fraction(0))
-  expect numbers_in(joined.bundle) == [numbers(0, 250), numbers(0, 10)]
+  expect numbers_in(joined.bundle, buffer => buffer.number) == [numbers(0, 250), numbers(0, 10)]
 }
 
 // Returns the message of a refusal, which has to leave every bundle as it was.
@@ -257,7 +238,7 @@ test "a piece with a hole of its own can be handed on, and one with another's ca
 }
 
 test "for an hour, only the newest piece waits after each round" {
-  var live = video_and_gps<Int>(), waiting = List<Piece<Int>>()
+  var live = video_and_gps<Int>([], []), waiting = List<Piece<Int>>()
   for round in 0..900 {
     end = 4 * round + 4
     receive(edit live, end, end - 1)
