@@ -1,10 +1,9 @@
 // A recorder receives, cuts, completes and hands pieces on in any order. After each completion, its
 // pieces and its live bundle have to be just what the same cuts give of all that has arrived.
-import multirate { Bundle, CantComplete, Fraction, Piece, Span }
-import ./helpers { Period, Plan, Start, renumbered, seconds, span_between }
+import multirate { Bundle, CantComplete, Fraction, Span }
+import ./helpers { Period, Start, renumbered, seconds }
+import ./recorder { Few, Length, Recorder }
 
-type Few = Int where 0 <= it <= 4
-type Length = Int where 0 <= it <= 20
 type Lead = Int where -20 <= it <= 20
 
 // A channel gets all of its samples up to this far from the latest cut, and may lose the next.
@@ -14,49 +13,17 @@ data Arrival { lead: Lead, is_next_lost: Bool }
 type Step = receive([Arrival; 3]) | cut(Length) | complete | hand_on(Few)
 type Steps = List<Step> where it.size <= 30
 
-// The first piece's span begins before any channel does.
-data Recorder {
-  uncut: Bundle<Fraction>,
-  live: Bundle<Fraction>,
-  waiting: List<Piece<Fraction>> = [],
-  cut: Int = -12,
-}
-
-fn Recorder.new(timings: [(Start, Period)]) -> Recorder {
-  var empty = Bundle<Fraction>.new()
-  for i, (start, period) in timings {
-    empty.declare("{i}", Plan { start, period, count: 0 }.rate(), seconds(start))
-  }
-
-  Recorder { uncut: empty, live: empty }
-}
-
-// Each sample is its own time, which renumbering doesn't change.
-fn receive(edit bundle: Bundle<Fraction>, arrivals: [Arrival], cut: Int) {
-  for i, arrival in arrivals {
-    while bundle.channel("{i}").end_time().is_below(seconds(cut + arrival.lead)) {
-      bundle.push("{i}", bundle.channel("{i}").end_time())
-    }
-
-    if arrival.is_next_lost { bundle.mark_lost("{i}", 1) }
-  }
-}
-
 fn Recorder.cut_afterward(self, span: Span) -> Bundle<Fraction> {
   @uncut.split_at(span.start).1.split_at(span.end).0
 }
 
 fn Recorder.take_step(edit self, step: Step) {
   match step {
-    :receive(arrivals) => {
-      receive(edit @live, arrivals, @cut)
-      receive(edit @uncut, arrivals, @cut)
+    :receive(arrivals) => for i, arrival in arrivals {
+      while @next_time("{i}").is_below(seconds(@cut + arrival.lead)) { @receive_next("{i}") }
+      if arrival.is_next_lost { @lose_next("{i}") }
     }
-    :cut(length) => {
-      span = span_between(@cut, @cut + length)
-      @cut += length
-      @waiting.push(Piece { bundle: @live.take_before(span.end), span })
-    }
+    :cut(length) => @take_piece(length)
     :complete => {
       @live.complete_pieces(edit @waiting)
       for piece in @waiting { expect piece.bundle == @cut_afterward(piece.span) }

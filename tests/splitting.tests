@@ -40,7 +40,7 @@ test "a channel that has lost its end takes no more samples" {
   expect before == recording().split_at(Fraction(1)).0
 }
 
-test "a piece refuses a late sample, and is completed from the live bundle" {
+test "a piece refuses a late sample, but a second cut and a join bring it in" {
   var live = lagging_recording()
   var piece = live.take_before(Fraction(4))
   taken = piece
