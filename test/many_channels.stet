@@ -1,7 +1,11 @@
 // Checks that the nearest cut is found quickly among many channels whose rates are unrelated.
 import multirate { Bundle, Fraction }
+import ./support/checks { Stopwatch, check, check_time }
 
 const sensor_count = 2000
+
+// It should take a few milliseconds. The rest is room for a slow or busy machine.
+const time_limit = 1s
 
 // Each sensor has its own clock, whose period of about 1 ms was measured to the picosecond. They
 // all take a sample at the trigger, and keep the 100 before it.
@@ -21,13 +25,8 @@ fn main() {
   trigger = Fraction(1_799_389_773_000_000_001, 1_000_000_000)
   bundle = sensors(trigger)
 
-  began = Clock.monotonic()
+  watch = Stopwatch.start()
   cut = bundle.nearest_cut(trigger.add(Fraction(1, 2)))
-  elapsed = Clock.monotonic() - began
-  if cut != trigger { panic("the sensors only meet at the trigger") }
-
-  // It should take a few milliseconds. The rest is room for a slow or busy machine.
-  if elapsed > 1s {
-    panic("finding a cut in {sensor_count} channels took {elapsed}")
-  }
+  check_time(watch.elapsed(), time_limit, "finding a cut in {sensor_count} channels")
+  check(cut == trigger, "the sensors only meet at the trigger")
 }

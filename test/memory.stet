@@ -3,8 +3,8 @@
 import multirate { BackwardSpan, Bundle, Fraction, Misaligned, Piece, Span }
 import runtime
 import tasks
+import ./support/sound { no_sound, rate }
 
-const rate = 48_000
 const seconds = 700  // At a byte a sample, this is 34 MB.
 const piece_count = 12
 
@@ -21,16 +21,14 @@ type Way =
   | last_completed
 
 fn long_recording() -> Bundle<u8> {
-  var recording = Bundle<u8>.new()
-  recording.declare("audio", Fraction(rate), Fraction(0))
+  var recording = no_sound<u8>()
   recording.append("audio", List.filled(rate * seconds, u8(1)))
   recording
 }
 
 // The same with 700,000 holes, whose list takes 17 MB.
 fn patchy_recording() -> Bundle<u8> {
-  var recording = Bundle<u8>.new()
-  recording.declare("audio", Fraction(rate), Fraction(0))
+  var recording = no_sound<u8>()
   for _ in 0..seconds * 1000 {
     recording.mark_lost("audio", 47)
     recording.push("audio", 1)

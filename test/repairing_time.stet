@@ -1,10 +1,10 @@
 // Checks that repairing an hour of 48 kHz sound takes seconds at most, whatever its holes and the
 // order of the late samples. A slow way gives the same answers, so no claim can see it.
-import multirate { Bundle, Fraction, LateSample }
+import multirate { Bundle, LateSample }
 import random
+import ./support/checks { Stopwatch, check, check_time }
+import ./support/sound { hour_length, no_sound, record_up_to, sample_at }
 
-const rate = 48_000
-const length = rate * 3600
 const time_limit = 10s
 
 // The holes are evenly spaced.
@@ -15,20 +15,15 @@ table Damage      | holes: Int | width: Int {
 }
 
 fn Damage.positions(self) -> List<Int> {
-  List.filled_by(@holes * @width, i => i / @width * (length / @holes) + i % @width)
+  List.filled_by(@holes * @width, i => i / @width * (hour_length / @holes) + i % @width)
 }
-
-// A prime period shows up a sample that's out of place.
-fn sample_at(position: Int) -> i16 { i16(position % 32_749) }
 
 // The lost positions are in order.
 fn hour_without(lost: [Int]) -> Bundle<i16> {
-  var hour = Bundle<i16>.new()
-  hour.declare("audio", Fraction(rate), Fraction(0))
-  for end in lost + [length] {
-    next = hour.channel("audio").end()
-    hour.append("audio", List.filled_by(end - next, i => sample_at(next + i)))
-    if end < length { hour.mark_lost("audio", 1) }
+  var hour = no_sound<i16>()
+  for end in lost + [hour_length] {
+    record_up_to(edit hour, end, sample_at)
+    if end < hour_length { hour.mark_lost("audio", 1) }
   }
 
   hour
@@ -36,11 +31,10 @@ fn hour_without(lost: [Int]) -> Bundle<i16> {
 
 fn check_repair(what: Str, take hour: Bundle<i16>, positions: [Int], lossless: Bundle<i16>) {
   var late = positions.map(position => LateSample { position, sample: sample_at(position) })
-  began = Clock.monotonic()
+  watch = Stopwatch.start()
   hour.repair("audio", edit late)
-  elapsed = Clock.monotonic() - began
-  if elapsed > time_limit { panic("repairing {what} took {elapsed}") }
-  if hour != lossless { panic("repairing {what} gave the wrong recording") }
+  check_time(watch.elapsed(), time_limit, "repairing {what}")
+  check(hour == lossless, "repairing {what} gives the whole recording")
 }
 
 fn main() {
