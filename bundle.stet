@@ -1,5 +1,5 @@
 // The operations that act on all of a recording's channels together.
-part pieces
+part bundle/failures, bundle/recording, pieces
 
 import ./channel {
   Backlog, Channel, LateSample, Mismatch, Obstacle, Share, are_balanced, are_planned,
@@ -17,61 +17,11 @@ pub type Bundle<Sample: Owned> { pub readonly channels: Map<Text, Channel<Sample
 
 Bundle is Equal
 
-pub data DuplicateChannel { name: Text }
-pub data UnknownChannel { name: Text }
-pub data NegativeCount { count: Int }
-pub data PastLargestPosition { name: Text }
-pub data NotLost { name: Text, position: Int }
-pub data DuplicatePosition { name: Text, position: Int }
-pub data Misaligned { channels: Map<Text, Mismatch> }
-
 // The live bundle has this channel from `time` on, which is before the span that was given.
 pub data SkippedPiece { name: Text, time: Fraction }
 
 // The piece has positions of this channel after the span that was given, so it isn't its own.
 pub data WrongSpan { name: Text }
-
-// The channel is closed. `push` and `append` also fail with this if it has too little `room`, since
-// another type of failure would break the callers that list theirs.
-pub data CutShort { name: Text }
-
-pub DuplicateChannel is Shown {
-  fn text(self) -> Text { "there's already a channel named {@name}" }
-}
-
-pub UnknownChannel is Shown {
-  fn text(self) -> Text { "there's no channel named {@name}" }
-}
-
-pub CutShort is Shown {
-  fn text(self) -> Text {
-    "{@name} was closed by a cut, and takes no new samples until a join continues it"
-  }
-}
-
-pub NegativeCount is Shown {
-  fn text(self) -> Text { "a count of lost samples can't be negative, and {@count} is" }
-}
-
-pub PastLargestPosition is Shown {
-  fn text(self) -> Text { "{@name} would pass the largest position" }
-}
-
-pub NotLost is Shown {
-  fn text(self) -> Text {
-    "position {@position} of {@name} isn't lost, so it can't be filled"
-  }
-}
-
-pub DuplicatePosition is Shown {
-  fn text(self) -> Text { "position {@position} of {@name} is given twice" }
-}
-
-pub Misaligned is Shown {
-  fn text(self) -> Text {
-    @channels.map((name, mismatch) => "{name} {mismatch}").join("; ")
-  }
-}
 
 pub SkippedPiece is Shown {
   fn text(self) -> Text {
@@ -85,140 +35,11 @@ pub WrongSpan is Shown {
 
 pub fn Bundle.new() -> Bundle<Sample> { Bundle { channels: Map() } }
 
-// Adds an empty channel with `rate` samples a second, the first of them at `start` seconds.
-pub fn Bundle.declare(edit self, name: Str, take rate: Fraction, take start: Fraction)
-    fails DuplicateChannel | InvalidRate {
-  claim fails == ((old @channels).has(name) or old rate.value().top <= 0)
-  claim (fails DuplicateChannel) == (old @channels).has(name)
-  claim if fails { identical(self, old self) }
-  claim @differs_only_in(name, old self)
-  claim if succeeds {
-    @channels.get(name) is some(added)
-      and added.timing.rate == old rate
-      and added.timing.start == old start
-      and added.due_from() == 0
-      and added.first == 0
-      and added.next_position() == 0
-      and added.samples.is_empty()
-      and not added.is_cut_short
-  }
-
-  if @channels.has(name) { fail DuplicateChannel { name } }
-  @channels[name] = Channel.new(Timing(rate, start))
-}
-
 pub fn Bundle.channel(self, name: Str) -> read Channel<Sample> fails UnknownChannel {
   claim succeeds == @channels.has(name)
   claim if succeeds { identical(result, @channels[name]) }
 
   @channels.get(name) else fail UnknownChannel { name }
-}
-
-// Adds a channel's next sample.
-pub fn Bundle.push(edit self, name: Str, take sample: Sample) fails UnknownChannel | CutShort {
-  claim succeeds == (old self).accepts_samples(name, 1)
-  claim (fails UnknownChannel) == not (old @channels).has(name)
-  claim if succeeds { @extends(old self, name, [old sample], 0) } else { identical(self, old self) }
-
-  edit channel = @channels.get(name) else fail UnknownChannel { name }
-  if channel.is_cut_short or channel.room() == 0 { fail CutShort { name } }
-  channel.push(sample)
-}
-
-// Adds a channel's next samples. Channels needn't keep pace with each other.
-pub fn Bundle.append(edit self, name: Str, take samples: List<Sample>)
-    fails UnknownChannel | CutShort {
-  claim succeeds == (old self).accepts_samples(name, old samples.size)
-  claim (fails UnknownChannel) == not (old @channels).has(name)
-  claim if succeeds { @extends(old self, name, old samples, 0) } else { identical(self, old self) }
-
-  edit channel = @channels.get(name) else fail UnknownChannel { name }
-  if channel.is_cut_short or samples.size > channel.room() { fail CutShort { name } }
-  channel.append(samples)
-}
-
-// Says that a channel's next `count` samples were lost. They take up their positions and times, so
-// the sample after them gets its true time.
-pub fn Bundle.mark_lost(edit self, name: Str, count: Int)
-    fails NegativeCount | UnknownChannel | CutShort | PastLargestPosition {
-  claim succeeds == (count >= 0 and (old self).accepts_samples(name, count))
-  claim (fails NegativeCount) == (count < 0)
-  claim (fails UnknownChannel) == (count >= 0 and not (old @channels).has(name))
-  claim (fails CutShort) == (count >= 0 and (old @channels).get(name)?.is_cut_short == true)
-  claim if succeeds { @extends(old self, name, [], count) } else { identical(self, old self) }
-
-  if count < 0 { fail NegativeCount { count } }
-  edit channel = @channels.get(name) else fail UnknownChannel { name }
-  if channel.is_cut_short { fail CutShort { name } }
-  if count > channel.room() { fail PastLargestPosition { name } }
-  channel.mark_lost(count)
-}
-
-// Moves late samples into a channel from `position` on, and leaves the list empty. If any of those
-// positions isn't lost, it names the first, and changes neither the bundle nor the list. A closed
-// channel can be filled, and stays closed.
-//
-// This moves the samples that follow, so use `repair` to fill many holes in a long recording.
-pub fn Bundle.fill(edit self, name: Str, position: Int, edit samples: List<Sample>)
-    fails UnknownChannel | NotLost {
-  claim succeeds
-    == ((old @channels).has(name)
-      and (old @channels)[name].has_lost_all(position, position + old samples.size))
-  claim (fails UnknownChannel) == not (old @channels).has(name)
-  claim if fails {
-    identical(self, old self) and identical(samples, old samples)
-  }
-
-  claim if fails NotLost { position: named, .. } {
-    position <= named < position + samples.size
-      and @channels[name].has_lost_all(position, named)
-      and not @channels[name].is_lost(named)
-  }
-
-  claim if succeeds {
-    samples.is_empty()
-      and @differs_only_in(name, old self)
-      and @channels[name].is_fill_of((old @channels)[name], position, old samples)
-  }
-
-  edit channel = @channels.get(name) else fail UnknownChannel { name }
-  if samples.is_empty() { return }
-  end = channel.skip_lost(position)
-  if end - position < samples.size { fail NotLost { name, position: end } }
-  channel.fill(position, samples.take())
-}
-
-// Fills each late sample's position, and leaves the list empty. They may be in any order. If any
-// position isn't lost or is given twice, it names the lowest, and changes neither the bundle nor
-// the list.
-pub fn Bundle.repair(edit self, name: Str, edit late: List<LateSample<Sample>>)
-    fails UnknownChannel | NotLost | DuplicatePosition {
-  claim succeeds
-    == ((old @channels).has(name)
-      and every entry in old late { not (old @channels)[name].refuses(old late, entry.position) })
-  claim (fails UnknownChannel) == not (old @channels).has(name)
-  claim if fails { identical(self, old self) and identical(late, old late) }
-  claim if fails NotLost { position, .. } {
-    @channels[name].refuses_first(late, position) and not @channels[name].is_lost(position)
-  }
-
-  claim if fails DuplicatePosition { position, .. } {
-    @channels[name].refuses_first(late, position) and @channels[name].is_lost(position)
-  }
-
-  claim if succeeds {
-    late.is_empty()
-      and @differs_only_in(name, old self)
-      and @channels[name].is_repair_of((old @channels)[name], old late)
-  }
-
-  edit channel = @channels.get(name) else fail UnknownChannel { name }
-  if channel.lowest_refused(late) is some(position) {
-    if channel.has_lost(position) { fail DuplicatePosition { name, position } }
-    fail NotLost { name, position }
-  }
-
-  channel.repair(late.take())
 }
 
 // Whether every channel has all of its samples for a span. If not, `missing` says what's lacking.
@@ -642,24 +463,6 @@ fn Bundle.mismatches_with_live(self, live: Bundle<Sample>, span: Span) -> Map<Te
   })
 
   found
-}
-
-pub spec fn Bundle.accepts_samples(self, name: Str, count: Int) -> Bool {
-  @channels.get(name) is some(channel) and not channel.is_cut_short and channel.has_room_for(count)
-}
-
-// Whether this is the original with more samples or lost positions at the end of one channel.
-pub spec fn Bundle.extends(
-  self,
-  original: Bundle<Sample>,
-  name: Str,
-  more: [Sample],
-  lost: Int,
-) -> Bool {
-  @differs_only_in(name, original)
-    and @channels.get(name) is some(channel)
-    and original.channels.get(name) is some(before)
-    and channel.extends(before, more, lost)
 }
 
 pub spec fn Bundle.differs_only_in(self, name: Str, other: Bundle<Sample>) -> Bool {
