@@ -1,5 +1,5 @@
 // The operations that act on all of a recording's channels together.
-part bundle/failures, bundle/recording, pieces
+part bundle/cutting, bundle/failures, bundle/joining, bundle/recording, pieces
 
 import ./channel {
   Backlog, Channel, LateSample, Mismatch, Obstacle, Share, are_balanced, are_planned,
@@ -67,108 +67,6 @@ pub fn Bundle.missing(self, span: Span) -> Map<Text, List<Span>> {
   }
 
   found
-}
-
-// Returns the time nearest to `target` that's on a sample boundary in every channel, or the earlier
-// of two that are equally near. A boundary is the time of a sample that's held or lost, or of the
-// next one. Returns none if the channels share no boundary.
-pub fn Bundle.nearest_cut(self, target: Fraction) -> Fraction? {
-  claim if result is some(cut) { @has_boundary_at(cut.value()) }
-  claim every time: Ratio {
-    if @has_boundary_at(time) {
-      result is some(cut) and not time.is_nearer(cut.value(), target.value())
-    }
-  }
-
-  if @channels.is_empty() { return target }
-  var cuts = Cuts.of(@channels.value_at(0))
-  for index in 1..@channels.size {
-    invariant every time: Ratio {
-      cuts.has(time) == every done in 0..index { @channels.value_at(done).has_boundary_at(time) }
-    }
-
-    cuts.narrow(@channels.value_at(index))
-  }
-
-  cuts.nearest(target)
-}
-
-// Cuts the bundle in two: the samples that were taken before `time`, and the rest. Both halves have
-// every channel, and the first refuses new samples in all of them until a join continues it.
-pub fn Bundle.split_at(take self, time: Fraction) -> (Bundle<Sample>, Bundle<Sample>) {
-  claim (old self).splits_into(result.0, result.1, time)
-
-  before = @take_before(time)
-  (before, self)
-}
-
-// Removes the first half that `split_at` would give, and returns it. Recording can go on, and if a
-// sample from before `time` arrives late, it stays here with its proper time, until the next cut or
-// `complete_pieces` moves it.
-//
-// This moves the samples that remain, so use `take_before_each` to divide a long recording.
-pub fn Bundle.take_before(edit self, time: Fraction) -> Bundle<Sample> {
-  claim (old self).splits_into(result, self, time)
-
-  var before = Bundle<Sample>.new()
-  for name, edit channel in @channels { before.channels[name] = channel.take_before(time) }
-  before
-}
-
-// Returns the pieces that `take_before` would give for each time in turn, and keeps the rest. It
-// doesn't move the rest for each one. If a time is before the one that it follows, nothing changes.
-pub fn Bundle.take_before_each(edit self, times: [Fraction]) -> List<Bundle<Sample>>
-    fails BackwardSpan {
-  claim fails == any i in 1..times.size { times[i].value().is_below(times[i - 1].value()) }
-  claim if fails { identical(self, old self) } else { (old self).divides_into(result, self, times) }
-
-  for i in 1..times.size {
-    if times[i].is_below(times[i - 1]) { fail BackwardSpan { start: times[i - 1], end: times[i] } }
-  }
-
-  var pieces = List.filled_by(times.size, _ => Bundle<Sample>.new())
-  for name, edit channel in @channels {
-    invariant pieces.size == times.size
-    invariant every piece in pieces {
-      every key: Text {
-        piece.channels.has(key) == ((old @channels).has(key) and not _rest.has(key))
-      }
-    }
-
-    invariant every index, piece in pieces {
-      every key, done in piece.channels { done.is_part_of((old @channels)[key], times, index) }
-    }
-
-    invariant every key, done in @channels {
-      _rest.has(key) or done.is_part_of((old @channels)[key], times, times.size)
-    }
-
-    deal(name, channel.take_before_each(times), edit pieces)
-  }
-
-  pieces
-}
-
-// Gives each piece its part of a channel.
-fn deal<Sample: Owned>(
-  name: Text,
-  take parts: List<Channel<Sample>>,
-  edit pieces: [Bundle<Sample>],
-) {
-  proved require parts.size == pieces.size
-  claim every i, piece in pieces {
-    piece.differs_only_in(name, (old pieces)[i])
-      and identical(piece.channels.get(name), some((old parts)[i]))
-  }
-
-  for next, part in take parts {
-    invariant every i, piece in pieces {
-      piece.differs_only_in(name, (old pieces)[i])
-        and (i >= next or identical(piece.channels.get(name), some((old parts)[i])))
-    }
-
-    pieces[next].channels[name] = part
-  }
 }
 
 // Moves into a piece the samples and losses of its span that came here after it was taken, so that
@@ -247,58 +145,6 @@ pub fn Bundle.complete_piece(edit self, edit piece: Bundle<Sample>, span: Span)
   }
 }
 
-// Returns a copy of the samples that were taken during a span. If some of those aren't here, it has
-// the ones that are, so ask `is_complete` if that matters.
-pub fn Bundle.slice<Sample: Owned + Copy>(self, span: Span) -> Bundle<Sample> {
-  claim result.is_slice_of(self, span)
-
-  var part = Bundle<Sample>.new()
-  for name, channel in @channels { part.channels[name] = channel.slice(span) }
-  part
-}
-
-// Slices every channel by one channel's positions `from..to`, as in "all that goes with these
-// frames".
-pub fn Bundle.slice_by<Sample: Owned + Copy>(self, name: Str, from: Int, to: Int) -> Bundle<Sample>
-    fails UnknownChannel | BackwardSpan {
-  claim succeeds == (@channels.has(name) and from <= to)
-  claim (fails UnknownChannel) == not @channels.has(name)
-  claim if succeeds { result.is_slice_of(self, @span_of(name, from, to)) }
-
-  @slice(@span_of(name, from, to))
-}
-
-// Returns the span from a channel's position `from` up to its position `to`. Those samples needn't
-// be here.
-pub fn Bundle.span_of(self, name: Str, from: Int, to: Int) -> Span
-    fails UnknownChannel | BackwardSpan {
-  claim succeeds == (@channels.has(name) and from <= to)
-  claim (fails UnknownChannel) == not @channels.has(name)
-  claim if succeeds {
-    result.start.value().equals(@channels[name].timing.exact_time(from))
-      and result.end.value().equals(@channels[name].timing.exact_time(to))
-  }
-
-  timing = @channel(name).timing
-  start = timing.time_of(from)
-  end = timing.time_of(to)
-  proof {
-    start.value().equals_compare_alike(timing.exact_time(from), end.value())
-    end.value().equals_compare_alike(timing.exact_time(to), timing.exact_time(from))
-    prove timing.exact_time(to).is_below(timing.exact_time(from)) == (to < from)
-  }
-
-  Span(start, end)
-}
-
-// Keeps only what `slice` would return, without copying it. A channel that loses its latest samples
-// accepts no more, so use `take_before` to drop just the old part of a live recording.
-pub fn Bundle.trim(edit self, span: Span) {
-  claim @is_slice_of(old self, span)
-
-  for _, edit channel in @channels { channel.trim(span) }
-}
-
 // Makes every sample `delay` seconds later, or earlier if that's negative. Positions don't change.
 // Use it to bring a clip up to the end of another before joining them.
 pub fn Bundle.shift(edit self, delay: Fraction) {
@@ -319,134 +165,6 @@ pub fn Bundle.renumber(edit self) {
   }
 
   for _, edit channel in @channels { channel.renumber() }
-}
-
-// Adds the samples of a bundle that carries on where this one ends, matching channels by name. They
-// keep their times, and are numbered on from this bundle's. They're moved, and each of `later`'s
-// channels is left empty and closed, where it began. If any channel doesn't line up, neither bundle
-// changes, and the failure has what `mismatches` returns.
-pub fn Bundle.join(edit self, edit later: Bundle<Sample>) fails Misaligned {
-  claim succeeds == (old self).can_join(old later)
-  claim if fails { identical(self, old self) and identical(later, old later) }
-  claim if succeeds { later.is_emptied_from(old later) }
-  claim if fails Misaligned { channels } { identical(channels, (old self).mismatches(old later)) }
-  claim if succeeds {
-    @has_names_of(old self) and every name, channel in @channels {
-      channel.is_join_of((old self).channels[name], (old later).channels[name], 0)
-    }
-  }
-
-  mismatches = @mismatches(later)
-  if not mismatches.is_empty() { fail Misaligned { channels: mismatches } }
-  for name, edit channel in @channels {
-    invariant later.has_names_of(old later)
-    invariant every key, next in later.channels {
-      if _rest.has(key) {
-        identical(next, (old later).channels[key])
-      } else {
-        next.is_emptied_from((old later).channels[key])
-      }
-    }
-
-    invariant every key, done in @channels {
-      _rest.has(key) or done.is_join_of((old self).channels[key], (old later).channels[key], 0)
-    }
-
-    channel.join(edit later.channels[name])
-  }
-}
-
-// The same as `join`, but also accepts a channel whose gap is a whole number of its sample periods,
-// and marks those positions as lost. A failure names only the channels that stop this join.
-pub fn Bundle.join_across_gap(edit self, edit later: Bundle<Sample>) fails Misaligned {
-  claim succeeds == every name: Text { not (old self).stops_join_across_gap(old later, name) }
-  claim if fails { identical(self, old self) and identical(later, old later) }
-  claim if succeeds { later.is_emptied_from(old later) }
-  claim if fails Misaligned { channels } {
-    (every name: Text { channels.has(name) == @stops_join_across_gap(later, name) })
-      and every name, reason in channels { @differs_by(later, name, reason) }
-  }
-
-  claim if succeeds {
-    @has_names_of(old self) and every name, channel in @channels {
-      channel.is_join_across_gap_of((old self).channels[name], (old later).channels[name])
-    }
-  }
-
-  mismatches = @mismatches_across_gap(later)
-  if not mismatches.is_empty() { fail Misaligned { channels: mismatches } }
-  for name, edit channel in @channels {
-    invariant later.has_names_of(old later)
-    invariant every key, next in later.channels {
-      if _rest.has(key) {
-        identical(next, (old later).channels[key])
-      } else {
-        next.is_emptied_from((old later).channels[key])
-      }
-    }
-
-    invariant every key, done in @channels {
-      _rest.has(key)
-        or done.is_join_across_gap_of((old self).channels[key], (old later).channels[key])
-    }
-
-    channel.join_across_gap(edit later.channels[name])
-  }
-}
-
-// Returns every channel that would stop `join`, with the reason.
-pub fn Bundle.mismatches(self, later: Bundle<Sample>) -> Map<Text, Mismatch> {
-  claim every name: Text { result.has(name) == @is_mismatched(later, name) }
-  claim every name, reason in result { @differs_by(later, name, reason) }
-
-  var found = Map<Text, Mismatch>()
-  for name, channel in @channels {
-    invariant every key: Text {
-      found.has(key) == (@channels.has(key) and not _rest.has(key) and @is_mismatched(later, key))
-    }
-
-    invariant every key, reason in found { @differs_by(later, key, reason) }
-
-    if later.channels.get(name) is some(next) {
-      if channel.mismatch(next) is some(mismatch) { found[name] = mismatch }
-    } else {
-      found[name] = :only_in_earlier
-    }
-  }
-
-  for name, _ in later.channels {
-    invariant every key: Text {
-      found.has(key) == ((@channels.has(key) or not _rest.has(key)) and @is_mismatched(later, key))
-    }
-
-    invariant every key, reason in found { @differs_by(later, key, reason) }
-
-    if not @channels.has(name) { found[name] = :only_in_later }
-  }
-
-  found
-}
-
-// Returns every channel that would stop `join_across_gap`, with the reason.
-fn Bundle.mismatches_across_gap(self, later: Bundle<Sample>) -> Map<Text, Mismatch> {
-  claim every name: Text { result.has(name) == @stops_join_across_gap(later, name) }
-  claim every name, reason in result { @differs_by(later, name, reason) }
-
-  var found = @mismatches(later)
-  prove every name, channel in @channels {
-    if later.channels.get(name) is some(next)
-        and channel.can_join(next, Whole { number: 0 }.number) {
-      channel.can_join_across_gap(next)
-    }
-  }
-
-  found.retain((name, _) => {
-    channel = @channels.get(name) else return true
-    next = later.channels.get(name) else return true
-    channel.gap_before(next) is none
-  })
-
-  found
 }
 
 // Returns every channel of this piece that doesn't line up with the live bundle, with the reason
@@ -471,70 +189,6 @@ pub spec fn Bundle.differs_only_in(self, name: Str, other: Bundle<Sample>) -> Bo
   }
 }
 
-pub spec fn Bundle.has_boundary_at(self, time: Ratio) -> Bool {
-  every _, channel in @channels { channel.has_boundary_at(time) }
-}
-
-// Whether `before` and `after` have just this bundle's channels, each of them cut at `time`.
-pub spec fn Bundle.splits_into(
-  self,
-  before: Bundle<Sample>,
-  after: Bundle<Sample>,
-  time: Fraction,
-) -> Bool {
-  @has_names_of(before) and @has_names_of(after) and every name, channel in @channels {
-    channel.splits_into(before.channels[name], after.channels[name], time)
-  }
-}
-
-// Whether the pieces and the rest have just this bundle's channels, each of them cut at every time.
-pub spec fn Bundle.divides_into(
-  self,
-  pieces: [Bundle<Sample>],
-  rest: Bundle<Sample>,
-  times: [Fraction],
-) -> Bool {
-  pieces.size == times.size
-    and (every i, piece in pieces { piece.is_part_of(self, times, i) })
-    and rest.is_part_of(self, times, times.size)
-}
-
-pub spec fn Bundle.is_part_of(self, whole: Bundle<Sample>, times: [Fraction], index: Int) -> Bool {
-  @has_names_of(whole)
-    and every name, channel in @channels { channel.is_part_of(whole.channels[name], times, index) }
-}
-
-pub spec fn Bundle.is_slice_of(self, whole: Bundle<Sample>, span: Span) -> Bool {
-  @has_names_of(whole)
-    and every name, channel in @channels { channel.is_slice_of(whole.channels[name], span) }
-}
-
-pub spec fn Bundle.is_emptied_from(self, original: Bundle<Sample>) -> Bool {
-  @has_names_of(original)
-    and every name, channel in @channels { channel.is_emptied_from(original.channels[name]) }
-}
-
-pub spec fn Bundle.can_join(self, later: Bundle<Sample>) -> Bool {
-  @has_names_of(later)
-    and every name, channel in @channels { channel.can_join(later.channels[name], 0) }
-}
-
-pub spec fn Bundle.is_mismatched(self, later: Bundle<Sample>, name: Text) -> Bool {
-  if @channels.has(name) and later.channels.has(name) {
-    not @channels[name].can_join(later.channels[name], 0)
-  } else {
-    @channels.has(name) or later.channels.has(name)
-  }
-}
-
-pub spec fn Bundle.stops_join_across_gap(self, later: Bundle<Sample>, name: Text) -> Bool {
-  if @channels.has(name) and later.channels.has(name) {
-    not @channels[name].can_join_across_gap(later.channels[name])
-  } else {
-    @channels.has(name) or later.channels.has(name)
-  }
-}
-
 // Whether a piece lines up with this live bundle and has nothing after its span, and nothing here
 // is from before that span.
 pub spec fn Bundle.can_complete(self, piece: Bundle<Sample>, span: Span) -> Bool {
@@ -550,16 +204,6 @@ pub spec fn Bundle.stops_completion(self, live: Bundle<Sample>, span: Span, name
     not @channels[name].can_complete_from(live.channels[name], span)
   } else {
     @channels.has(name) or live.channels.has(name)
-  }
-}
-
-// Whether this is the true reason that the named channel doesn't line up.
-pub spec fn Bundle.differs_by(self, later: Bundle<Sample>, name: Text, reason: Mismatch) -> Bool {
-  match (@channels.get(name), later.channels.get(name)) {
-    (some(channel), some(next)) => channel.differs_by(next, reason)
-    (some(_), none) => reason is :only_in_earlier
-    (none, some(_)) => reason is :only_in_later
-    (none, none) => false
   }
 }
 
