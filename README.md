@@ -289,14 +289,14 @@ They rely on the claims of Stet's big integers. Reducing a fraction uses that li
 - That channels keep their order, in a bundle and in what's missing.
 - The messages of failures, and the names and numbers in them, apart from `Misaligned`'s report, the position in `NotLost` or `DuplicatePosition`, and the channel in `WrongSpan` or `SkippedPiece`.
 - Which `Obstacle` is given for a channel, and the index in `OutOfOrder`.
-- That `complete_pieces` is still accepted, with the same samples at the same times, after renumbering or after completing only some of the pieces (tests/any_order.tests). Also that `can_hand_on` is false only for a piece that still has something to get or give.
+- That `complete_pieces` is still accepted, with the same samples at the same times, after renumbering or after completing only some of the pieces (tests/completing_all_any_order.tests). Also that `can_hand_on` is false only for a piece that still has something to get or give.
 - That `complete_piece` is still accepted, with the same result, when you leave out complete pieces or divide a backlog first. Also that it's accepted after renumbering.
 - The way above to find a late sample's hole by its time.
 - That neither a short piece nor a bundle that a join emptied keeps a long recording's memory (test/memory.stet).
 - That slicing an hour of 48 kHz sound into its 3,600 seconds takes under half a second (test/slicing_time.stet).
 - That slicing also takes under half a second when the hour has 360,000 holes. Reading it, asking about short spans, and marking a hole of 10^15 samples and filling one of them each take under half a second for 3,600 rounds (test/many_holes.stet).
 - That repairing those holes takes under 10 s, in any order (test/repairing_time.stet), and so does dividing the hour into 3,600 or 90,000 parts (test/dividing_time.stet).
-- That completing the hour's 3,600 pieces takes under 10 s, wherever their late samples are (test/completing_time.stet).
+- That completing the hour's 3,600 pieces takes under 10 s, wherever their late samples are (test/completing_all_time.stet).
 - That renumbering that hour takes under 100 microseconds, at the best of ten tries (test/renumbering_time.stet).
 - That `nearest_cut` takes under a second on 2,000 channels of unrelated rates (test/many_channels.stet).
 

@@ -1,5 +1,7 @@
-// The operations that act on all of a recording's channels together.
-part bundle/cutting, bundle/failures, bundle/joining, bundle/recording, pieces
+// A recording's channels together. This file reads, shifts and renumbers them, and its parts have
+// the other calls.
+part bundle/cutting, bundle/failures, bundle/joining, bundle/recording
+part completing_all/bundle, completing_one/bundle
 
 import ./channel {
   Backlog, Channel, LateSample, Mismatch, Obstacle, Share, are_balanced, are_planned,
@@ -16,22 +18,6 @@ import ./timing { InvalidRate, Timing }
 pub type Bundle<Sample: Owned> { pub readonly channels: Map<Text, Channel<Sample>> }
 
 Bundle is Equal
-
-// The live bundle has this channel from `time` on, which is before the span that was given.
-pub data SkippedPiece { name: Text, time: Fraction }
-
-// The piece has positions of this channel after the span that was given, so it isn't its own.
-pub data WrongSpan { name: Text }
-
-pub SkippedPiece is Shown {
-  fn text(self) -> Text {
-    "the live bundle still has {@name} from {@time} s, which belongs to an earlier piece"
-  }
-}
-
-pub WrongSpan is Shown {
-  fn text(self) -> Text { "the piece's {@name} goes past the end of the span" }
-}
 
 pub fn Bundle.new() -> Bundle<Sample> { Bundle { channels: Map() } }
 
@@ -69,82 +55,6 @@ pub fn Bundle.missing(self, span: Span) -> Map<Text, List<Span>> {
   found
 }
 
-// Moves into a piece the samples and losses of its span that came here after it was taken, so that
-// both bundles are as if those had come before the cut. Pieces go oldest first, and `span` runs
-// from the cut before the piece to its own. If it's refused, neither bundle changes.
-//
-// This can't reach late samples that another cut has since taken, and `complete_pieces` can.
-pub fn Bundle.complete_piece(edit self, edit piece: Bundle<Sample>, span: Span)
-    fails Misaligned | WrongSpan | SkippedPiece {
-  claim succeeds == (old self).can_complete(old piece, span)
-  claim if fails { identical(self, old self) and identical(piece, old piece) }
-  claim if fails Misaligned { channels } {
-    not channels.is_empty()
-      and (every name: Text {
-        channels.has(name) == piece.stops_completion(self, span, name)
-      })
-      and every name, reason in channels { piece.differs_by(self, name, reason) }
-  }
-
-  claim if fails WrongSpan { name } {
-    piece.channels.get(name) is some(channel) and channel.has_positions_from(span.end)
-  }
-
-  claim if fails SkippedPiece { name, .. } {
-    @channels.get(name) is some(live) and live.has_positions_before(span.start)
-  }
-
-  claim if succeeds {
-    @has_names_of(old self)
-      and piece.has_names_of(old piece)
-      and every name, channel in piece.channels {
-        channel.is_completion_of(
-          (old piece).channels[name],
-          (old self).channels[name],
-          @channels[name],
-          span,
-        )
-      }
-  }
-
-  mismatches = piece.mismatches_with_live(self, span)
-  if not mismatches.is_empty() { fail Misaligned { channels: mismatches } }
-  for name, channel in piece.channels {
-    invariant every key, done in piece.channels {
-      _rest.has(key) or done.is_divided_at(done.next_position(), span.end)
-    }
-
-    if channel.has_positions_from(span.end) { fail WrongSpan { name } }
-  }
-
-  for name, live in @channels {
-    invariant every key, done in @channels {
-      _rest.has(key) or done.is_divided_at(done.first, span.start)
-    }
-
-    if live.has_positions_before(span.start) { fail SkippedPiece { name, time: live.start_time() } }
-  }
-
-  for name, edit channel in piece.channels {
-    invariant @has_names_of(old self)
-    invariant every key, live in @channels {
-      if _rest.has(key) { identical(live, (old self).channels[key]) }
-    }
-
-    invariant every key, done in piece.channels {
-      _rest.has(key)
-        or done.is_completion_of(
-          (old piece).channels[key],
-          (old self).channels[key],
-          @channels[key],
-          span,
-        )
-    }
-
-    channel.complete_from(edit @channels[name], span)
-  }
-}
-
 // Makes every sample `delay` seconds later, or earlier if that's negative. Positions don't change.
 // Use it to bring a clip up to the end of another before joining them.
 pub fn Bundle.shift(edit self, delay: Fraction) {
@@ -167,43 +77,9 @@ pub fn Bundle.renumber(edit self) {
   for _, edit channel in @channels { channel.renumber() }
 }
 
-// Returns every channel of this piece that doesn't line up with the live bundle, with the reason
-// that joining the two would give.
-fn Bundle.mismatches_with_live(self, live: Bundle<Sample>, span: Span) -> Map<Text, Mismatch> {
-  claim every name: Text { result.has(name) == @stops_completion(live, span, name) }
-  claim every name, reason in result { @differs_by(live, name, reason) }
-
-  var found = @mismatches(live)
-  found.retain((name, _) => {
-    channel = @channels.get(name) else return true
-    next = live.channels.get(name) else return true
-    channel.seam_with(next, span) is none
-  })
-
-  found
-}
-
 pub spec fn Bundle.differs_only_in(self, name: Str, other: Bundle<Sample>) -> Bool {
   every key: Text {
     key == name or identical(@channels.get(key), other.channels.get(key))
-  }
-}
-
-// Whether a piece lines up with this live bundle and has nothing after its span, and nothing here
-// is from before that span.
-pub spec fn Bundle.can_complete(self, piece: Bundle<Sample>, span: Span) -> Bool {
-  @has_names_of(piece) and every name, channel in piece.channels {
-    channel.can_complete_from(@channels[name], span)
-      and channel.is_divided_at(channel.next_position(), span.end)
-      and @channels[name].is_divided_at(@channels[name].first, span.start)
-  }
-}
-
-pub spec fn Bundle.stops_completion(self, live: Bundle<Sample>, span: Span, name: Text) -> Bool {
-  if @channels.has(name) and live.channels.has(name) {
-    not @channels[name].can_complete_from(live.channels[name], span)
-  } else {
-    @channels.has(name) or live.channels.has(name)
   }
 }
 

@@ -1,13 +1,15 @@
 // One sequence of evenly spaced samples. Only a Bundle can make or change one.
-part backlog, completing, held, repairing, waiting, proofs/channel, proofs/waiting
+part held, repairing, proofs/channel
+part completing_all/backlog, completing_all/channel, proofs/completing_all_shares
+part completing_one/channel
 
 import big { Integer }
+import ./completing_all/run {
+  Run, are_in_order, are_rising, are_within, first_out_of_order, first_outside, have,
+}
 import ./exact { Ratio, Whole }
 import ./fraction { Fraction }
 import ./layout { Layout }
-import ./run {
-  Run, are_in_order, are_rising, are_within, first_out_of_order, first_outside, have, higher, lower,
-}
 import ./span { Span }
 import ./timing { Timing }
 
@@ -447,6 +449,20 @@ fn Channel.offsets_during(self, span: Span) -> (Int, Int) {
   (@count_before(span.start), @count_before(span.end))
 }
 
+// Whether any position, held or lost, is before `time`.
+internal fn Channel.has_positions_before(self, time: Fraction) -> Bool {
+  claim result == not @is_divided_at(@first, time)
+
+  @count_before(time) > 0
+}
+
+// Whether any position, held or lost, is at `time` or later.
+internal fn Channel.has_positions_from(self, time: Fraction) -> Bool {
+  claim result == not @is_divided_at(@next_position(), time)
+
+  @count_before(time) < @layout.size
+}
+
 // Returns how many of the channel's positions, held or lost, are before `time`.
 fn Channel.count_before(self, time: Fraction) -> Int {
   claim @is_divided_at(@first + result, time)
@@ -462,6 +478,18 @@ fn clamp_position(position: Integer, low: Int, high: Int) -> Int {
     some(small) => small.clamp(low, high)
     none => if position.sign() < 0 { low } else { high }
   }
+}
+
+fn lower(one: Integer, other: Integer) -> Integer {
+  claim result.value() == min(one.value(), other.value())
+
+  if one.compare(other) < 0 { one } else { other }
+}
+
+fn higher(one: Integer, other: Integer) -> Integer {
+  claim result.value() == max(one.value(), other.value())
+
+  if one.compare(other) < 0 { other } else { one }
 }
 
 pub spec fn Channel.next_position(self) -> Int { @first + @layout.size }

@@ -1,5 +1,5 @@
 // Rules that span several calls. This file is only here for its proofs.
-part proofs/any_order, proofs/backlog, proofs/completing
+part proofs/any_order, proofs/backlog, proofs/completing_one
 
 import ./bundle { Bundle, CutShort, Misaligned, Piece, backlog_of, spans_of }
 import ./channel { Backlog, Channel, follow_each_other }

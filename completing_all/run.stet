@@ -1,25 +1,25 @@
 // Runs of positions. They use big integers, since renumbering can put the pieces of one recording
 // further apart than an Int can count.
 import big { Integer }
-import ./exact { Whole }
+import ../exact { Whole }
 
 // The positions `from..to`, of which there may be none.
-internal data Run { from: Integer, to: Integer }
+pub data Run { from: Integer, to: Integer }
 
-internal fn Run.is_empty(self) -> Bool {
+pub fn Run.is_empty(self) -> Bool {
   claim result == (@to.value() <= @from.value())
 
   @to.compare(@from) <= 0
 }
 
-internal fn Run.contains(self, position: Integer) -> Bool {
+pub fn Run.contains(self, position: Integer) -> Bool {
   claim result == @has(position.value())
 
   @from.compare(position) <= 0 and position.compare(@to) < 0
 }
 
 // Returns the start of the first run that begins before an earlier one ends, if there is one.
-internal fn first_out_of_order(runs: [Run]) -> Integer? {
+pub fn first_out_of_order(runs: [Run]) -> Integer? {
   claim (result is none) == are_in_order(runs)
 
   var previous: Int? = none
@@ -37,7 +37,7 @@ internal fn first_out_of_order(runs: [Run]) -> Integer? {
 }
 
 // Returns the first position in `runs` that isn't in `cover`, in one pass over both.
-internal fn first_outside(runs: [Run], cover: [Run]) -> Integer? {
+pub fn first_outside(runs: [Run], cover: [Run]) -> Integer? {
   proved require are_in_order(runs), are_in_order(cover)
   claim match result {
     some(found) => have(runs, found.value()) and not have(cover, found.value())
@@ -75,46 +75,34 @@ internal fn first_outside(runs: [Run], cover: [Run]) -> Integer? {
   none
 }
 
-internal fn lower(one: Integer, other: Integer) -> Integer {
-  claim result.value() == min(one.value(), other.value())
+pub spec fn Run.length(self) -> Int { @to.value() - @from.value() }
 
-  if one.compare(other) < 0 { one } else { other }
-}
-
-internal fn higher(one: Integer, other: Integer) -> Integer {
-  claim result.value() == max(one.value(), other.value())
-
-  if one.compare(other) < 0 { other } else { one }
-}
-
-internal spec fn Run.length(self) -> Int { @to.value() - @from.value() }
-
-internal spec fn Run.is_from(self, from: Int, to: Int) -> Bool {
+pub spec fn Run.is_from(self, from: Int, to: Int) -> Bool {
   @from.value() == from and @to.value() == to
 }
 
-internal spec fn Run.has(self, position: Int) -> Bool { @from.value() <= position < @to.value() }
+pub spec fn Run.has(self, position: Int) -> Bool { @from.value() <= position < @to.value() }
 
-internal spec fn Run.count_before(self, position: Int) -> Int {
+pub spec fn Run.count_before(self, position: Int) -> Int {
   max(0, min(position, @to.value()) - @from.value())
 }
 
-internal spec fn Run.count_in(self, other: Run) -> Int {
+pub spec fn Run.count_in(self, other: Run) -> Int {
   @count_before(other.to.value()) - @count_before(other.from.value())
 }
 
-internal spec fn have(runs: [Run], position: Int) -> Bool {
+pub spec fn have(runs: [Run], position: Int) -> Bool {
   any run in runs { run.has(position) }
 }
 
-internal spec fn are_within(runs: [Run], cover: [Run]) -> Bool {
+pub spec fn are_within(runs: [Run], cover: [Run]) -> Bool {
   every position: Whole {
     if have(runs, position.number) { have(cover, position.number) }
   }
 }
 
 // Empty runs may be anywhere.
-internal spec fn are_in_order(runs: [Run]) -> Bool {
+pub spec fn are_in_order(runs: [Run]) -> Bool {
   every later in 0..runs.size {
     every earlier in 0..later {
       runs[earlier].length() <= 0
@@ -125,7 +113,7 @@ internal spec fn are_in_order(runs: [Run]) -> Bool {
 }
 
 // Whether even the empty runs are in order.
-internal spec fn are_rising(runs: [Run]) -> Bool {
+pub spec fn are_rising(runs: [Run]) -> Bool {
   (every run in runs { run.length() >= 0 }) and every later in 0..runs.size {
     every earlier in 0..later { runs[earlier].to.value() <= runs[later].from.value() }
   }

@@ -1,4 +1,5 @@
-// Giving a piece the positions that reached the live channel after it was cut off.
+// `complete_piece` for one channel. The piece gets the positions that reached the live channel
+// after it was cut off.
 part of channel
 
 // Moves the live channel's positions before the span's end to this piece, and leaves it closed.
@@ -52,20 +53,6 @@ internal fn Channel.seam_with(self, live: Channel<Sample>, span: Span) -> Int? {
   spec gap = Whole { number: next.value() - @next_position() }
   prove @meets(live, span, Whole { number: position }.number, gap.number)
   position
-}
-
-// Whether any position, held or lost, is before `time`.
-internal fn Channel.has_positions_before(self, time: Fraction) -> Bool {
-  claim result == not @is_divided_at(@first, time)
-
-  @count_before(time) > 0
-}
-
-// Whether any position, held or lost, is at `time` or later.
-internal fn Channel.has_positions_from(self, time: Fraction) -> Bool {
-  claim result == not @is_divided_at(@next_position(), time)
-
-  @count_before(time) < @layout.size
 }
 
 pub spec fn Channel.can_complete_from(self, live: Channel<Sample>, span: Span) -> Bool {

@@ -1,5 +1,5 @@
-// Completing one channel of all the waiting pieces together. Each cut takes whatever has arrived
-// from before its time, so a late position may be in any later piece, or still in the live channel.
+// `complete_pieces` for one channel. Each cut takes whatever has arrived from before its time, so a
+// late position may be in any later piece, or still in the live channel.
 part of channel
 
 // Why one channel of the waiting pieces can't be completed. An Int is a piece's index, and a

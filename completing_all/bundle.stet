@@ -1,4 +1,5 @@
-// The pieces that were taken from a live bundle, and wait for their late samples.
+// `complete_pieces`, which moves late samples among a live bundle and all the pieces that wait for
+// them. It plans every channel first, so that a refusal changes nothing.
 part of bundle
 
 // The span runs from the cut before the piece to its own.
