@@ -5,7 +5,7 @@ part completing_one/channel
 
 import big { Integer }
 import ./completing_all/run {
-  Run, are_in_order, are_rising, are_within, first_out_of_order, first_outside, have,
+  Run, any_run_has, are_in_order, are_rising, are_within, first_out_of_order, first_outside,
 }
 import ./exact { Ratio, Whole }
 import ./fraction { Fraction }

@@ -190,7 +190,7 @@ pub fn cut_and_push(original: Bundle<Int>, cuts: [Cut], name: Str, sample: Int) 
 // If there's been no cut since the late samples arrived, completing the pieces one by one is never
 // refused, and gives what cutting afterward would have. They were cut from `earlier`, which left
 // `rest`. The same samples and losses then made `earlier` into `whole`, and `rest` into `live`.
-pub fn complete_every_piece(
+pub fn complete_one_by_one(
   edit pieces: [Bundle<Int>],
   edit live: Bundle<Int>,
   spans: [Span],
@@ -236,12 +236,12 @@ pub fn complete_every_piece(
     }
 
     prove every name, channel in waiting.channels {
-      channel.can_complete_from(before.channels[name], span)
+      channel.can_complete_one_from(before.channels[name], span)
     } by {
       a_waiting_piece_lines_up(channel, before.channels[name], whole.channels[name], span)
     }
 
-    prove live.can_complete(waiting, span)
+    prove live.can_complete_one(waiting, span)
     live.complete_piece(edit pieces[next], span)
     prove every name, channel in pieces[next].channels {
       channel.is_part_of(whole.channels[name], times, next)
@@ -311,7 +311,7 @@ pub proof fn completing_moves_no_sample(
   span: Span,
   position: Int,
 ) {
-  require done.is_completion_of(piece, live, rest, span), live.first <= position < rest.first
+  require done.completes_one(piece, live, rest, span), live.first <= position < rest.first
 
   spec renumbered = done.first + piece.length() + position - live.first
 

@@ -9,7 +9,9 @@ pub spec data Backlog<Sample: Owned> {
   live: Channel<Sample>,
 } where pieces.size == spans.size
 
-pub spec fn Backlog.part(self, index: Int) -> Channel<Sample> { @live.after(@pieces, index) }
+pub spec fn Backlog.part(self, index: Int) -> Channel<Sample> {
+  piece_or_live(@pieces, @live, index)
+}
 
 pub spec fn Backlog.start(self, index: Int) -> Int {
   if 0 <= index < @pieces.size {
@@ -54,7 +56,7 @@ pub spec fn Backlog.lacks(self, index: Int, position: Int) -> Bool {
 }
 
 // Whether every piece lines up, and the parts have to give just what they lack, in order.
-pub spec fn Backlog.can_complete(self) -> Bool {
+pub spec fn Backlog.can_complete_all(self) -> Bool {
   opaque
   (every i, piece in @pieces { @live.can_share_with(piece, @spans[i], @start(0)) })
     and (every later in 0..=@pieces.size {
@@ -72,7 +74,7 @@ pub spec fn Backlog.can_complete(self) -> Bool {
 
 // Whether each part has just the positions that it's due, with the samples and losses that the
 // original had at those, in whichever part. It keeps its numbering, and a piece is closed.
-pub spec fn Backlog.is_completion_of(self, original: Backlog<Sample>) -> Bool {
+pub spec fn Backlog.completes_all(self, original: Backlog<Sample>) -> Bool {
   opaque
   @pieces.size == original.pieces.size
     and (every i in 0..=@pieces.size {
@@ -91,9 +93,13 @@ pub spec fn Backlog.is_completion_of(self, original: Backlog<Sample>) -> Bool {
     }
 }
 
-// The piece with this index, or this live channel if it's past the last.
-pub spec fn Channel.after(self, pieces: [Channel<Sample>], index: Int) -> Channel<Sample> {
-  if 0 <= index < pieces.size { pieces[index] } else { self }
+// The piece with this index, or the live channel if it's past the last.
+pub spec fn piece_or_live<Sample: Owned>(
+  pieces: [Channel<Sample>],
+  live: Channel<Sample>,
+  index: Int,
+) -> Channel<Sample> {
+  if 0 <= index < pieces.size { pieces[index] } else { live }
 }
 
 // Where a cut would fall, if this live channel still had all of its positions from `oldest` on.

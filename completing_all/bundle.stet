@@ -47,7 +47,7 @@ pub fn Bundle.complete_pieces(edit self, edit pieces: [Piece<Sample>])
   claim if succeeds {
     @has_names_of(old self) and are_like(pieces, old pieces) and every name, live in @channels {
       backlog_of(name, pieces, live)
-        .is_completion_of(backlog_of(name, old pieces, (old self).channels[name]))
+        .completes_all(backlog_of(name, old pieces, (old self).channels[name]))
     }
   }
 
@@ -66,7 +66,7 @@ pub fn Bundle.complete_pieces(edit self, edit pieces: [Piece<Sample>])
         )
       } else {
         backlog_of(key, pieces, done)
-          .is_completion_of(backlog_of(key, old pieces, (old self).channels[key]))
+          .completes_all(backlog_of(key, old pieces, (old self).channels[key]))
       }
     }
 
@@ -145,7 +145,7 @@ fn shares_of<Sample: Owned>(
   spec backlog = backlog_of(name, pieces, live)
 
   proved require follow_each_other(spans_of(pieces))
-  claim succeeds == (all_have(pieces, name) and backlog.can_complete())
+  claim succeeds == (all_have_channel(pieces, name) and backlog.can_complete_all())
   claim if succeeds { backlog.has_plan(result) }
 
   var shares = List<Share>()
@@ -175,37 +175,43 @@ fn shares_of<Sample: Owned>(
   shares
 }
 
+// Completes one channel in all the bundles, which `Channel.complete_all` needs side by side.
+//
+// A sample may be impossible to copy, and removing a channel from its bundle would lose its place
+// in the order. So each piece lends its channel in exchange for an empty stand-in, and then swaps
+// back.
 fn complete_channel<Sample: Owned>(
   name: Text,
   edit live: Channel<Sample>,
   edit pieces: [Piece<Sample>],
   shares: [Share],
 ) {
-  proved require all_have(pieces, name), backlog_of(name, pieces, live).has_plan(shares)
+  proved require all_have_channel(pieces, name), backlog_of(name, pieces, live).has_plan(shares)
   claim are_like(pieces, old pieces) and spans_of(pieces) == spans_of(old pieces)
   claim every key: Text {
     key == name or identical(channels_of(key, pieces), channels_of(key, old pieces))
   }
 
-  claim backlog_of(name, pieces, live).is_completion_of(backlog_of(name, old pieces, old live))
+  claim backlog_of(name, pieces, live).completes_all(backlog_of(name, old pieces, old live))
 
   spec before = backlog_of(name, pieces, live)
-  var parts = List.filled_by(pieces.size, _ => Channel<Sample>.new(live.timing))
+  var parts = List.filled_by(pieces.size, _ => Channel<Sample>.new(live.timing))  // The stand-ins.
   swap_channels(name, edit parts, edit pieces)
   prove identical(parts, before.pieces)
-  live.complete_each(edit parts, shares)
+  live.complete_all(edit parts, shares)
   spec completed = parts
   swap_channels(name, edit parts, edit pieces)
   prove identical(completed, backlog_of(name, pieces, live).pieces)
   proof backlog_of(name, pieces, live).is_completed_by(before, shares)
 }
 
+// Exchanges each piece's channel of this name with the one in `parts` that has its index.
 fn swap_channels<Sample: Owned>(
   name: Text,
   edit parts: [Channel<Sample>],
   edit pieces: [Piece<Sample>],
 ) {
-  proved require parts.size == pieces.size, all_have(pieces, name)
+  proved require parts.size == pieces.size, all_have_channel(pieces, name)
   claim every i, piece in pieces {
     piece.span == (old pieces)[i].span
       and piece.bundle.differs_only_in(name, (old pieces)[i].bundle)
@@ -224,7 +230,7 @@ pub spec fn channels_of<Sample: Owned>(name: Text, pieces: [Piece<Sample>]) -> [
   pieces.map(piece => piece.bundle.channels.get(name))
 }
 
-pub spec fn all_have<Sample: Owned>(pieces: [Piece<Sample>], name: Text) -> Bool {
+pub spec fn all_have_channel<Sample: Owned>(pieces: [Piece<Sample>], name: Text) -> Bool {
   every piece in pieces { piece.bundle.channels.has(name) }
 }
 
@@ -249,7 +255,8 @@ pub spec fn backlog_of<Sample: Owned>(
 
 pub spec fn Bundle.has_obstacle(self, name: Text, pieces: [Piece<Sample>]) -> Bool {
   match @channels.get(name) {
-    some(live) => not (all_have(pieces, name) and backlog_of(name, pieces, live).can_complete())
+    some(live) =>
+      not (all_have_channel(pieces, name) and backlog_of(name, pieces, live).can_complete_all())
     none => any piece in pieces { piece.bundle.channels.has(name) }
   }
 }

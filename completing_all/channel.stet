@@ -66,8 +66,8 @@ internal fn Channel.share_for(self, piece: Channel<Sample>, span: Span, earlier:
 
   claim succeeds == @can_share_with(piece, span, oldest)
   claim if succeeds {
-    result.has.is_from(start, start + piece.length())
-      and result.gets.is_from(@cut_at(span.start, oldest), @cut_at(span.end, oldest))
+    result.has.has_bounds(start, start + piece.length())
+      and result.gets.has_bounds(@cut_at(span.start, oldest), @cut_at(span.end, oldest))
       and result.is_sound()
   }
 
@@ -105,7 +105,7 @@ fn Channel.run_of(self, piece: Channel<Sample>) -> Run? {
   claim (result is not none)
     == (piece.timing.keeps_step_with(@timing) and piece.next_position() + origin <= @first)
   claim if result is some(run) {
-    run.is_from(piece.first + origin, piece.next_position() + origin)
+    run.has_bounds(piece.first + origin, piece.next_position() + origin)
   }
 
   proof if piece.timing.keeps_step_with(@timing) {
@@ -153,16 +153,17 @@ internal fn Channel.check_shares(self, shares: [Share]) fails Obstacle {
 }
 
 // Gives each piece its share, and leaves it closed. The last share is this live channel's.
-internal fn Channel.complete_each(edit self, edit pieces: [Channel<Sample>], shares: [Share]) {
+internal fn Channel.complete_all(edit self, edit pieces: [Channel<Sample>], shares: [Share]) {
   proved require shares.size == pieces.size + 1, are_balanced(shares)
-  proved require every i in 0..shares.size { @after(pieces, i).fits(shares[i]) }
+  proved require every i in 0..shares.size { piece_or_live(pieces, self, i).fits(shares[i]) }
   claim every i in 0..shares.size {
-    @after(pieces, i).is_share_of((old self).after(old pieces, i), shares[i])
+    piece_or_live(pieces, self, i).is_share_of(piece_or_live(old pieces, old self, i), shares[i])
   }
 
   claim every i in 0..shares.size {
     every j in 0..shares.size {
-      @after(pieces, i).agrees_with(shares[i].gets, (old self).after(old pieces, j), shares[j].has)
+      piece_or_live(pieces, self, i)
+        .agrees_with(shares[i].gets, piece_or_live(old pieces, old self, j), shares[j].has)
     }
   }
 
@@ -184,7 +185,8 @@ internal fn Channel.complete_each(edit self, edit pieces: [Channel<Sample>], sha
   spec kept = pieces
   spec taken = late
   prove every j in 0..shares.size {
-    (old self).after(old pieces, j).parts_with(taken[j], @after(kept, j), shares[j])
+    piece_or_live(old pieces, old self, j)
+      .parts_with(taken[j], piece_or_live(kept, self, j), shares[j])
   }
 
   surpluses = surpluses_of(shares)
@@ -232,7 +234,7 @@ fn hand_back_all<Sample: Owned>(
   spec var reached = shortfalls.first()?.from.value() else 0
   prove every run in surpluses { run.length() == 0 or reached <= run.from.value() } by {
     spec position = Whole { number: run.from.value() }
-    prove if run.has(position.number) { have(surpluses, position.number) }
+    prove if run.has(position.number) { any_run_has(surpluses, position.number) }
   }
 
   for next, surplus in take late {
@@ -256,7 +258,7 @@ fn hand_back_all<Sample: Owned>(
       run.length() == 0 or lacked.count_before(reached) == lacked.count_before(run.from.value())
     } by {
       spec position = Whole { number: max(reached, lacked.from.value()) }
-      prove if lacked.has(position.number) { have(shortfalls, position.number) }
+      prove if lacked.has(position.number) { any_run_has(shortfalls, position.number) }
     }
 
     surplus.hand_back(surpluses[next], edit pieces, shortfalls)
@@ -265,7 +267,7 @@ fn hand_back_all<Sample: Owned>(
 
   prove every lacked in shortfalls { lacked.count_before(reached) == lacked.length() } by {
     spec position = Whole { number: lacked.to.value() - 1 }
-    prove if lacked.has(position.number) { have(shortfalls, position.number) }
+    prove if lacked.has(position.number) { any_run_has(shortfalls, position.number) }
   }
 }
 
@@ -273,7 +275,10 @@ fn hand_back_all<Sample: Owned>(
 // last to first, so that each cut moves only its own samples.
 fn Channel.hand_back(take self, run: Run, edit pieces: [Channel<Sample>], shortfalls: [Run]) {
   proved require pieces.size == shortfalls.size, are_rising(shortfalls), @length() == run.length()
-  proved require every position in run.from.value()..run.to.value() { have(shortfalls, position) }
+  proved require every position in run.from.value()..run.to.value() {
+    any_run_has(shortfalls, position)
+  }
+
   proved require every i, lacked in shortfalls { pieces[i].has_room_for(run.count_in(lacked)) }
   claim every i, piece in pieces {
     piece.is_joined_to((old pieces)[i], old self, run, shortfalls[i])
@@ -298,7 +303,7 @@ fn Channel.hand_back(take self, run: Run, edit pieces: [Channel<Sample>], shortf
       }
     }
 
-    prove have(shortfalls, run.from.value() + @length() - 1)
+    prove any_run_has(shortfalls, run.from.value() + @length() - 1)
     index -= 1
     var part = @split_off(distance(run.from, higher(run.from, shortfalls[index].from)))
     pieces[index].join(edit part)

@@ -40,7 +40,7 @@ pub fn first_out_of_order(runs: [Run]) -> Integer? {
 pub fn first_outside(runs: [Run], cover: [Run]) -> Integer? {
   proved require are_in_order(runs), are_in_order(cover)
   claim match result {
-    some(found) => have(runs, found.value()) and not have(cover, found.value())
+    some(found) => any_run_has(runs, found.value()) and not any_run_has(cover, found.value())
     none => are_within(runs, cover)
   }
 
@@ -56,7 +56,7 @@ pub fn first_outside(runs: [Run], cover: [Run]) -> Integer? {
     while position.compare(run.to) < 0 {
       decreases (cover.size - next, run.to.value() - position.value())
       invariant 0 <= next <= cover.size and run.from.value() <= position.value()
-      invariant every earlier in run.from.value()..position.value() { have(cover, earlier) }
+      invariant every earlier in run.from.value()..position.value() { any_run_has(cover, earlier) }
       invariant every passed in cover[..next] {
         passed.length() <= 0 or run.length() <= 0 or passed.to.value() <= position.value()
       }
@@ -77,7 +77,7 @@ pub fn first_outside(runs: [Run], cover: [Run]) -> Integer? {
 
 pub spec fn Run.length(self) -> Int { @to.value() - @from.value() }
 
-pub spec fn Run.is_from(self, from: Int, to: Int) -> Bool {
+pub spec fn Run.has_bounds(self, from: Int, to: Int) -> Bool {
   @from.value() == from and @to.value() == to
 }
 
@@ -91,13 +91,13 @@ pub spec fn Run.count_in(self, other: Run) -> Int {
   @count_before(other.to.value()) - @count_before(other.from.value())
 }
 
-pub spec fn have(runs: [Run], position: Int) -> Bool {
+pub spec fn any_run_has(runs: [Run], position: Int) -> Bool {
   any run in runs { run.has(position) }
 }
 
 pub spec fn are_within(runs: [Run], cover: [Run]) -> Bool {
   every position: Whole {
-    if have(runs, position.number) { have(cover, position.number) }
+    if any_run_has(runs, position.number) { any_run_has(cover, position.number) }
   }
 }
 

@@ -25,7 +25,7 @@ pub WrongSpan is Shown {
 // This can't reach late samples that another cut has since taken, and `complete_pieces` can.
 pub fn Bundle.complete_piece(edit self, edit piece: Bundle<Sample>, span: Span)
     fails Misaligned | WrongSpan | SkippedPiece {
-  claim succeeds == (old self).can_complete(old piece, span)
+  claim succeeds == (old self).can_complete_one(old piece, span)
   claim if fails { identical(self, old self) and identical(piece, old piece) }
   claim if fails Misaligned { channels } {
     not channels.is_empty()
@@ -47,7 +47,7 @@ pub fn Bundle.complete_piece(edit self, edit piece: Bundle<Sample>, span: Span)
     @has_names_of(old self)
       and piece.has_names_of(old piece)
       and every name, channel in piece.channels {
-        channel.is_completion_of(
+        channel.completes_one(
           (old piece).channels[name],
           (old self).channels[name],
           @channels[name],
@@ -82,7 +82,7 @@ pub fn Bundle.complete_piece(edit self, edit piece: Bundle<Sample>, span: Span)
 
     invariant every key, done in piece.channels {
       _rest.has(key)
-        or done.is_completion_of(
+        or done.completes_one(
           (old piece).channels[key],
           (old self).channels[key],
           @channels[key],
@@ -90,7 +90,7 @@ pub fn Bundle.complete_piece(edit self, edit piece: Bundle<Sample>, span: Span)
         )
     }
 
-    channel.complete_from(edit @channels[name], span)
+    channel.complete_one_from(edit @channels[name], span)
   }
 }
 
@@ -112,9 +112,9 @@ fn Bundle.mismatches_with_live(self, live: Bundle<Sample>, span: Span) -> Map<Te
 
 // Whether a piece lines up with this live bundle and has nothing after its span, and nothing here
 // is from before that span.
-pub spec fn Bundle.can_complete(self, piece: Bundle<Sample>, span: Span) -> Bool {
+pub spec fn Bundle.can_complete_one(self, piece: Bundle<Sample>, span: Span) -> Bool {
   @has_names_of(piece) and every name, channel in piece.channels {
-    channel.can_complete_from(@channels[name], span)
+    channel.can_complete_one_from(@channels[name], span)
       and channel.is_divided_at(channel.next_position(), span.end)
       and @channels[name].is_divided_at(@channels[name].first, span.start)
   }
@@ -122,7 +122,7 @@ pub spec fn Bundle.can_complete(self, piece: Bundle<Sample>, span: Span) -> Bool
 
 pub spec fn Bundle.stops_completion(self, live: Bundle<Sample>, span: Span, name: Text) -> Bool {
   if @channels.has(name) and live.channels.has(name) {
-    not @channels[name].can_complete_from(live.channels[name], span)
+    not @channels[name].can_complete_one_from(live.channels[name], span)
   } else {
     @channels.has(name) or live.channels.has(name)
   }

@@ -3,8 +3,8 @@
 part of channel
 
 // Moves the live channel's positions before the span's end to this piece, and leaves it closed.
-internal fn Channel.complete_from(edit self, edit live: Channel<Sample>, span: Span) {
-  claim @is_completion_of(old self, old live, live, span)
+internal fn Channel.complete_one_from(edit self, edit live: Channel<Sample>, span: Span) {
+  claim @completes_one(old self, old live, live, span)
 
   seam = @seam_with(live, span) else panic("a piece with no seam is a mismatch")
   if @layout.size == 0 { @first = seam }
@@ -22,7 +22,7 @@ internal fn Channel.complete_from(edit self, edit live: Channel<Sample>, span: S
 // That's the piece's end, unless it's empty. A cut leaves an empty channel wherever recording had
 // got to, so it has to move up to its span, as far as the earlier pieces have since been filled.
 internal fn Channel.seam_with(self, live: Channel<Sample>, span: Span) -> Int? {
-  claim (result is not none) == @can_complete_from(live, span)
+  claim (result is not none) == @can_complete_one_from(live, span)
   claim if result is some(seam) {
     any gap: Whole { @meets(live, span, seam, gap.number) }
   }
@@ -55,7 +55,7 @@ internal fn Channel.seam_with(self, live: Channel<Sample>, span: Span) -> Int? {
   position
 }
 
-pub spec fn Channel.can_complete_from(self, live: Channel<Sample>, span: Span) -> Bool {
+pub spec fn Channel.can_complete_one_from(self, live: Channel<Sample>, span: Span) -> Bool {
   any seam: Whole {
     any gap: Whole { @meets(live, span, seam.number, gap.number) }
   }
@@ -77,7 +77,7 @@ pub spec fn Channel.meets(self, live: Channel<Sample>, span: Span, seam: Int, ga
 
 // Whether this is `piece`, closed, and followed by those of `live`'s samples and losses that are
 // before the span's end, at the times that they had. `rest` has all the others.
-pub spec fn Channel.is_completion_of(
+pub spec fn Channel.completes_one(
   self,
   piece: Channel<Sample>,
   live: Channel<Sample>,

@@ -104,7 +104,7 @@ fn Recorder.complete(edit self) {
   claim @live.is_part_of(@uncut, [@last_cut], 1)
   claim every piece in @waiting { is_cut_from(piece, @uncut) }
 
-  prove every name, whole in @uncut.channels { @backlog(name).can_complete() } by {
+  prove every name, whole in @uncut.channels { @backlog(name).can_complete_all() } by {
     it_can_be_completed(whole, @backlog(name), @last_cut)
   }
 
@@ -327,7 +327,7 @@ proof fn it_has_one_numbering(whole: Channel<Int>, backlog: Backlog<Int>, last_c
 
 proof fn it_can_be_completed(whole: Channel<Int>, backlog: Backlog<Int>, last_cut: Fraction) {
   require is_spread(whole, backlog, last_cut), are_before(backlog.spans, last_cut)
-  claim backlog.can_complete()
+  claim backlog.can_complete_all()
 
   spec count = backlog.pieces.size
   it_has_one_numbering(whole, backlog, last_cut)
@@ -367,7 +367,7 @@ proof fn completing_divides_it(
   last_cut: Fraction,
 ) {
   require is_spread(whole, before, last_cut), are_before(before.spans, last_cut)
-  require before.can_complete(), after.is_completion_of(before), after.spans == before.spans
+  require before.can_complete_all(), after.completes_all(before), after.spans == before.spans
   claim is_spread(whole, after, last_cut) and is_divided(whole, after, last_cut)
 
   spec count = before.pieces.size

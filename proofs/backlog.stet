@@ -80,7 +80,7 @@ pub proof fn completing_pieces_moves_nothing(
 
 // What `complete_pieces` claims of each channel when it succeeds.
 spec fn is_completed(before: Backlog<Int>, after: Backlog<Int>) -> Bool {
-  follow_each_other(before.spans) and before.can_complete() and after.is_completion_of(before)
+  follow_each_other(before.spans) and before.can_complete_all() and after.completes_all(before)
 }
 
 // The time that a part's own timing gives to a position.
@@ -90,7 +90,7 @@ spec fn time_in(backlog: Backlog<Int>, index: Int, position: Int) -> Ratio {
 }
 
 proof fn parts_are_due_in_order(backlog: Backlog<Int>) {
-  require follow_each_other(backlog.spans), backlog.can_complete()
+  require follow_each_other(backlog.spans), backlog.can_complete_all()
   claim every i in 0..=backlog.pieces.size {
     backlog.start(i) <= backlog.due_start(i) <= backlog.due_end(i)
       and backlog.end(i) <= backlog.due_end(i)

@@ -117,8 +117,8 @@ spec fn Channel.is_joined_to(
 }
 
 internal spec fn Backlog.has_share(self, index: Int, share: Share) -> Bool {
-  share.has.is_from(@start(index), @end(index))
-    and share.gets.is_from(@due_start(index), @due_end(index))
+  share.has.has_bounds(@start(index), @end(index))
+    and share.gets.has_bounds(@due_start(index), @due_end(index))
 }
 
 internal spec fn Backlog.has_shares(self, shares: [Share]) -> Bool {
@@ -157,7 +157,7 @@ internal proof fn Backlog.spans_are_in_order(self) {
 internal proof fn Backlog.is_balanced_as(self, shares: [Share]) {
   require @has_shares(shares), follow_each_other(@spans), every share in shares { share.is_sound() }
   require every i, piece in @pieces { @live.can_share_with(piece, @spans[i], @start(0)) }
-  claim are_planned(shares) and @can_complete() == are_balanced(shares)
+  claim are_planned(shares) and @can_complete_all() == are_balanced(shares)
   claim @has_plan(shares) == are_balanced(shares)
 
   @spans_are_in_order()
@@ -180,9 +180,9 @@ internal proof fn Backlog.is_completed_by(self, original: Backlog<Sample>, share
 
   require @live.is_cut_short == original.live.is_cut_short,
     every piece in @pieces { piece.is_cut_short }
-  claim @is_completion_of(original)
+  claim @completes_all(original)
 
   prove @part(@pieces.size).is_share_of(original.part(@pieces.size), shares[@pieces.size])
 
-  prove every i in 0..shares.size { shares[i].gets.is_from(@start(i), @end(i)) }
+  prove every i in 0..shares.size { shares[i].gets.has_bounds(@start(i), @end(i)) }
 }

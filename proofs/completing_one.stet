@@ -92,7 +92,7 @@ proof fn a_waiting_piece_lines_up(
   span: Span,
 ) {
   require is_waiting(piece, live, whole, span)
-  claim piece.can_complete_from(live, span)
+  claim piece.can_complete_one_from(live, span)
 
   spec gap = Whole { number: live.first - piece.next_position() }
   spec seam = Whole {
@@ -125,7 +125,7 @@ proof fn completing_gives_all_of_the_span(
   whole: Channel<Int>,
   span: Span,
 ) {
-  require is_waiting(piece, live, whole, span), done.is_completion_of(piece, live, rest, span)
+  require is_waiting(piece, live, whole, span), done.completes_one(piece, live, rest, span)
   claim whole.contains(done) and is_end_of(rest, whole)
   claim whole.is_divided_at(done.first, span.start)
   claim whole.is_divided_at(done.next_position(), span.end)

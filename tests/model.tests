@@ -237,7 +237,7 @@ fn Track.cut_at(self, time: Ticks, oldest: Ticks) -> Ticks {
 
 // Whether this live track and the pieces have each sample that's due in the spans just once, and no
 // other from before the last cut. A piece has none from after its span, and late ones are in order.
-fn Track.can_complete(self, name: Text, pieces: [Waiting]) -> Bool {
+fn Track.can_complete_all(self, name: Text, pieces: [Waiting]) -> Bool {
   var own = List<Ticks>(), late = List<Ticks>(), due = List<(Ticks, Ticks)>()
   for piece in pieces {
     track = piece.model.tracks.get(name) else return false
@@ -267,7 +267,7 @@ fn Track.can_complete(self, name: Text, pieces: [Waiting]) -> Bool {
 
 pub fn Model.tracks_that_cant_complete(self, pieces: [Waiting]) -> Set<Text> {
   names = @tracks.keys() + pieces.flat_map(piece => piece.model.tracks.keys())
-  Set.of(names.filter(name => @tracks.get(name)?.can_complete(name, pieces) != true))
+  Set.of(names.filter(name => @tracks.get(name)?.can_complete_all(name, pieces) != true))
 }
 
 // Pools all the stamps, and gives each piece those of its span.
