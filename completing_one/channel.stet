@@ -1,5 +1,5 @@
 // `complete_piece` for one channel. The piece gets the positions that reached the live channel
-// after it was cut off.
+// after it was cut off. The seam is where the first of those goes, by the piece's numbers.
 part of channel
 
 // Moves the live channel's positions before the span's end to this piece, and leaves it closed.
@@ -17,42 +17,59 @@ internal fn Channel.complete_one_from(edit self, edit live: Channel<Sample>, spa
   }
 }
 
-// Returns the position at which the live channel continues this piece, or none if it can't.
-//
-// That's the piece's end, unless it's empty. A cut leaves an empty channel wherever recording had
-// got to, so it has to move up to its span, as far as the earlier pieces have since been filled.
+// Returns the seam, or none if the live channel can't continue this piece there.
 internal fn Channel.seam_with(self, live: Channel<Sample>, span: Span) -> Int? {
   claim (result is not none) == @can_complete_one_from(live, span)
   claim if result is some(seam) {
     any gap: Whole { @meets(live, span, seam, gap.number) }
   }
 
-  next = try @position_of_start(live)
-  if next.compare(Integer.from_int(@end())) < 0 { return none }
+  live_start = try @position_of_start(live)
+  overlaps = live_start.compare(Integer.from_int(@end())) < 0
+  if overlaps { return none }
 
-  var seam = Integer.from_int(@end())
-  due = @timing.first_position_from(span.start)
-  proof @timing.divides_all_positions(due.value(), span.start)
-  if @layout.size == 0 and seam.compare(due) < 0 {
-    seam = if due.compare(next) < 0 { due } else { next }
-  }
+  wanted = @first_wanted(span, live_start)
+  if @is_out_of_reach(wanted, span, live_start) { return none }
 
-  // Any positions between the two have gone to other pieces, so none of them may be this one's.
-  end = @timing.first_position_from(span.end)
-  if seam.compare(next) < 0 and seam.compare(end) < 0 { return none }
-
-  count = live.count_before(span.end)
+  // What it gets mustn't pass the largest position.
+  late_count = live.count_before(span.end)
   proof {
-    @timing.divides_all_positions(end.value(), span.end)
+    @timing.divides_all_positions(@timing.position_from(span.start), span.start)
+    @timing.divides_all_positions(@timing.position_from(span.end), span.end)
     @timing.later_times_follow_more_samples(span.start, span.end)
-    live.has_one_division(live.first + count, span.end)
+    live.has_one_division(live.first + late_count, span.end)
   }
 
-  position = try seam.to_int()
-  if count > Int.max_value() - position { return none }
-  spec gap = Whole { number: next.value() - @next_position() }
-  prove @meets(live, span, Whole { number: position }.number, gap.number)
-  position
+  seam = try wanted.to_int()
+  if late_count > Int.max_value() - seam { return none }
+
+  spec gap = Whole { number: live_start.value() - @next_position() }
+  prove @meets(live, span, Whole { number: seam }.number, gap.number)
+  seam
+}
+
+// Returns the next position that this piece should get, which is its end unless it's empty. A cut
+// leaves an empty channel wherever recording had got to. So that one moves up to its span, or to
+// the live channel's start if the earlier pieces have only been filled that far.
+fn Channel.first_wanted(self, span: Span, live_start: Integer) -> Integer {
+  claim result.value()
+    == if @length() > 0 {
+      @next_position()
+    } else {
+      max(@next_position(), min(@timing.position_from(span.start), live_start.value()))
+    }
+
+  end = Integer.from_int(@end())
+  if @layout.size > 0 { return end }
+  higher(end, lower(@timing.first_position_from(span.start), live_start))
+}
+
+// Whether a position that the piece wants for its span has already left the live channel.
+fn Channel.is_out_of_reach(self, wanted: Integer, span: Span, live_start: Integer) -> Bool {
+  claim result
+    == (wanted.value() < live_start.value() and @timing.is_before(wanted.value(), span.end))
+
+  wanted.compare(live_start) < 0 and wanted.compare(@timing.first_position_from(span.end)) < 0
 }
 
 pub spec fn Channel.can_complete_one_from(self, live: Channel<Sample>, span: Span) -> Bool {
