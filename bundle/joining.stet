@@ -53,7 +53,14 @@ pub fn Bundle.join_across_gap(edit self, edit later: Bundle<Sample>) fails Misal
     }
   }
 
-  mismatches = @mismatches_across_gap(later)
+  prove every name, channel in @channels {
+    if later.channels.get(name) is some(next)
+        and channel.can_join(next, Whole { number: 0 }.number) {
+      channel.can_join_across_gap(next)
+    }
+  }
+
+  mismatches = @mismatches_unless(later, (channel, next) => channel.gap_before(next) is not none)
   if not mismatches.is_empty() { fail Misaligned { channels: mismatches } }
   for name, edit channel in @channels {
     invariant later.has_names_of(old later)
@@ -107,23 +114,23 @@ pub fn Bundle.mismatches(self, later: Bundle<Sample>) -> Map<Text, Mismatch> {
   found
 }
 
-// Returns every channel that would stop `join_across_gap`, with the reason.
-fn Bundle.mismatches_across_gap(self, later: Bundle<Sample>) -> Map<Text, Mismatch> {
-  claim every name: Text { result.has(name) == @stops_join_across_gap(later, name) }
+// Returns what `mismatches` does, less the channels that both bundles have and the caller accepts.
+fn Bundle.mismatches_unless(
+  self,
+  later: Bundle<Sample>,
+  accepts: pure fn(Channel<Sample>, Channel<Sample>) -> Bool,
+) -> Map<Text, Mismatch> {
+  claim every name: Text {
+    result.has(name) == (@is_mismatched(later, name) and @is_stopped_by(later, name, accepts))
+  }
+
   claim every name, reason in result { @differs_by(later, name, reason) }
 
   var found = @mismatches(later)
-  prove every name, channel in @channels {
-    if later.channels.get(name) is some(next)
-        and channel.can_join(next, Whole { number: 0 }.number) {
-      channel.can_join_across_gap(next)
-    }
-  }
-
   found.retain((name, _) => {
     channel = @channels.get(name) else return true
     next = later.channels.get(name) else return true
-    channel.gap_before(next) is none
+    not accepts(channel, next)
   })
 
   found
@@ -139,20 +146,26 @@ pub spec fn Bundle.can_join(self, later: Bundle<Sample>) -> Bool {
     and every name, channel in @channels { channel.can_join(later.channels[name], 0) }
 }
 
-pub spec fn Bundle.is_mismatched(self, later: Bundle<Sample>, name: Text) -> Bool {
+// Whether only one of the bundles has this channel, or both do and the two don't fit.
+pub spec fn Bundle.is_stopped_by(
+  self,
+  later: Bundle<Sample>,
+  name: Text,
+  fit: pure fn(Channel<Sample>, Channel<Sample>) -> Bool,
+) -> Bool {
   if @channels.has(name) and later.channels.has(name) {
-    not @channels[name].can_join(later.channels[name], 0)
+    not fit(@channels[name], later.channels[name])
   } else {
     @channels.has(name) or later.channels.has(name)
   }
 }
 
+pub spec fn Bundle.is_mismatched(self, later: Bundle<Sample>, name: Text) -> Bool {
+  @is_stopped_by(later, name, (channel, next) => channel.can_join(next, 0))
+}
+
 pub spec fn Bundle.stops_join_across_gap(self, later: Bundle<Sample>, name: Text) -> Bool {
-  if @channels.has(name) and later.channels.has(name) {
-    not @channels[name].can_join_across_gap(later.channels[name])
-  } else {
-    @channels.has(name) or later.channels.has(name)
-  }
+  @is_stopped_by(later, name, (channel, next) => channel.can_join_across_gap(next))
 }
 
 // Whether this is the true reason that the named channel doesn't line up.

@@ -30,7 +30,7 @@ pub fn Bundle.complete_piece(edit self, edit piece: Bundle<Sample>, span: Span)
   claim if fails Misaligned { channels } {
     not channels.is_empty()
       and (every name: Text {
-        channels.has(name) == piece.stops_completion(self, span, name)
+        channels.has(name) == piece.stops_completing_one(self, span, name)
       })
       and every name, reason in channels { piece.differs_by(self, name, reason) }
   }
@@ -56,7 +56,8 @@ pub fn Bundle.complete_piece(edit self, edit piece: Bundle<Sample>, span: Span)
       }
   }
 
-  mismatches = piece.mismatches_with_live(self, span)
+  mismatches =
+    piece.mismatches_unless(self, (channel, live) => channel.seam_with(live, span) is not none)
   if not mismatches.is_empty() { fail Misaligned { channels: mismatches } }
   for name, channel in piece.channels {
     invariant every key, done in piece.channels {
@@ -94,22 +95,6 @@ pub fn Bundle.complete_piece(edit self, edit piece: Bundle<Sample>, span: Span)
   }
 }
 
-// Returns every channel of this piece that doesn't line up with the live bundle, with the reason
-// that joining the two would give.
-fn Bundle.mismatches_with_live(self, live: Bundle<Sample>, span: Span) -> Map<Text, Mismatch> {
-  claim every name: Text { result.has(name) == @stops_completion(live, span, name) }
-  claim every name, reason in result { @differs_by(live, name, reason) }
-
-  var found = @mismatches(live)
-  found.retain((name, _) => {
-    channel = @channels.get(name) else return true
-    next = live.channels.get(name) else return true
-    channel.seam_with(next, span) is none
-  })
-
-  found
-}
-
 // Whether a piece lines up with this live bundle and has nothing after its span, and nothing here
 // is from before that span.
 pub spec fn Bundle.can_complete_one(self, piece: Bundle<Sample>, span: Span) -> Bool {
@@ -120,10 +105,11 @@ pub spec fn Bundle.can_complete_one(self, piece: Bundle<Sample>, span: Span) -> 
   }
 }
 
-pub spec fn Bundle.stops_completion(self, live: Bundle<Sample>, span: Span, name: Text) -> Bool {
-  if @channels.has(name) and live.channels.has(name) {
-    not @channels[name].can_complete_one_from(live.channels[name], span)
-  } else {
-    @channels.has(name) or live.channels.has(name)
-  }
+pub spec fn Bundle.stops_completing_one(
+  self,
+  live: Bundle<Sample>,
+  span: Span,
+  name: Text,
+) -> Bool {
+  @is_stopped_by(live, name, (channel, next) => channel.can_complete_one_from(next, span))
 }
