@@ -396,12 +396,11 @@ internal fn Channel.join(edit self, edit later: Channel<Sample>) {
   later.is_cut_short = true
 }
 
-internal fn Channel.join_across_gap(edit self, edit later: Channel<Sample>) {
-  claim @is_join_across_gap_of(old self, old later)
-  claim later.is_emptied_from(old later)
+// Marks as lost the positions between this channel and `later`, after which the two line up.
+internal fn Channel.mark_gap_before(edit self, later: Channel<Sample>) {
+  claim @extends(old self, [], @length() - old @length()) and @can_join(later, 0)
 
   @mark_lost(@gap_before(later) else panic("any other gap is a mismatch"))
-  @join(edit later)
 }
 
 // Returns the range of positions that are due during a span, however far away it is.

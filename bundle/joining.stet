@@ -10,30 +10,11 @@ pub fn Bundle.join(edit self, edit later: Bundle<Sample>) fails Misaligned {
   claim if fails { identical(self, old self) and identical(later, old later) }
   claim if succeeds { later.is_emptied_from(old later) }
   claim if fails Misaligned { channels } { identical(channels, (old self).mismatches(old later)) }
-  claim if succeeds {
-    @has_names_of(old self) and every name, channel in @channels {
-      channel.is_join_of((old self).channels[name], (old later).channels[name], 0)
-    }
-  }
+  claim if succeeds { @is_join_of(old self, old later) }
 
   mismatches = @mismatches(later)
   if not mismatches.is_empty() { fail Misaligned { channels: mismatches } }
-  for name, edit channel in @channels {
-    invariant later.has_names_of(old later)
-    invariant every key, next in later.channels {
-      if _rest.has(key) {
-        identical(next, (old later).channels[key])
-      } else {
-        next.is_emptied_from((old later).channels[key])
-      }
-    }
-
-    invariant every key, done in @channels {
-      _rest.has(key) or done.is_join_of((old self).channels[key], (old later).channels[key], 0)
-    }
-
-    channel.join(edit later.channels[name])
-  }
+  @move_in(edit later)
 }
 
 // The same as `join`, but also accepts a channel whose gap is a whole number of its sample periods,
@@ -62,6 +43,15 @@ pub fn Bundle.join_across_gap(edit self, edit later: Bundle<Sample>) fails Misal
 
   mismatches = @mismatches_unless(later, (channel, next) => channel.gap_before(next) is not none)
   if not mismatches.is_empty() { fail Misaligned { channels: mismatches } }
+  for name, edit channel in @channels { channel.mark_gap_before(later.channels[name]) }
+  @move_in(edit later)
+}
+
+// Moves each of `later`'s channels onto the end of the one with its name.
+fn Bundle.move_in(edit self, edit later: Bundle<Sample>) {
+  proved require @can_join(later)
+  claim later.is_emptied_from(old later) and @is_join_of(old self, old later)
+
   for name, edit channel in @channels {
     invariant later.has_names_of(old later)
     invariant every key, next in later.channels {
@@ -73,11 +63,10 @@ pub fn Bundle.join_across_gap(edit self, edit later: Bundle<Sample>) fails Misal
     }
 
     invariant every key, done in @channels {
-      _rest.has(key)
-        or done.is_join_across_gap_of((old self).channels[key], (old later).channels[key])
+      _rest.has(key) or done.is_join_of((old self).channels[key], (old later).channels[key], 0)
     }
 
-    channel.join_across_gap(edit later.channels[name])
+    channel.join(edit later.channels[name])
   }
 }
 
@@ -134,6 +123,12 @@ fn Bundle.mismatches_unless(
   })
 
   found
+}
+
+pub spec fn Bundle.is_join_of(self, earlier: Bundle<Sample>, later: Bundle<Sample>) -> Bool {
+  @has_names_of(earlier) and every name, channel in @channels {
+    channel.is_join_of(earlier.channels[name], later.channels[name], 0)
+  }
 }
 
 pub spec fn Bundle.is_emptied_from(self, original: Bundle<Sample>) -> Bool {
