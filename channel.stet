@@ -211,23 +211,13 @@ internal fn Channel.skip_lost(self, position: Int) -> Int {
 internal fn Channel.take_before(edit self, time: Fraction) -> Channel<Sample> {
   claim (old self).splits_into(result, self, time)
 
-  count = @count_before(time)
-  later = @samples.split_off(@layout.held_before(count))
-  var samples = replace(edit @samples, later)
-  samples.shrink_to_fit()  // Otherwise each short piece would keep a whole recording's memory.
+  later = @split_off(@count_before(time))
+  var before = replace(edit self, later)
+  before.is_cut_short = true
 
-  layout = @layout.slice(0, count)
-  before = Channel {
-    timing: @timing,
-    first: @first,
-    samples,
-    layout,
-    first_due: @first_due,
-    is_cut_short: true,
-  }
-
-  @layout = @layout.slice(count, @layout.size)
-  @first += count
+  // Otherwise each short piece would keep a whole recording's memory.
+  before.samples.shrink_to_fit()
+  before.layout.shrink_to_fit()
   before
 }
 
@@ -263,35 +253,46 @@ internal fn Channel.take_before_each(edit self, times: [Fraction]) -> List<Chann
 fn Channel.split_off(edit self, count: Int) -> Channel<Sample> {
   proved require 0 <= count <= @layout.size
   claim (old self).contains(self) and (old self).contains(result)
+  claim identical(@samples + result.samples, old @samples)
   claim @first == old @first and @length() == count
   claim result.first == @next_position() and result.next_position() == old @next_position()
   claim @is_cut_short == old @is_cut_short and result.is_cut_short == @is_cut_short
 
-  later = Channel {
+  layout = @layout.slice(count, @layout.size)
+  samples = @samples.split_off(@layout.held_before(count))
+  @layout.truncate(count)
+  @part_at(count, layout, samples)
+}
+
+// Makes the part that begins at this offset from `first`, out of its layout and its samples. It has
+// this channel's timing and declared start, and is closed if this one is.
+fn Channel.part_at(
+  self,
+  offset: Int,
+  take layout: Layout,
+  take samples: List<Sample>,
+) -> Channel<Sample> {
+  proved require offset >= 0, @first + offset + layout.size <= Int.max_value()
+  proved require samples.size == layout.rank(layout.size)
+
+  Channel {
     timing: @timing,
-    first: @first + count,
-    samples: @samples.split_off(@layout.held_before(count)),
-    layout: @layout.slice(count, @layout.size),
+    first: @first + offset,
+    samples,
+    layout,
     first_due: @first_due,
     is_cut_short: @is_cut_short,
   }
-
-  @layout.truncate(count)
-  later
 }
 
 internal fn Channel.slice<Sample: Owned + Copy>(self, span: Span) -> Channel<Sample> {
   claim result.is_slice_of(self, span)
 
   (from, to) = @offsets_during(span)
-  Channel {
-    timing: @timing,
-    first: @first + from,
-    samples: copy @samples[@layout.held_before(from)..@layout.held_before(to)],
-    layout: @layout.slice(from, to),
-    first_due: @first_due,
-    is_cut_short: @is_cut_short or to < @layout.size,
-  }
+  samples = copy @samples[@layout.held_before(from)..@layout.held_before(to)]
+  var part = @part_at(from, @layout.slice(from, to), samples)
+  if to < @layout.size { part.is_cut_short = true }
+  part
 }
 
 internal fn Channel.trim(edit self, span: Span) {

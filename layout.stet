@@ -152,6 +152,12 @@ internal fn Layout.truncate(edit self, size: Int) {
   @add_lost(size - @size)
 }
 
+internal fn Layout.shrink_to_fit(edit self) {
+  claim self == old self
+
+  @losses.shrink_to_fit()
+}
+
 // Returns the index of the first loss that ends after an offset, or else the number of losses.
 fn Layout.next_loss(self, offset: Int) -> Int {
   claim 0 <= result <= @losses.size
