@@ -41,16 +41,18 @@ pub Hole is Shown {
   fn text(self) -> Text { "{@from}..{@to}" }
 }
 
-// Why one bundle's channel can't be continued by another's. Gaps and overlaps are in seconds.
-//
-// A channel that would pass the largest position is reported by its gap, which is 0 if it lines up.
-// A case of its own would break every caller that matches on these.
+// Why one bundle's channel can't be continued by another's. Gaps and overlaps are in seconds. A
+// channel that would pass the largest position is reported by its gap, which is 0 if it lines up.
 pub type Mismatch =
   | only_in_earlier
   | only_in_later
   | different_rates(Fraction, Fraction)
   | gap(Fraction)
   | overlap(Fraction)
+
+// The reason for a channel that lines up, but has too little room. It's a gap of 0 because a case
+// of its own would break every caller that matches on a Mismatch.
+internal fn Mismatch.past_largest_position() -> Mismatch { :gap(Fraction(0)) }
 
 pub Mismatch is Shown {
   fn text(self) -> Text {
@@ -344,7 +346,7 @@ internal fn Channel.mismatch(self, later: Channel<Sample>) -> Mismatch? {
 
   if end.is_below(next) { return :gap(next.sub(end)) }
   if next.is_below(end) { return :overlap(end.sub(next)) }
-  if later.layout.size > @room() { return :gap(Fraction(0)) }
+  if later.layout.size > @room() { return Mismatch.past_largest_position() }
   none
 }
 
@@ -545,6 +547,16 @@ pub spec fn Channel.extends(self, original: Channel<Sample>, more: [Sample], los
     and @is_cut_short == original.is_cut_short
 }
 
+// Whether the two have the same positions at the same times, the same declared start, and are both
+// open or both closed. What's held at each position may differ.
+pub spec fn Channel.differs_only_in_samples(self, original: Channel<Sample>) -> Bool {
+  @timing == original.timing
+    and @due_from() == original.due_from()
+    and @first == original.first
+    and @next_position() == original.next_position()
+    and @is_cut_short == original.is_cut_short
+}
+
 // Whether this is the original with these samples from position `start` on, and no other change.
 pub spec fn Channel.is_fill_of(
   self,
@@ -552,11 +564,7 @@ pub spec fn Channel.is_fill_of(
   start: Int,
   late: [Sample],
 ) -> Bool {
-  @timing == original.timing
-    and @due_from() == original.due_from()
-    and @first == original.first
-    and @next_position() == original.next_position()
-    and @is_cut_short == original.is_cut_short
+  @differs_only_in_samples(original)
     and (every i, sample in late { identical(@at(start + i), some(sample)) })
     and every position in @first..@next_position() {
       start <= position < start + late.size or identical(@at(position), original.at(position))

@@ -125,11 +125,7 @@ pub spec fn Channel.is_repair_of(
   original: Channel<Sample>,
   late: [LateSample<Sample>],
 ) -> Bool {
-  @timing == original.timing
-    and @due_from() == original.due_from()
-    and @first == original.first
-    and @next_position() == original.next_position()
-    and @is_cut_short == original.is_cut_short
+  @differs_only_in_samples(original)
     and (every entry in late { identical(@at(entry.position), some(entry.sample)) })
     and every position in @first..@next_position() {
       identical(@at(position), original.at(position))

@@ -84,7 +84,7 @@ internal fn Channel.share_for(self, piece: Channel<Sample>, span: Span, earlier:
   gets = Run { from, to: higher(from, @cut_position(span.end)) }
   if from.compare(has.from) < 0 { fail Obstacle.gap(@timing.wide_time_of(from)) }
   if gets.to.sub(has.from).add_int(piece.first).to_int() is none {
-    fail Obstacle.misaligned(earlier.size, :gap(Fraction(0)))
+    fail Obstacle.misaligned(earlier.size, Mismatch.past_largest_position())
   }
 
   Share { has, gets }
