@@ -1,4 +1,4 @@
-// Lemmas about one channel, for the proof that completing pieces equals cutting afterward.
+// Terms and lemmas about one channel, for rules/completing_one.stet.
 part of proved
 
 // Whether `live` has all that it had when `rest` began it, apart from the first `done` pieces'.

@@ -1,146 +1,5 @@
-// README.md's way to cut a live recording into pieces works in any order.
+// Terms and lemmas for rules/completing_all.stet.
 part of proved
-
-pub type Step =
-  | append(Text, List<Int>)
-  | mark_lost(Text, Int)
-  | cut(Fraction)
-  | complete
-  | hand_on(Int)
-
-// `uncut` gets the same samples and losses as `live`, and is never cut.
-pub data Recorder {
-  uncut: Bundle<Int>,
-  live: Bundle<Int>,
-  waiting: List<Piece<Int>>,
-  handed_on: List<Piece<Int>>,
-  last_cut: Fraction,
-}
-
-// Whatever the steps, no completion is refused, and the last leaves every bundle as cutting the
-// uncut recording would. That includes the pieces that were handed on, so they took nothing of
-// another's. The first piece's span starts at `beginning`.
-pub fn record_in_any_order(original: Bundle<Int>, beginning: Fraction, steps: [Step]) -> Recorder {
-  proved require every _, channel in original.channels {
-    not channel.timing.is_before(channel.first, beginning)
-  }
-
-  claim succeeds
-    and result.live.is_part_of(result.uncut, [result.last_cut], 1)
-    and (every piece in result.waiting { is_cut_from(piece, result.uncut) })
-    and every piece in result.handed_on { is_cut_from(piece, result.uncut) }
-
-  var recorder = Recorder {
-    uncut: original,
-    live: original,
-    waiting: [],
-    handed_on: [],
-    last_cut: beginning,
-  }
-
-  for step in steps {
-    invariant recorder.is_sound()
-
-    match step {
-      :append(name, samples) => recorder.append(name, samples)
-      :mark_lost(name, count) => recorder.mark_lost(name, count)
-      :cut(time) => recorder.cut(time)
-      :complete => recorder.complete()
-      :hand_on(index) => recorder.hand_on(index)
-    }
-  }
-
-  recorder.complete()
-  recorder
-}
-
-spec fn is_cut_from(piece: Piece<Int>, uncut: Bundle<Int>) -> Bool {
-  piece.bundle.is_part_of(uncut, [piece.span.start, piece.span.end], 1)
-}
-
-fn Recorder.append(edit self, name: Text, samples: List<Int>) {
-  proved require @is_sound()
-  claim @is_sound()
-
-  @live.append(name, samples) catch _ {}
-  @uncut.append(name, samples) catch _ {}
-  proof arrivals_keep_it_sound(old self, self)
-}
-
-fn Recorder.mark_lost(edit self, name: Text, count: Int) {
-  proved require @is_sound()
-  claim @is_sound()
-
-  @live.mark_lost(name, count) catch _ {}
-  @uncut.mark_lost(name, count) catch _ {}
-  proof arrivals_keep_it_sound(old self, self)
-}
-
-fn Recorder.cut(edit self, time: Fraction) {
-  proved require @is_sound()
-  claim succeeds and @is_sound()
-
-  previous = copy @last_cut
-  if previous.is_below(time) { @last_cut = time }
-  span = Span(previous, @last_cut)
-  @waiting.push(Piece { bundle: @live.take_before(time), span })
-  spec piece = @waiting[@waiting.size - 1]
-  prove are_before(spans_of(@waiting), @last_cut)
-  prove every name, whole in @uncut.channels { is_spread(whole, @backlog(name), @last_cut) } by {
-    a_cut_keeps_it_spread(
-      whole,
-      (old self).backlog(name),
-      @backlog(name),
-      piece.bundle.channels[name],
-      piece.span,
-      time,
-    )
-  }
-}
-
-fn Recorder.complete(edit self) {
-  proved require @is_sound()
-  claim succeeds and @is_sound()
-  claim @live.is_part_of(@uncut, [@last_cut], 1)
-  claim every piece in @waiting { is_cut_from(piece, @uncut) }
-
-  prove every name, whole in @uncut.channels { @backlog(name).can_complete_all() } by {
-    it_can_be_completed(whole, @backlog(name), @last_cut)
-  }
-
-  @live.complete_pieces(edit @waiting)
-  prove spans_of(@waiting) == spans_of(old @waiting)
-  prove every name, whole in @uncut.channels {
-    is_spread(whole, @backlog(name), @last_cut) and is_divided(whole, @backlog(name), @last_cut)
-  } by {
-    completing_divides_it(whole, (old self).backlog(name), @backlog(name), @last_cut)
-  }
-
-  prove every i, piece in @waiting {
-    every name, channel in piece.bundle.channels {
-      channel.is_part_of(@uncut.channels[name], [piece.span.start, piece.span.end], 1)
-    }
-  } by {
-    prove identical(@backlog(name).pieces[i], channel) and @backlog(name).spans[i] == piece.span
-  }
-}
-
-fn Recorder.hand_on(edit self, index: Int) {
-  proved require @is_sound()
-  claim @is_sound()
-
-  if @waiting.get(index)?.can_hand_on() != true { return }
-  piece = @waiting.remove(index)
-  prove every name, whole in @uncut.channels {
-    is_spread(whole, @backlog(name), @last_cut)
-      and is_final(piece.bundle.channels[name], whole, piece.span)
-  } by {
-    prove identical((old self).backlog(name).pieces[index], piece.bundle.channels[name])
-    handing_on_keeps_it_spread(whole, (old self).backlog(name), @backlog(name), @last_cut, index)
-  }
-
-  @handed_on.push(piece)
-}
 
 spec fn Recorder.backlog(self, name: Text) -> Backlog<Int> {
   require @live.channels.has(name)
@@ -386,7 +245,7 @@ proof fn completing_divides_it(
       after.part(i).at(position) == whole.at(position)
     }
   } by {
-    completing_pieces_adds_nothing(before, after, i, Whole { number: position })
+    completing_all_adds_nothing(before, after, i, Whole { number: position })
   }
 
   prove every i, piece in after.pieces {
@@ -433,5 +292,30 @@ proof fn handing_on_keeps_it_spread(
     i == index
       or (identical(after.pieces[moved], before.pieces[i])
         and after.spans[moved] == before.spans[i])
+  }
+}
+
+proof fn parts_are_due_in_order(backlog: Backlog<Int>) {
+  require follow_each_other(backlog.spans), backlog.can_complete_all()
+  claim every i in 0..=backlog.pieces.size {
+    backlog.start(i) <= backlog.due_start(i) <= backlog.due_end(i)
+      and backlog.end(i) <= backlog.due_end(i)
+  }
+
+  claim every later in 0..=backlog.pieces.size {
+    every earlier in 0..later { backlog.due_end(earlier) <= backlog.due_start(later) }
+  }
+
+  backlog.spans_are_in_order()
+  prove every i, piece in backlog.pieces {
+    backlog.due_start(i) <= backlog.due_end(i)
+      and backlog.start(i) <= backlog.due_start(i)
+      and backlog.end(i) <= backlog.due_end(i)
+      and backlog.end(i) <= backlog.live.first
+  } by {
+    spec span = backlog.spans[i]
+    prove backlog.live.can_share_with(piece, span, backlog.start(0))
+    backlog.live.timing.later_times_have_later_positions(span.start, span.end)
+    piece.timing.compares_as(backlog.live.timing, piece.next_position() - 1, span.end)
   }
 }
