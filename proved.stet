@@ -8,7 +8,7 @@ part rules/completing_all, rules/completing_one, rules/arrivals
 part proofs/joining, proofs/renumbering, proofs/completing_all, proofs/completing_one
 
 import ./bundle { Bundle, CutShort, Misaligned, Piece, backlog_of, spans_of }
-import ./channel { Backlog, Channel, follow_each_other }
+import ./channel { Backlog, Channel, LateSample, follow_each_other }
 import ./exact { Ratio, Whole }
 import ./fraction { Fraction }
 import ./span { Span }

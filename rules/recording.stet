@@ -1,10 +1,15 @@
 // The rules of recording that span several calls.
 part of proved
 
-pub type Repair = mark_lost(Text, Int) | fill(Text, Int, List<Int>) | join_across_gap(Bundle<Int>)
+// Each call that makes or fills a hole.
+pub type HoleCall =
+  | mark_lost(Text, Int)
+  | fill(Text, Int, List<Int>)
+  | repair(Text, List<LateSample<Int>>)
+  | join_across_gap(Bundle<Int>)
 
 // Whether it's accepted or refused, none of these calls moves, replaces or drops a held sample.
-pub fn try_to_repair(original: Bundle<Int>, take repair: Repair) -> Bundle<Int> {
+pub fn make_or_fill_holes(original: Bundle<Int>, take call: HoleCall) -> Bundle<Int> {
   claim every name, before in original.channels {
     result.channels.get(name) is some(after)
       and after.timing == before.timing
@@ -14,9 +19,10 @@ pub fn try_to_repair(original: Bundle<Int>, take repair: Repair) -> Bundle<Int> 
   }
 
   var bundle = copy original
-  match edit repair {
+  match edit call {
     :mark_lost(name, count) => bundle.mark_lost(name, count) catch _ {}
     :fill(name, position, samples) => bundle.fill(name, position, edit samples) catch _ {}
+    :repair(name, late) => bundle.repair(name, edit late) catch _ {}
     :join_across_gap(later) => bundle.join_across_gap(edit later) catch _ {}
   }
 
