@@ -401,7 +401,7 @@ internal fn Channel.join(edit self, edit later: Channel<Sample>) {
 
 // Marks as lost the positions between this channel and `later`, after which the two line up.
 internal fn Channel.mark_gap_before(edit self, later: Channel<Sample>) {
-  claim @extends(old self, [], @length() - old @length()) and @can_join(later, 0)
+  claim @adds_only_losses_to(old self) and @can_join(later, 0)
 
   @mark_lost(@gap_before(later) else panic("any other gap is a mismatch"))
 }
@@ -545,6 +545,10 @@ pub spec fn Channel.extends(self, original: Channel<Sample>, more: [Sample], los
     and @first == original.first
     and @next_position() == end + more.size + lost
     and @is_cut_short == original.is_cut_short
+}
+
+internal spec fn Channel.adds_only_losses_to(self, original: Channel<Sample>) -> Bool {
+  @extends(original, [], @length() - original.length())
 }
 
 // Whether the two have the same positions at the same times, the same declared start, and are both

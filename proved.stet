@@ -5,7 +5,11 @@
 // claims use. proofs/ has only what's needed to prove them.
 part rules/recording, rules/reading, rules/cutting, rules/joining, rules/renumbering
 part rules/completing_all, rules/completing_one, rules/arrivals
-part proofs/joining, proofs/renumbering, proofs/completing_all, proofs/completing_one
+part proofs/cutting
+part proofs/joining
+part proofs/renumbering
+part proofs/completing_all
+part proofs/completing_one
 
 import ./bundle { Bundle, CutShort, Misaligned, Piece, backlog_of, spans_of }
 import ./channel { Backlog, Channel, LateSample, follow_each_other }

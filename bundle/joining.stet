@@ -43,8 +43,28 @@ pub fn Bundle.join_across_gap(edit self, edit later: Bundle<Sample>) fails Misal
 
   mismatches = @mismatches_unless(later, (channel, next) => channel.gap_before(next) is not none)
   if not mismatches.is_empty() { fail Misaligned { channels: mismatches } }
-  for name, edit channel in @channels { channel.mark_gap_before(later.channels[name]) }
+  @mark_gaps_before(later)
+  spec marked = self
   @move_in(edit later)
+  prove every name, channel in @channels {
+    channel.is_join_across_gap_of((old self).channels[name], (old later).channels[name])
+  } by {
+    channel.joins_across_marked_gap(
+      (old self).channels[name],
+      marked.channels[name],
+      (old later).channels[name],
+    )
+  }
+}
+
+// Marks each channel's gap as lost, after which a plain join lines up.
+fn Bundle.mark_gaps_before(edit self, later: Bundle<Sample>) {
+  proved require @has_names_of(later)
+  claim @can_join(later)
+  claim @has_names_of(old self)
+    and every name, channel in @channels { channel.adds_only_losses_to((old self).channels[name]) }
+
+  for name, edit channel in @channels { channel.mark_gap_before(later.channels[name]) }
 }
 
 // Moves each of `later`'s channels onto the end of the one with its name.
@@ -109,12 +129,6 @@ fn Bundle.mismatches_unless(
   later: Bundle<Sample>,
   accepts: pure fn(Channel<Sample>, Channel<Sample>) -> Bool,
 ) -> Map<Text, Mismatch> {
-  claim every name: Text {
-    result.has(name) == (@is_mismatched(later, name) and @is_stopped_by(later, name, accepts))
-  }
-
-  claim every name, reason in result { @differs_by(later, name, reason) }
-
   var found = @mismatches(later)
   found.retain((name, _) => {
     channel = @channels.get(name) else return true

@@ -31,3 +31,17 @@ internal proof fn Channel.has_one_division(self, cut: Int, time: Fraction) {
   require @is_divided_at(cut, time)
   claim every other in @first..=@next_position() { @is_divided_at(other, time) == (other == cut) }
 }
+
+internal proof fn Channel.joins_across_marked_gap(
+  self,
+  earlier: Channel<Sample>,
+  marked: Channel<Sample>,
+  later: Channel<Sample>,
+) {
+  require marked.adds_only_losses_to(earlier),
+    marked.can_join(later, 0),
+    @is_join_of(marked, later, 0)
+  claim @is_join_across_gap_of(earlier, later)
+
+  prove every position in earlier.next_position()..marked.next_position() { @at(position) is none }
+}

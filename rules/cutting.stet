@@ -97,6 +97,22 @@ pub fn slice_and_rejoin(whole: Bundle<Int>, left: Span, right: Span, both: Span)
   claim succeeds and result.is_slice_of(whole, both)
 
   var joined = whole.slice(left), later = whole.slice(right)
+  spec earlier = joined
+  spec next = later
   joined.join(edit later)
+  prove every name, channel in joined.channels {
+    channel.is_slice_of(whole.channels[name], both)
+  } by {
+    neighboring_slices_make_one(
+      whole.channels[name],
+      earlier.channels[name],
+      next.channels[name],
+      channel,
+      left,
+      right,
+      both,
+    )
+  }
+
   joined
 }
