@@ -23,25 +23,36 @@ None.
 14. Slicing takes time in proportion to the slice, however long the recording is. Slicing, reading a position and asking about a short span stay quick however many holes lie elsewhere.
 
 ## Other rules
-- No sample is due before a channel's declared start, so a span may begin before it and be complete. Samples that were cut away do count as missing.
-- Renumbering keeps the declared start, so what was cut away before the new position 0 still counts as missing. A renumbered clip therefore isn't equal to a bundle that was declared to start where the clip does.
-- A join keeps the earlier bundle's declared start, so what the later one lost before that time no longer counts.
-- The nearest cut stays within every channel's positions, held or lost. So a channel that starts late or lags behind limits the cuts, and an empty one allows only the time of its next sample.
-- Joining an open bundle that lines up reopens a closed channel, even if that bundle is empty. Joining a closed one closes it.
-- `take_before` may take time in proportion to what remains.
-- Dividing at no times gives no pieces. A refusal names the first two times that run backward.
-- A channel name is declared once, a rate is above 0, and a span doesn't run backward. Anything else is refused. Times may be negative.
-- Slices and halves keep every channel, even one that's left empty. An empty channel still has to line up in a join, by the time of its next sample.
-- A channel has one reason in a report. If its rates differ, any gap or overlap isn't reported.
-- A sample that arrives after `take_before` has passed its time stays in the remaining bundle, with its proper time, until its piece is completed or the next cut takes it.
-- A join numbers the later bundle's samples on from the earlier one's, and keeps the earlier one's order of channels.
-- In a bundle with no channels, every span is complete and every time is a cut.
-- Marking 0 samples as lost is still refused on a closed or unknown channel, as appending none is. A negative count is reported before either of those.
-- Filling with no samples succeeds at any position, but the channel has to exist. The same goes for a repair with none.
+
+### Recording and reading
+- Times may be negative. A span may be empty, and one that runs backward is refused.
+- Marking 0 samples as lost is refused on a closed or unknown channel, as appending none is. A negative count is reported before either of those.
+- A fill or a repair with no samples succeeds at any position, but the channel has to exist.
 - In a repair, a position that isn't lost and is also given twice is reported as not lost.
+- An entry of `missing` goes from its run's first time to the time of the position after its last. A channel that lacks nothing is left out.
+- In a bundle with no channels, every span is complete and every time is a cut.
+
+### Cutting and renumbering
+- Cuts, shifts, joins and renumbering treat a lost position as they treat a sample.
+- Slices and halves keep every channel, even one that's left empty.
+- A sample that arrives after `take_before` has passed its time stays in the live bundle, with its proper time, until its piece is completed or the next cut takes it.
+- Dividing at no times gives no pieces, and equal times give an empty piece. A refusal names the first two times that run backward.
+- Renumbering a channel that has no positions makes its next one 0.
+- Renumbering keeps the declared start, so a renumbered clip isn't equal to a bundle that was declared to start where the clip does.
+
+### Joining
+- A join numbers the later bundle's samples on from the earlier one's, and keeps the earlier one's order of channels. Joining a closed channel closes the earlier one. The emptied channels keep their timings and declared starts.
+- An empty channel has to line up too, by the time of its next sample.
+- A report has the earlier bundle's channels in their order, and then those that only the later one has. Each has one reason, so if its rates differ, any gap or overlap isn't reported.
 - A join across a gap marks the gap as lost even if the earlier channel is closed, the later one is empty, or the gap's samples were cut away.
-- Completing a piece keeps each bundle's numbering. So a channel that was renumbered while it was empty may begin above position 0 once it's completed.
-- A channel that was declared after a piece was taken stops its completion, as it would a join, until it's declared in the piece too.
-- For `complete_piece`, the piece may have samples from before its span. If it has several faults, `Misaligned` comes first, then `WrongSpan` and then `SkippedPiece`.
-- For `complete_pieces`, a sample from before the oldest piece's span is refused, even in that piece, since its own piece was left out. A channel has one obstacle in a report, and a fault in a single piece comes before one between pieces.
-- Leaving a piece out of `complete_pieces` is accepted if the others need nothing from it, and no bundle has anything for it from before the last span's end. Completing no pieces changes nothing.
+
+### Completing pieces
+- Completing leaves the pieces closed, and the live bundle open or closed as it was.
+- Each bundle keeps its numbering, so a channel that was renumbered while it was empty may begin above position 0 once it's completed.
+- A cut that's earlier than a previous one counts as being at that one's time, so its piece has an empty span.
+- A piece that doesn't line up is given the reason that joining the live bundle to it would give. So a channel that was declared after a piece was taken stops its completion, until it's declared in the piece too.
+- `complete_piece` accepts a piece that has samples from before its span. `complete_pieces` refuses any sample from before the oldest piece's span, since its own piece was left out.
+- If `complete_piece` finds several faults, `Misaligned` comes first, then `WrongSpan` and then `SkippedPiece`.
+- `OutOfOrder` names the first piece that's at fault. A channel has one obstacle in `CantComplete`, and a fault in a single piece comes before one between pieces.
+- Leaving a piece out of `complete_pieces` is accepted if the others need nothing from it, and no bundle has anything for it from before the last span's end. If it's the newest, its late samples stay in the live bundle. Completing no pieces changes nothing.
+- Pieces may be handed on in any order.
