@@ -16,5 +16,4 @@ proof fn neighboring_slices_make_one(
   claim joined.is_slice_of(whole, both)
 
   whole.has_one_division(later.first, left.end)
-  prove earlier.next_position() == later.first
 }
